@@ -1,0 +1,14 @@
+# Notes
+
+## Open questions
+- **May a merge go around a barrier?** It's taken that it may, within a zone, and that the whole way round counts as its distance. So a count can be drawn on the far side of a short fence, but the shift bound then covers the walk. To keep two sides apart altogether, give them different zones.
+- **What if the dense cells fit the budget, and the rest of the crowd then doesn't?** Each occupied room (a connected piece of a zone) needs a dot, or a total would be wrong. So that too takes extra messages.
+- **How much detail should the rest of the crowd get once the budget is exceeded?** It gets one dot per room and whatever space that leaves, and never a further message. So it's coarsest when many cells are dense, unless the caller raises the budget.
+
+## Rules that must always hold
+1. Nobody is lost or invented: each zone's decoded count is exactly its original count.
+2. Nobody is moved through a wall or a fence, or out of their zone.
+3. A cell above the danger threshold arrives with its own position and count, and nobody is added to it.
+4. Nobody was shifted farther, on foot, than the bound that the receiver is given.
+5. No message is longer than the radio allows, and extra messages are sent only if merging all that may be merged isn't enough.
+6. A steward is never shown a wrong picture as a whole one: messages that are missing, damaged, mixed up or made for another plan are refused, and none can crash the receiver.
