@@ -1,0 +1,138 @@
+// The floor plan, which the sender and the receiver both hold.
+//
+// Inside the package, a cell is known by its index, `y * width + x`.
+
+import crc
+
+// With no more than this, an index fits in a u32, and the total of a u32 per cell fits in an Int.
+pub const max_cells = 1 << 30
+
+pub type Zone = u32
+pub type Side = east | south
+
+// A barrier with no thickness, along one side of a cell. y grows to the south.
+pub data Fence { x: Int, y: Int, side: Side }
+
+pub type PlanError =
+  | bad_size(Int, Int)
+  | wrong_cell_count(Int, Int)
+  | fence_outside(Fence)
+  | ragged_row(Int)
+  | bad_character(Int, Int)
+
+PlanError is Shown {
+  fn text(self) -> Text {
+    match self {
+      :bad_size(width, height) => "a plan needs 1 to {max_cells} cells, not {width} by {height}"
+      :wrong_cell_count(expected, given) => "the plan has {expected} cells, but {given} were given"
+      :fence_outside(fence) => "the fence at ({fence.x}, {fence.y}) is outside the plan"
+      :ragged_row(y) => "row {y} of the plan isn't as long as row 0"
+      :bad_character(x, y) => "the character at ({x}, {y}) isn't visible ASCII"
+    }
+  }
+}
+
+// The bits of a cell's `exits`.
+internal const east_exit: u8 = 1
+internal const south_exit: u8 = 2
+internal const west_exit: u8 = 4
+internal const north_exit: u8 = 8
+
+type Extent = Int where 1 <= it <= max_cells
+
+pub type Plan {
+  pub readonly width: Extent,
+  pub readonly height: Extent,
+
+  // A wall has no zone.
+  internal zones: List<Zone?>,
+
+  // The steps that can be taken from each cell. None leads into a wall, over a fence or into
+  // another zone, so code that only follows these can't move anyone there.
+  internal exits: List<u8>,
+
+  // A checksum of the above, by which a receiver notices that the sender has another plan.
+  internal fingerprint: u32,
+}
+
+// Makes a plan from each cell's zone, row by row, where none is a wall.
+pub fn Plan.new(width: Int, height: Int, zones: [Zone?], fences: [Fence] = []) -> Plan
+    fails PlanError {
+  if width < 1 or height < 1 or width > max_cells / height { fail :bad_size(width, height) }
+  if zones.size != width * height { fail :wrong_cell_count(width * height, zones.size) }
+
+  var exits = exits_within_zones(width, zones)
+  for fence in fences {
+    if not (0 <= fence.x < width and 0 <= fence.y < height) { fail :fence_outside(fence) }
+    cell = fence.y * width + fence.x
+    (stride, out, back) = match fence.side {
+      :east => (1, east_exit, west_exit)
+      :south => (width, south_exit, north_exit)
+    }
+
+    if exits[cell] & out != 0 {
+      exits[cell] &= ~out
+      exits[cell + stride] &= ~back
+    }
+  }
+
+  Plan { width, height, zones, fingerprint: fingerprint_of(width, zones, exits), exits }
+}
+
+// Reads a plan that's drawn with a line for each row. A # is a wall, and any other visible ASCII
+// character is floor, whose zone is the character's code, such as 'a'.
+pub fn Plan.parse(drawing: Str, fences: [Fence] = []) -> Plan fails PlanError {
+  rows = drawing.lines()
+  width = rows.first()?.size else 0
+  var zones = List<Zone?>()
+  for y, row in rows {
+    for x, mark in row.bytes {
+      if mark is not '!'..='~' { fail :bad_character(x, y) }
+      zones.push(if mark == '#' { none } else { Zone(mark) })
+    }
+
+    if row.size != width { fail :ragged_row(y) }
+  }
+
+  Plan.new(width, rows.size, zones, fences)
+}
+
+// Returns none for a wall, or a position that's outside the plan.
+pub fn Plan.zone_at(self, x: Int, y: Int) -> Zone? {
+  if 0 <= x < @width and 0 <= y < @height { @zones[y * @width + x] } else { none }
+}
+
+fn exits_within_zones(width: Extent, zones: [Zone?]) -> List<u8> {
+  var exits = List.filled(zones.size, u8(0))
+  for row in 0..zones.size by width {
+    for cell in row..row + width {
+      if zones[cell] is none { continue }
+      if cell > row and zones[cell - 1] == zones[cell] {
+        exits[cell - 1] |= east_exit
+        exits[cell] |= west_exit
+      }
+
+      if row > 0 and zones[cell - width] == zones[cell] {
+        exits[cell - width] |= south_exit
+        exits[cell] |= north_exit
+      }
+    }
+  }
+
+  exits
+}
+
+fn fingerprint_of(width: Extent, zones: [Zone?], exits: [u8]) -> u32 {
+  var bytes = List<u8>()
+  bytes.put_le32(u32(width))
+  for cell, zone in zones {
+    if zone is some(id) {
+      bytes.push(exits[cell])
+      bytes.put_le32(id)
+    } else {
+      bytes.push(0xff)
+    }
+  }
+
+  crc.crc32(0, bytes)
+}
