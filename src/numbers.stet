@@ -66,7 +66,7 @@ pub fn read_fixed(edit reader: bits.Reader, width: Width) -> Number fails Unread
 }
 
 // Counts numbers by their width.
-pub type Histogram { counts: [Size; max_width + 1] = [0; max_width + 1] }
+pub data Histogram { counts: [Size; max_width + 1] = [0; max_width + 1] }
 
 pub fn Histogram.add(edit self, number: Number) { @counts[width_of(number)] += 1 }
 

@@ -1,6 +1,7 @@
 // The floor plan, which the sender and the receiver both hold.
 //
-// Inside the package, a cell is known by its index, `y * width + x`.
+// Inside the package, a cell is known by its index, `y * width + x`. A message gives a
+// cell's rank instead, which counts only floor cells, so that walls cost it no bits.
 
 import crc
 
@@ -51,6 +52,10 @@ pub type Plan {
   // another zone, so code that only follows these can't move anyone there.
   internal exits: List<u8>,
 
+  // How many floor cells come before each cell, and how many there are in all.
+  internal ranks: List<u32>,
+  internal floor_size: u32,
+
   // A checksum of the above, by which a receiver notices that the sender has another plan.
   internal fingerprint: u32,
 }
@@ -76,7 +81,14 @@ pub fn Plan.new(width: Int, height: Int, zones: [Zone?], fences: [Fence] = []) -
     }
   }
 
-  Plan { width, height, zones, fingerprint: fingerprint_of(width, zones, exits), exits }
+  var ranks = List.filled(zones.size, u32(0)), floor_size = u32(0)
+  for cell, zone in zones {
+    ranks[cell] = floor_size
+    if zone is not none { floor_size += 1 }
+  }
+
+  fingerprint = fingerprint_of(width, zones, exits)
+  Plan { width, height, zones, exits, ranks, floor_size, fingerprint }
 }
 
 // Reads a plan that's drawn with a line for each row. A # is a wall, and any other visible ASCII
@@ -100,6 +112,12 @@ pub fn Plan.parse(drawing: Str, fences: [Fence] = []) -> Plan fails PlanError {
 // Returns none for a wall, or a position that's outside the plan.
 pub fn Plan.zone_at(self, x: Int, y: Int) -> Zone? {
   if 0 <= x < @width and 0 <= y < @height { @zones[y * @width + x] } else { none }
+}
+
+// Returns the floor cell that has this rank. Walls just before it have the same one, so it's the
+// last.
+internal fn Plan.cell_of_rank(self, rank: Int) -> Int {
+  @ranks.partition_point(each => each <= rank) - 1
 }
 
 fn exits_within_zones(width: Extent, zones: [Zone?]) -> List<u8> {

@@ -46,3 +46,9 @@ test "a plan that makes no sense is refused" {
   expect Plan.new(-1, -1, [none]) fails :bad_size(-1, -1)
   expect Plan.new(1 << 40, 1 << 40, []) fails :bad_size(_, _)
 }
+
+test "ranks number the floor cells, and skip the walls" {
+  plan = Plan.parse("#a##\nba##")
+  expect plan.floor_size == 3
+  expect [0, 1, 2].map(rank => plan.cell_of_rank(rank)) == [1, 4, 5]
+}

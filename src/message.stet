@@ -1,0 +1,171 @@
+// The format of one message. It can be read without the other messages of its picture.
+//
+// Fields are packed highest bit first. "Order k" is the code in numbers.stet.
+//
+//   8 bits      the picture's serial number
+//   order 0     the index of the picture's last message
+//   as wide     this message's index
+//   16 bits     the picture's tag, unless this is its only message
+//   order 4     the most steps by which any count was shifted
+//   a section   of dense cells
+//   a section   of ordinary dots
+//   0 to 7 bits zeros, up to a whole byte
+//   24 bits     a CRC-24 of the above, whose register starts as the plan's fingerprint
+//
+// A section lists dots in order of rank, and has only its first field if it's empty:
+//
+//   order 0     how many dots it has
+//   5 bits      the order of its gaps
+//   5 bits      the order of its counts
+//   order 4     a base, which is taken off each count
+//   each dot    its position, and then its count. The first position is a rank, as wide as the
+//               plan's last. Each of the others is a gap: how many floor cells were skipped
+
+import crc
+import cursor/bits
+import ./numbers { Number, Order, Unreadable, Width }
+import ./plan { Plan }
+
+const serial_bits = 8
+const tag_bits = 16
+const check_bytes = 3
+const shift_order = 4
+const base_order = 4
+
+const crc24 = crc.HighCrc.of(0x86_4cfb, 8 * check_bytes)
+
+// The tag is a hash of the whole picture, which tells apart two pictures that have one serial
+// number.
+pub data Header { serial: u8, index: Number, last_index: Number, tag: u16, max_shift: Number }
+
+// A dot, as it's sent.
+pub data Entry { rank: u32, count: Number }
+
+// How a section's numbers are coded.
+pub data Coding { gap_order: Order, count_order: Order, base: Number }
+
+// Entries in rising order of rank, none with a count below the coding's base.
+pub data Section { entries: [Entry], coding: Coding }
+
+pub data Message { header: Header, dense: List<Entry>, ordinary: List<Entry> }
+
+// Returns a section of these entries, with the coding that suits them.
+pub fn Section.of(entries: [Entry]) -> Section {
+  base = entries.min_by(entry => entry.count)?.count else 0
+  var gaps = numbers.Histogram {}, counts = numbers.Histogram {}
+  for i, entry in entries {
+    if i > 0 { gaps.add(gap_before(entries, i)) }
+    counts.add(entry.count - base)
+  }
+
+  coding = Coding { gap_order: gaps.best_order(), count_order: counts.best_order(), base }
+  Section { entries, coding }
+}
+
+fn gap_before(entries: [Entry], i: Int) -> Number { entries[i].rank - entries[i - 1].rank - 1 }
+
+fn rank_width(plan: Plan) -> Width { numbers.width_of(max(Int(plan.floor_size) - 1, 0)) }
+
+fn checksum(plan: Plan, body: [u8]) -> [u8; check_bytes] {
+  [_, high, middle, low] = crc24.update_raw(plan.fingerprint & 0xff_ffff, body).be_bytes()
+  [high, middle, low]
+}
+
+pub fn write(plan: Plan, header: Header, dense: Section, ordinary: Section) -> List<u8> {
+  var writer = bits.Writer.new()
+  writer.put(header.serial, serial_bits)
+  numbers.write(edit writer, header.last_index, 0)
+  numbers.write_fixed(edit writer, header.index, numbers.width_of(header.last_index))
+  if header.last_index > 0 { writer.put(header.tag, tag_bits) }
+  numbers.write(edit writer, header.max_shift, shift_order)
+  write_section(edit writer, plan, dense)
+  write_section(edit writer, plan, ordinary)
+
+  var bytes = writer.finish()
+  bytes.extend(checksum(plan, bytes))
+  bytes
+}
+
+fn write_section(edit writer: bits.Writer, plan: Plan, section: Section) {
+  numbers.write(edit writer, section.entries.size, 0)
+  if section.entries.is_empty() { return }
+
+  coding = section.coding
+  writer.put(coding.gap_order, numbers.order_bits)
+  writer.put(coding.count_order, numbers.order_bits)
+  numbers.write(edit writer, coding.base, base_order)
+  for i, entry in section.entries {
+    if i == 0 {
+      numbers.write_fixed(edit writer, entry.rank, rank_width(plan))
+    } else {
+      numbers.write(edit writer, gap_before(section.entries, i), coding.gap_order)
+    }
+
+    numbers.write(edit writer, entry.count - coding.base, coding.count_order)
+  }
+}
+
+// Fails if the message is damaged, or was made for another plan.
+pub fn read(plan: Plan, bytes: [u8]) -> Message fails Unreadable {
+  claim never panics
+  claim if succeeds {
+    result.header.index <= result.header.last_index
+      and every entry in result.dense { is_possible(plan, entry) }
+      and every entry in result.ordinary { is_possible(plan, entry) }
+  }
+
+  if bytes.size < check_bytes { fail Unreadable {} }
+  body = bytes[..bytes.size - check_bytes]
+  if bytes[body.size..] != checksum(plan, body) { fail Unreadable {} }
+
+  var reader = bits.reader(body)
+  header = read_header(edit reader)
+  dense = read_section(edit reader, plan)
+  ordinary = read_section(edit reader, plan)
+  if reader.align() != 0 or reader.remaining() != 0 { fail Unreadable {} }
+  Message { header, dense, ordinary }
+}
+
+// Whether the entry is on the plan's floor, and stands for somebody.
+pub spec fn is_possible(plan: Plan, entry: Entry) -> Bool {
+  entry.rank < plan.floor_size and entry.count > 0
+}
+
+fn read_header(edit reader: bits.Reader) -> Header {
+  serial = u8(numbers.read_fixed(edit reader, serial_bits))
+  last_index = numbers.read(edit reader, 0)
+  index = numbers.read_fixed(edit reader, numbers.width_of(last_index))
+  if index > last_index { fail Unreadable {} }
+
+  tag = if last_index > 0 { u16(numbers.read_fixed(edit reader, tag_bits)) } else { 0 }
+  Header { serial, index, last_index, tag, max_shift: numbers.read(edit reader, shift_order) }
+}
+
+fn read_section(edit reader: bits.Reader, plan: Plan) -> List<Entry> {
+  claim if succeeds {
+    every entry in result { is_possible(plan, entry) }
+  }
+
+  size = numbers.read(edit reader, 0)
+  if size == 0 { return [] }
+
+  gap_order: Order = numbers.read_fixed(edit reader, numbers.order_bits)
+  count_order: Order = numbers.read_fixed(edit reader, numbers.order_bits)
+  base = numbers.read(edit reader, base_order)
+
+  // Nothing is reserved, since a forged size could be huge. The bits run out first.
+  var entries = List<Entry>()
+  for _ in 0..size {
+    rank = if entries.last() is some(previous) {
+      Int(previous.rank) + 1 + numbers.read(edit reader, gap_order)
+    } else {
+      numbers.read_fixed(edit reader, rank_width(plan))
+    }
+
+    count = Number.of(base + numbers.read(edit reader, count_order)) else fail Unreadable {}
+    if rank >= plan.floor_size or count == 0 { fail Unreadable {} }
+    entries.push(Entry { rank: u32(rank), count })
+  }
+
+  entries
+}

@@ -1,0 +1,74 @@
+fn hall() -> Plan { Plan.parse("aaaa#aaa\naaaaaaaa") }
+
+const only_header = Header { serial: 7, index: 0, last_index: 0, tag: 0, max_shift: 3 }
+
+fn sample() -> List<u8> {
+  ordinary = [Entry { rank: 2, count: 20 }, Entry { rank: 9, count: 23 }]
+  write(hall(), only_header, Section.of([Entry { rank: 5, count: 9 }]), Section.of(ordinary))
+}
+
+fn sealed(body: [u8]) -> List<u8> { concat([body, checksum(hall(), body)]) }
+
+// Packs a text of 0s and 1s, whose spaces mean nothing.
+fn packed(digits: Str) -> List<u8> {
+  var writer = bits.Writer.new()
+  for digit in digits.replace(" ", "").bytes { writer.put(digit - '0', 1) }
+  writer.finish()
+}
+
+test "the format, worked by hand" {
+  header = "00000111 1 10011"
+  dense = "01 00000 00000 11001 0101 1"
+  ordinary = "0010 00010 00000 010100 0010 1 0110 0011"
+  expect sample() == sealed(packed(header + dense + ordinary))
+}
+
+test "the checksum is OpenPGP's CRC-24, apart from its first value" {
+  expect crc24.update_raw(0xb7_04ce, "123456789") == 0x21_cf02
+}
+
+// Makes a valid section's entries for the hall, from any numbers.
+fn entries_from(counts: [Number; 15]) -> List<Entry> {
+  List.filled_by(15, i => Entry { rank: u32(i), count: counts[i] }).filter(entry => entry.count > 0)
+}
+
+test "a message reads back" (any_header: Header, a: [Number; 15], b: [Number; 15]) {
+  header = Header {
+    ..any_header,
+    index: min(any_header.index, any_header.last_index),
+    tag: if any_header.last_index == 0 { 0 } else { any_header.tag },
+  }
+
+  (dense, ordinary) = (entries_from(a), entries_from(b))
+  bytes = write(hall(), header, Section.of(dense), Section.of(ordinary))
+  expect read(hall(), bytes) == Message { header, dense, ordinary }
+}
+
+test "a message with a flipped bit, or of the wrong length, is refused" {
+  bytes = sample()
+  for bit in 0..8 * bytes.size {
+    var damaged = copy bytes
+    damaged[bit / 8] ^= u8(1) << (bit % 8)
+    expect read(hall(), damaged) fails Unreadable {}
+  }
+
+  for size in 0..bytes.size { expect read(hall(), bytes[..size]) fails Unreadable {} }
+  expect read(hall(), bytes + [0]) fails Unreadable {}
+}
+
+test "a message for another plan is refused" {
+  expect read(Plan.parse("aaa#aaaa\naaaaaaaa"), sample()) fails Unreadable {}
+}
+
+test "nonsense is refused even with the right checksum" {
+  expect read(hall(), sealed(packed("00000000 1 10000 1 01 00000 00000 10001 1110 1"))) succeeds
+  for digits in [
+    "00000000 1 10000 1 01 00000 00000 10001 1111 1",    // The rank is past the last floor cell.
+    "00000000 1 10000 1 01 00000 00000 10000 1110 1",    // The count is 0.
+    "00000000 1 10000 1 01 00000 00000 10001 1110 1 1",  // The padding isn't zeros.
+    "00000000 1 10000 1 0011 00000 00000 10001 0000 1",  // There are fewer dots than it says.
+    "00000000 0010 11 0000000000000000 10000 1 1",       // It's message 3, and the last is 2.
+  ] {
+    expect read(hall(), sealed(packed(digits))) fails Unreadable {}
+  }
+}
