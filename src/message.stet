@@ -71,6 +71,48 @@ fn checksum(plan: Plan, body: [u8]) -> [u8; check_bytes] {
   [high, middle, low]
 }
 
+// Returns the size in bits of a message whose sections are both empty.
+pub fn empty_size(last_index: Number, max_shift: Number) -> Int {
+  numbering = numbers.size_of(last_index, 0) + numbers.width_of(last_index)
+  tag = if last_index > 0 { tag_bits } else { 0 }
+  sections = 2 * numbers.size_of(0, 0)
+  serial_bits
+    + numbering
+    + tag
+    + numbers.size_of(max_shift, shift_order)
+    + sections
+    + 8 * check_bytes
+}
+
+// Returns the bits that an entry takes if it follows the one before it.
+pub fn Section.entry_size(self, i: Int) -> Int {
+  gap = if i > 0 { numbers.size_of(gap_before(@entries, i), @coding.gap_order) } else { 0 }
+  gap + @count_size(i)
+}
+
+fn Section.count_size(self, i: Int) -> Int {
+  numbers.size_of(@entries[i].count - @coding.base, @coding.count_order)
+}
+
+// Takes entries from `start` on while they fit in a message's spare bits, and returns where they
+// end.
+pub fn Section.fill(self, plan: Plan, start: Int, edit spare: Int) -> Int {
+  opening = 2 * numbers.order_bits + numbers.size_of(@coding.base, base_order) + rank_width(plan)
+  for i in start..@entries.size {
+    taken = i - start
+    longer_size_field = numbers.size_of(taken + 1, 0) - numbers.size_of(taken, 0)
+    needed = longer_size_field + if taken == 0 { opening + @count_size(i) } else { @entry_size(i) }
+    if needed > spare { return i }
+    spare -= needed
+  }
+
+  @entries.size
+}
+
+pub fn Section.part(self, start: Int, end: Int) -> Section {
+  Section { entries: @entries[start..end], coding: @coding }
+}
+
 pub fn write(plan: Plan, header: Header, dense: Section, ordinary: Section) -> List<u8> {
   var writer = bits.Writer.new()
   writer.put(header.serial, serial_bits)

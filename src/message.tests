@@ -72,3 +72,15 @@ test "nonsense is refused even with the right checksum" {
     expect read(hall(), sealed(packed(digits))) fails Unreadable {}
   }
 }
+
+test "the sizes add up to what's written" (header: Header, counts: [Number; 15], room: u8) {
+  entries = entries_from(counts)
+  section = Section.of(entries)
+  var spare = Int(room)
+  dense_end = section.fill(hall(), 0, edit spare)
+  end = section.fill(hall(), dense_end, edit spare)
+
+  bytes = write(hall(), header, section.part(0, dense_end), section.part(dense_end, end))
+  size = empty_size(header.last_index, header.max_shift) + room - spare
+  expect spare >= 0 and bytes.size == size.ceil_div(8)
+}
