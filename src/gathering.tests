@@ -1,0 +1,33 @@
+fn gathered(plan: Plan, counts: [u32], target: Size) -> Draft {
+  cells = List.filled_by(counts.size, cell => u32(cell))
+  var gathering = Gathering.new(plan, counts, cells.filter(cell => counts[cell] > 0))
+  while gathering.draft.sites.size > target and gathering.merge_toward(target) {}
+  gathering.draft
+}
+
+fn dots_of(draft: Draft) -> List<(Int, Int)> {
+  List.filled_by(draft.sites.size, i => (Int(draft.sites[i]), draft.entries[i].count))
+}
+
+test "the lighter dot joins the heavier one" {
+  draft = gathered(Plan.parse("aaaaaaa"), [1, 0, 4, 0, 0, 0, 3], 2)
+  expect dots_of(draft) == [(2, 5), (6, 3)] and draft.max_shift == 2
+}
+
+test "a dot that's near as the crow flies loses to one that's near on foot" {
+  plan = Plan.parse("aaaaa\n####a\naaaaa")
+  draft = gathered(plan, [1, 0, 0, 0, 5, 0, 0, 0, 0, 0, 5, 0, 0, 0, 0], 2)
+  expect dots_of(draft) == [(4, 6), (10, 5)] and draft.max_shift == 4
+}
+
+test "merging stops at one dot for each room that has anybody" {
+  draft = gathered(Plan.parse("aa#aabb#a"), [1, 2, 0, 3, 1, 1, 4, 0, 0], 0)
+  expect dots_of(draft) == [(1, 3), (3, 4), (6, 5)]
+}
+
+test "a large crowd comes down to just the number of dots that's asked for" {
+  plan = Plan.parse("{"a".repeat(40)}\n".repeat(40))
+  target = each(1, 7, 100)
+  draft = gathered(plan, List.filled(1600, u32(2)), target)
+  expect draft.sites.size == target and draft.entries.sum(entry => entry.count) == 3200
+}
