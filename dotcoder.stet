@@ -2,8 +2,11 @@
 
 pub module
 
+import ./src/encoding
 import ./src/picture
 import ./src/plan
+
+pub type MessageCount = encoding.MessageCount
 
 pub type Plan = plan.Plan
 pub type PlanError = plan.PlanError
@@ -11,10 +14,27 @@ pub type Zone = plan.Zone
 pub type Fence = plan.Fence
 pub type Side = plan.Side
 
+pub type Budget = encoding.Budget
+pub type Encoded = encoding.Encoded
+pub type EncodeError = encoding.EncodeError
+
 pub type Picture = picture.Picture
 pub type Dot = picture.Dot
 pub type Part = picture.Part
 pub type DecodeError = picture.DecodeError
+
+// Turns a count for each cell, row by row, into messages. A cell whose count is above the danger
+// threshold is sent as it is, and the others are merged until they fit the budget. The serial
+// number is the caller's, for a receiver to tell one picture from the next.
+pub fn encode(
+  plan: Plan,
+  counts: [u32],
+  danger_threshold: u32,
+  budget: Budget,
+  serial: u8,
+) -> Encoded fails EncodeError {
+  encoding.encode(plan, counts, danger_threshold, budget, serial)
+}
 
 // Rebuilds a picture from all of its messages, which may be in any order and may repeat.
 pub fn decode(plan: Plan, messages: [List<u8>]) -> Picture fails DecodeError {

@@ -23,6 +23,7 @@ pub type Gathering {
   counts: [u32],
 
   pub readonly draft: Draft,
+  earlier: List<Draft>,
 
   // These are always the draft's.
   territories: Territories,
@@ -32,7 +33,7 @@ pub type Gathering {
 pub fn Gathering.new(plan: Plan, counts: [u32], take sites: List<u32>) -> Gathering {
   var territories = Territories.new(plan)
   draft = survey(plan, counts, sites, edit territories)
-  Gathering { plan, counts, draft, territories }
+  Gathering { plan, counts, draft, earlier: [], territories }
 }
 
 // Runs a round that heads for `target` dots. Returns false if there was nothing left to merge.
@@ -48,8 +49,15 @@ pub fn Gathering.merge_toward(edit self, target: Size) -> Bool {
   }
 
   if sites.size == size { return false }
-  @draft = survey(@plan, @counts, sites, edit @territories)
+  next = survey(@plan, @counts, sites, edit @territories)
+  @earlier.push(replace(edit @draft, next))
   true
+}
+
+// Undoes rounds until the draft passes the test, or none are left to undo.
+pub fn Gathering.rewind_until(edit self, is_far_enough: fn(Draft) -> Bool) {
+  while not is_far_enough(@draft) { @draft = @earlier.pop() else break }
+  @territories.flood(@plan, @draft.sites)
 }
 
 fn survey(

@@ -1,0 +1,114 @@
+// The sender's side: turns counts into messages that fit a budget.
+
+import ./gathering { Draft, Gathering }
+import ./message { Entry }
+import ./packing { Cut, Summary }
+import ./plan { Plan, max_cells }
+
+// A round that nearly fits still merges at least 1 dot in this many. Otherwise a large budget could
+// be approached a dot at a time.
+const finest_round = 64
+
+pub type MessageCount = Int where it >= 1
+
+// The most that one message can hold, and how many messages a picture should take.
+pub data Budget { message_bytes: Size, messages: MessageCount = 1 }
+
+// `extra_messages` is how many of the messages are over the budget. They all have to be sent.
+pub data Encoded { messages: List<List<u8>>, extra_messages: Int, max_shift: Int }
+
+pub type EncodeError = wrong_cell_count(Int, Int) | count_in_wall(Int, Int) | message_too_short
+
+EncodeError is Shown {
+  fn text(self) -> Text {
+    match self {
+      :wrong_cell_count(cells, given) => "the plan has {cells} cells, but {given} counts were given"
+      :count_in_wall(x, y) => "people were counted at ({x}, {y}), which is a wall"
+      :message_too_short => "message_bytes is too small for a header and one dot"
+    }
+  }
+}
+
+// The counts, split at the danger threshold.
+data Crowd { dense: List<Entry>, ordinary_counts: List<u32>, ordinary_cells: List<u32> }
+
+// A summary, and how it's cut into messages.
+data Packed { summary: Summary, cuts: List<Cut> }
+
+pub fn encode(
+  plan: Plan,
+  counts: [u32],
+  danger_threshold: u32,
+  budget: Budget,
+  serial: u8,
+) -> Encoded fails EncodeError {
+  Crowd { dense, ordinary_counts, ordinary_cells } = split(plan, counts, danger_threshold)
+  var gathering = Gathering.new(plan, ordinary_counts, ordinary_cells)
+
+  // Each message has a dot, so more messages than cells would be no use.
+  usable = Budget { ..budget, messages: min(budget.messages, max_cells) }
+  packed = merge_to_fit(plan, dense, edit gathering, usable)
+    else exceed_budget(plan, dense, edit gathering, budget.message_bytes)
+
+  Encoded {
+    messages: packed.summary.write(plan, serial, packed.cuts),
+    extra_messages: max(packed.cuts.size - budget.messages, 0),
+    max_shift: packed.summary.max_shift,
+  }
+}
+
+fn split(plan: Plan, counts: [u32], danger_threshold: u32) -> Crowd fails EncodeError {
+  if counts.size != plan.zones.size { fail :wrong_cell_count(plan.zones.size, counts.size) }
+
+  var crowd = Crowd { dense: [], ordinary_counts: copy counts, ordinary_cells: [] }
+  for cell, count in counts {
+    if count == 0 { continue }
+
+    // Such people are in no zone, so they could only be dropped or moved out of the wall.
+    if plan.zones[cell] is none { fail :count_in_wall(cell % plan.width, cell / plan.width) }
+    if count > danger_threshold {
+      crowd.dense.push(Entry { rank: plan.ranks[cell], count })
+      crowd.ordinary_counts[cell] = 0
+    } else {
+      crowd.ordinary_cells.push(u32(cell))
+    }
+  }
+
+  crowd
+}
+
+// Returns none if the dots don't fit even when all that can be merged has been.
+fn merge_to_fit(plan: Plan, dense: [Entry], edit gathering: Gathering, budget: Budget) -> Packed? {
+  loop {
+    summary = summary_of(dense, gathering.draft)
+    match summary.fit(plan, budget.message_bytes, budget.messages) {
+      :fits(cuts) => return Packed { summary, cuts }
+      :overflows(room) => {
+        size = summary.ordinary.size
+        if not gathering.merge_toward(min(room, size - size / finest_round)) { return none }
+      }
+    }
+  }
+}
+
+// Takes as many messages as the fully merged dots need, and spends any space that's left on detail.
+fn exceed_budget(
+  plan: Plan,
+  dense: [Entry],
+  edit gathering: Gathering,
+  message_bytes: Size,
+) -> Packed fails EncodeError {
+  summary = summary_of(dense, gathering.draft)
+  :fits(cuts) = summary.fit(plan, message_bytes, max_cells) else fail :message_too_short
+  gathering.rewind_until(draft => {
+    summary_of(dense, draft).fit(plan, message_bytes, cuts.size) is :overflows(_)
+  })
+
+  // Merging again can end on other cells, which may take a few more bits.
+  merge_to_fit(plan, dense, edit gathering, Budget { message_bytes, messages: cuts.size })
+    else Packed { summary, cuts }
+}
+
+fn summary_of(dense: [Entry], draft: Draft) -> Summary {
+  Summary { dense, ordinary: draft.entries, max_shift: draft.max_shift }
+}
