@@ -1,8 +1,10 @@
 // Gathers the ordinary crowd into fewer and fewer dots, in rounds.
 //
-// A round merges some dots, and then gives each cell's whole count to the nearest dot that's left.
-// That second half is exact, and it alone decides the counts and the shift that are sent.
+// A round merges some dots, centers them, and then gives each cell's whole count to the nearest dot
+// that's left. That last part is exact, and it alone decides the counts and the shift that are
+// sent.
 
+import ./centering
 import ./merging { Merger }
 import ./message { Entry }
 import ./numbers { Number }
@@ -49,6 +51,12 @@ pub fn Gathering.merge_toward(edit self, target: Size) -> Bool {
   }
 
   if sites.size == size { return false }
+
+  // Centering triples a round's searches, so it's skipped while most dots are still to be merged.
+  if sites.size <= max(target, 1) or sites.size > size / max_shrink {
+    sites = centering.centered(@plan, @counts, sites, edit @territories)
+  }
+
   next = survey(@plan, @counts, sites, edit @territories)
   @earlier.push(replace(edit @draft, next))
   true

@@ -26,33 +26,44 @@ pub fn Territories.new(plan: Plan) -> Territories {
 // Searches breadth first from all the sites at once. A tie goes to the site that's listed first.
 pub fn Territories.flood(edit self, plan: Plan, sites: [u32]) {
   @owners.fill(nobody)
-  for owner, site in sites {
-    @owners[site] = u32(owner)
-    @steps[site] = 0
-    @queue[owner] = site
-  }
-
-  spread(plan.exits, plan.width, sites.size, edit @owners, edit @steps, edit @queue)
+  for owner, site in sites { @owners[site] = u32(owner) }
+  spread(plan, sites, edit @steps, edit @queue, (cell, next) => {
+    if @owners[next] != nobody { return false }
+    @owners[next] = @owners[cell]
+    true
+  })
 }
 
-fn spread(
-  exits: [u8],
-  width: Int,
-  site_count: Size,
-  edit owners: [u32],
+// Keeps the borders, and measures `steps` anew from a given cell of each territory, by walks that
+// stay inside it. Links mean nothing then, until the next flood.
+pub fn Territories.measure_from(edit self, plan: Plan, starts: [u32]) {
+  var is_reached = List.filled(@owners.size, false)
+  for start in starts { is_reached[start] = true }
+  spread(plan, starts, edit @steps, edit @queue, (cell, next) => {
+    if is_reached[next] or @owners[next] != @owners[cell] { return false }
+    is_reached[next] = true
+    true
+  })
+}
+
+// `enter` says whether to take a step from one cell to the next, and may say so once for each cell.
+inline fn spread(
+  plan: Plan,
+  starts: [u32],
   edit steps: [u32],
   edit queue: [u32],
+  enter: fn(Int, Int) -> Bool,
 ) {
-  require owners.size == exits.size, steps.size == exits.size, queue.size == exits.size
+  for start in starts { steps[start] = 0 }
+  queue[..starts.size].copy_from(starts)
 
-  var head = 0, tail = site_count
+  var head = 0, tail = starts.size
   while head < tail {
     cell = Int(queue[head])
     head += 1
-    (owner, next_steps) = (owners[cell], steps[cell] + 1)
-    for_each_neighbor(exits[cell], cell, width, next => {
-      if owners[next] == nobody {
-        owners[next] = owner
+    next_steps = steps[cell] + 1
+    for_each_neighbor(plan.exits[cell], cell, plan.width, next => {
+      if enter(cell, next) {
         steps[next] = next_steps
         queue[tail] = u32(next)
         tail += 1

@@ -1,0 +1,72 @@
+// Moves dots to the middle of their people. A merge leaves the heavier dot where it was, so after
+// many merges it's often near an edge.
+
+import ./plan { Plan }
+import ./territories { Territories }
+
+// Sums over a territory's people. They're floats since they could overflow, and only guide a
+// choice.
+data Mass { people: F64 = 0.0, x: F64 = 0.0, y: F64 = 0.0 }
+
+// Returns the sites in rising order, each moved to the occupied cell nearest its territory's center
+// of mass, if that shortens its people's walks. Around a barrier it may not. This spoils the
+// territories, which have to be flooded again.
+pub fn centered(
+  plan: Plan,
+  counts: [u32],
+  sites: [u32],
+  edit territories: Territories,
+) -> List<u32> {
+  territories.flood(plan, sites)
+  before = walking(counts, sites.size, territories)
+  var moved = middle_cells(plan, counts, sites, territories)
+  territories.measure_from(plan, moved)
+  after = walking(counts, sites.size, territories)
+
+  for dot, site in sites {
+    if after[dot] >= before[dot] { moved[dot] = site }
+  }
+
+  moved.sort_by_int(site => site)
+  moved
+}
+
+// Returns the steps that each territory's people take in all.
+fn walking(counts: [u32], dots: Size, territories: Territories) -> List<F64> {
+  var totals = List.filled(dots, 0.0)
+  for cell, count in counts {
+    if count > 0 {
+      totals[territories.owners[cell]] += F64(count) * F64(territories.steps[cell])
+    }
+  }
+
+  totals
+}
+
+fn middle_cells(plan: Plan, counts: [u32], sites: [u32], territories: Territories) -> List<u32> {
+  var masses = List.filled(sites.size, Mass {})
+  for_each_occupied(plan, counts, (cell, x, y) => {
+    people = F64(counts[cell])
+    edit mass = masses[territories.owners[cell]]
+    mass = Mass { people: mass.people + people, x: mass.x + people * x, y: mass.y + people * y }
+  })
+
+  centers = masses.map(mass => (mass.x / mass.people, mass.y / mass.people))
+  var middles = copy sites, distances = List.filled(sites.size, F64.infinity())
+  for_each_occupied(plan, counts, (cell, x, y) => {
+    dot = territories.owners[cell]
+    distance = (x - centers[dot].0).abs() + (y - centers[dot].1).abs()
+    if distance < distances[dot] { (middles[dot], distances[dot]) = (u32(cell), distance) }
+  })
+
+  middles
+}
+
+inline fn for_each_occupied(plan: Plan, counts: [u32], visit: fn(Int, F64, F64)) {
+  for y in 0..plan.height {
+    for x in 0..plan.width {
+      cell = y * plan.width + x
+      if counts[cell] > 0 { visit(cell, F64(x), F64(y)) }
+    }
+  }
+}
