@@ -1,3 +1,5 @@
+import random
+
 fn dots_in(plan: Plan, encoded: Encoded) -> List<(Int, Int, Int, Bool)> {
   decode(plan, encoded.messages).dots.map(dot => (dot.x, dot.y, dot.count, dot.is_dense))
 }
@@ -78,4 +80,13 @@ test "counts that don't match the plan, and a message that can't hold a dot, are
     Budget { message_bytes: each(0, 7) },
     0,
   ) fails :message_too_short
+}
+
+test "a budget is used nearly to the full" (seed: Int) {
+  var rng = random.new(seed)
+  counts = List.filled_by(900, _ => u32(rng.below(5)))
+  budget = Budget { message_bytes: 32 + rng.below(60), messages: 1 + rng.below(2) }
+  encoded = encode(open_floor(30, 30), counts, 5, budget, 0)
+  expect encoded.messages.size == budget.messages
+  expect encoded.messages[budget.messages - 1].size >= budget.message_bytes * 3 / 4
 }

@@ -1,3 +1,5 @@
+import ./picture
+
 fn hall() -> Plan { Plan.parse("aaaa#aaa\naaaaaaaa") }
 
 const only_header = Header { serial: 7, index: 0, last_index: 0, tag: 0, max_shift: 3 }
@@ -83,4 +85,22 @@ test "the sizes add up to what's written" (header: Header, counts: [Number; 15],
   bytes = write(hall(), header, section.part(0, dense_end), section.part(dense_end, end))
   size = empty_size(header.last_index, header.max_shift) + room - spare
   expect spare >= 0 and bytes.size == size.ceil_div(8)
+}
+
+test "34 bytes hold any dot, for up to 2^20 floor cells and fewer than 2^24 people" {
+  // Each field is as large as those limits allow, and has its worst order.
+  (most_cells, most_people) = (1 << 20, (1 << 24) - 1)
+  opening = 2 * numbers.order_bits + numbers.size_of(most_people, base_order) + 20
+  dot = numbers.size_of(1, 0) - numbers.size_of(0, 0) + numbers.size_of(most_people, 0)
+  expect empty_size(most_cells - 1, most_cells - 1) + opening + dot <= 8 * 34
+}
+
+test "a forged message is refused, or gives dots on the floor" (flips: List<u8>) {
+  var body = sample()
+  body.truncate(body.size - check_bytes)
+  for flip in flips.first_items(3) { body[flip / 8 % body.size] ^= u8(1) << (flip % 8) }
+
+  forged = picture.decode(hall(), [sealed(body)]) catch _ { return }
+  expect forged.dots.all(dot => hall().zone_at(dot.x, dot.y) == 'a' and dot.count > 0)
+  expect forged.total_in('a') >= forged.dots.size
 }
