@@ -12,3 +12,12 @@
 4. Nobody was shifted farther, on foot, than the bound that the receiver is given.
 5. No message is longer than the radio allows, and extra messages are sent only if merging all that may be merged isn't enough.
 6. A steward is never shown a wrong picture as a whole one: messages that are missing, damaged, mixed up or made for another plan are refused, and none can crash the receiver.
+
+## Other rules
+- A count that equals the danger threshold isn't dense.
+- A count above zero on a wall is refused, since it belongs to no zone.
+- An ordinary dot always stands on a cell that had people and wasn't dense. A cell's count is never split between dots.
+- A walk may pass through a dense cell.
+- If every cell's own count fits the budget, nothing is merged.
+- The same plan, counts and settings always give the same messages.
+- A plan has at most 2^30 cells, so that a cell's index fits in 32 bits and no total can overflow.
