@@ -90,3 +90,22 @@ test "a budget is used nearly to the full" (seed: Int) {
   expect encoded.messages.size == budget.messages
   expect encoded.messages[budget.messages - 1].size >= budget.message_bytes * 3 / 4
 }
+
+test "a larger budget doesn't bring back an extra message" {
+  // Aiming at three messages leaves the last dots on cells that take a few bits too many.
+  plan = Plan.parse("aaaaaaaa#aaaaa")
+  counts: List<u32> = [6, 4, 9, 4, 8, 8, 1, 5, 0, 8, 9, 3, 6, 2]
+  sizes = [1, 2, 3, 4].map(messages => {
+    encoded = encode(plan, counts, 6, Budget { message_bytes: 12, messages }, 0)
+    (encoded.messages.size, encoded.extra_messages)
+  })
+
+  expect sizes == [(3, 2), (3, 1), (3, 0), (4, 0)]
+}
+
+test "no message is extra if a picture with more dots is shorter" {
+  plan = Plan.parse("aaaa#a#aa#aa")
+  counts: List<u32> = [1, 6, 4, 3, 0, 4, 0, 4, 3, 0, 8, 3]
+  budget = Budget { message_bytes: 13, messages: each(1, 2) }
+  expect encode(plan, counts, 6, budget, 0).messages.size == 2
+}

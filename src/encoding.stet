@@ -48,7 +48,7 @@ pub fn encode(
   // Each message has a dot, so more messages than cells would be no use.
   usable = Budget { ..budget, messages: min(budget.messages, max_cells) }
   packed = merge_to_fit(plan, dense, edit gathering, usable)
-    else exceed_budget(plan, dense, edit gathering, budget.message_bytes)
+    else exceed_budget(plan, dense, edit gathering, usable)
 
   Encoded {
     messages: packed.summary.write(plan, serial, packed.cuts),
@@ -77,36 +77,55 @@ fn split(plan: Plan, counts: [u32], danger_threshold: u32) -> Crowd fails Encode
   crowd
 }
 
-// Returns none if the dots don't fit even when all that can be merged has been.
+// Returns none if the dots don't fit even when all that can be merged has been. The answer doesn't
+// depend on the budgets that the gathering was used for before.
 fn merge_to_fit(plan: Plan, dense: [Entry], edit gathering: Gathering, budget: Budget) -> Packed? {
+  gathering.restart(draft => {
+    match summary_of(dense, draft).fit(plan, budget.message_bytes, budget.messages) {
+      :fits(_) => draft.sites.size
+      :overflows(room) => next_target(draft, room)
+    }
+  })
+
   loop {
     summary = summary_of(dense, gathering.draft)
     match summary.fit(plan, budget.message_bytes, budget.messages) {
       :fits(cuts) => return Packed { summary, cuts }
       :overflows(room) => {
-        size = summary.ordinary.size
-        if not gathering.merge_toward(min(room, size - size / finest_round)) { return none }
+        if not gathering.merge_toward(next_target(gathering.draft, room)) { return none }
       }
     }
   }
 }
 
-// Takes as many messages as the fully merged dots need, and spends any space that's left on detail.
-fn exceed_budget(
-  plan: Plan,
-  dense: [Entry],
-  edit gathering: Gathering,
-  message_bytes: Size,
-) -> Packed fails EncodeError {
-  summary = summary_of(dense, gathering.draft)
-  :fits(cuts) = summary.fit(plan, message_bytes, max_cells) else fail :message_too_short
-  gathering.rewind_until(draft => {
-    summary_of(dense, draft).fit(plan, message_bytes, cuts.size) is :overflows(_)
-  })
+fn next_target(draft: Draft, room: Int) -> Size {
+  min(room, draft.sites.size - draft.sites.size / finest_round)
+}
 
-  // Merging again can end on other cells, which may take a few more bits.
-  merge_to_fit(plan, dense, edit gathering, Budget { message_bytes, messages: cuts.size })
+// Finds the fewest messages that will do, once `merge_to_fit` has missed the budget. The cells that
+// dots end up on affect their size, and depend on the budget that was aimed at. So this starts over
+// from a budget of one, or a larger budget could take more messages than a smaller one.
+fn exceed_budget(plan: Plan, dense: [Entry], edit gathering: Gathering, missed: Budget) -> Packed
+    fails EncodeError {
+  single = Budget { ..missed, messages: 1 }
+  if missed.messages > 1 and merge_to_fit(plan, dense, edit gathering, single) is some(packed) {
+    return packed
+  }
+
+  summary = summary_of(dense, gathering.draft)
+  :fits(cuts) = summary.fit(plan, missed.message_bytes, max_cells) else fail :message_too_short
+
+  // Any space that's left is spent on detail.
+  var best = merge_to_fit(plan, dense, edit gathering, Budget { ..missed, messages: cuts.size })
     else Packed { summary, cuts }
+
+  // More dots can take fewer bits, since their counts and their shift are smaller.
+  while best.cuts.size > 1 {
+    tighter = Budget { ..missed, messages: best.cuts.size - 1 }
+    best = merge_to_fit(plan, dense, edit gathering, tighter) else break
+  }
+
+  best
 }
 
 fn summary_of(dense: [Entry], draft: Draft) -> Summary {

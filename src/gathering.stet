@@ -25,7 +25,10 @@ pub type Gathering {
   counts: [u32],
 
   pub readonly draft: Draft,
+
+  // The drafts before this one, and how many of the first rounds were all coarse.
   earlier: List<Draft>,
+  coarse_rounds: Size,
 
   // These are always the draft's.
   territories: Territories,
@@ -35,7 +38,7 @@ pub type Gathering {
 pub fn Gathering.new(plan: Plan, counts: [u32], take sites: List<u32>) -> Gathering {
   var territories = Territories.new(plan)
   draft = survey(plan, counts, sites, edit territories)
-  Gathering { plan, counts, draft, earlier: [], territories }
+  Gathering { plan, counts, draft, earlier: [], coarse_rounds: 0, territories }
 }
 
 // Runs a round that heads for `target` dots. Returns false if there was nothing left to merge.
@@ -58,13 +61,23 @@ pub fn Gathering.merge_toward(edit self, target: Size) -> Bool {
   }
 
   next = survey(@plan, @counts, sites, edit @territories)
+  if @coarse_rounds == @earlier.size and is_coarse(@draft, target) { @coarse_rounds += 1 }
   @earlier.push(replace(edit @draft, next))
   true
 }
 
-// Undoes rounds until the draft passes the test, or none are left to undo.
-pub fn Gathering.rewind_until(edit self, is_far_enough: fn(Draft) -> Bool) {
-  while not is_far_enough(@draft) { @draft = @earlier.pop() else break }
+// A coarse round is held back by `max_shrink`, so it comes out the same whatever its target.
+fn is_coarse(draft: Draft, target: Size) -> Bool { target < draft.sites.size / max_shrink }
+
+// Starts over for a caller who will give each draft this target. The first rounds take the longest,
+// so those that would come out the same again are kept.
+pub fn Gathering.restart(edit self, target_for: fn(Draft) -> Size) {
+  @coarse_rounds = @earlier[..@coarse_rounds].find_where(
+    draft => not is_coarse(draft, target_for(draft))
+  ) else @coarse_rounds
+
+  if @coarse_rounds == @earlier.size { return }
+  while @earlier.size > @coarse_rounds { @draft = @earlier.pop() else never }
   @territories.flood(@plan, @draft.sites)
 }
 

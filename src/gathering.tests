@@ -1,3 +1,5 @@
+import random
+
 fn gathered(plan: Plan, counts: [u32], target: Size) -> Draft {
   cells = List.filled_by(counts.size, cell => u32(cell))
   var gathering = Gathering.new(plan, counts, cells.filter(cell => counts[cell] > 0))
@@ -30,4 +32,22 @@ test "a large crowd comes down to just the number of dots that's asked for" {
   target = each(1, 7, 100)
   draft = gathered(plan, List.filled(1600, u32(2)), target)
   expect draft.sites.size == target and draft.entries.sum(entry => entry.count) == 3200
+}
+
+fn merge_down(edit gathering: Gathering, target: Size) {
+  gathering.restart(_ => target)
+  while gathering.draft.sites.size > target and gathering.merge_toward(target) {}
+}
+
+test "a restart leaves no trace of earlier targets" (seed: Int) {
+  var rng = random.new(seed)
+  plan = Plan.parse("{"a".repeat(15)}#{"a".repeat(14)}\n".repeat(20))
+  counts = plan.zones.map(zone => if zone is none { u32(0) } else { u32(rng.below(6)) })
+  cells = List.filled_by(counts.size, cell => u32(cell))
+  var gathering = Gathering.new(plan, counts, cells.filter(cell => counts[cell] > 0))
+  for _ in 0..4 {
+    target = rng.below(1 << rng.below(11))
+    merge_down(edit gathering, target)
+    expect gathering.draft == gathered(plan, counts, target)
+  }
 }

@@ -1,0 +1,89 @@
+// Checks the second half of rule 5: an extra message is only sent if merging isn't enough. A
+// needless one comes down to a few bits, so these floors are small and their messages are short.
+
+import dotcoder { Budget, Encoded }
+import random
+import ../src/message { Entry }
+import ../src/model { Floor, Tile, unreachable }
+import ../src/packing { Summary }
+
+const threshold = 6
+
+data Case { floor: Floor, counts: List<u32>, message_bytes: Size }
+
+fn random_case(edit rng: random.Rng) -> Case {
+  (width, height) = (3 + rng.below(12), 1 + rng.below(2))
+  tiles = List.filled_by(width * height, _ => Tile {
+    ground: if rng.chance(0.1) { :wall } else { :hall },
+    has_east_fence: rng.chance(0.05),
+    has_south_fence: false,
+  })
+
+  counts = tiles.map(tile => if tile.ground == :wall { u32(0) } else { u32(rng.below(10)) })
+  Case { floor: Floor { width, tiles }, counts, message_bytes: 13 + rng.below(3) }
+}
+
+fn Case.encoded(self, messages: Int) -> Encoded {
+  budget = Budget { message_bytes: @message_bytes, messages }
+  dotcoder.encode(@floor.plan(), @counts, threshold, budget, 0)
+}
+
+// Returns every picture that has just one dot for each occupied room.
+fn Case.fully_merged(self) -> List<Summary> {
+  rank_of = List.filled_by(@counts.size, cell => {
+    u32(@floor.tiles[..cell].count(tile => tile.ground != :wall))
+  })
+
+  cells = List.filled_by(@counts.size, cell => cell)
+  dense = cells
+    .filter(cell => @counts[cell] > threshold)
+    .map(cell => Entry { rank: rank_of[cell], count: @counts[cell] })
+
+  var pictures: List<Summary> = [Summary { dense, ordinary: [], max_shift: 0 }]
+  var left = cells.filter(cell => 0 < @counts[cell] <= threshold)
+  while left.first() is some(first) {
+    from_first = @floor.walks_from(first)
+    room = left.filter(cell => from_first[cell] < unreachable)
+    left.retain(cell => not room.has(cell))
+    pictures = room.flat_map(site => {
+      walks = @floor.walks_from(site)
+      shift = room.map(cell => walks[cell]).max() else 0
+      dot = Entry { rank: rank_of[site], count: room.sum(cell => Int(@counts[cell])) }
+      pictures.map(picture => Summary {
+        dense,
+        ordinary: (picture.ordinary + [dot]).sorted_by(entry => entry.rank),
+        max_shift: max(picture.max_shift, shift),
+      })
+    })
+  }
+
+  pictures
+}
+
+test "a message is only extra if one dot for each room can need it" (seed: Int) {
+  var rng = random.new(seed)
+  case = random_case(edit rng)
+  encoded = case.encoded(1 + rng.below(3))
+  if encoded.extra_messages == 0 { return }
+
+  plan = case.floor.plan()
+  expect case.fully_merged().any(picture => {
+    picture.fit(plan, case.message_bytes, encoded.messages.size - 1) is :overflows(_)
+  })
+}
+
+test "every budget that's exceeded gives the same messages, and no other gives fewer" (seed: Int) {
+  var rng = random.new(seed)
+  for _ in 0..8 {
+    case = random_case(edit rng)
+    fewest = case.encoded(1).messages
+    for budget in 2..=fewest.size + 2 {
+      encoded = case.encoded(budget)
+      if budget < fewest.size {
+        expect encoded.messages == fewest
+      } else {
+        expect fewest.size <= encoded.messages.size <= budget
+      }
+    }
+  }
+}
