@@ -1,0 +1,97 @@
+// Checks a decoded picture against rules 1 to 4, quickly enough for the largest floors. It works
+// from the zones and fences that a plan was made of, and shares no code with the encoder.
+
+import dotcoder { Dot, Fence, Picture, Plan, Zone }
+
+pub data Layout { width: Int, zones: List<Zone?>, fences: List<Fence> }
+
+pub type Fault =
+  | wrong_total
+  | wrong_dense_cells
+  | misplaced_dot
+  | cut_off
+  | wrong_count
+  | wrong_shift
+
+pub fn Layout.plan(self) -> Plan { Plan.new(@width, @zones.size / @width, @zones, @fences) }
+
+// Returns the steps that everybody took in all, or fails with the first rule that's broken.
+pub fn check(layout: Layout, counts: [u32], threshold: u32, picture: Picture) -> Int fails Fault {
+  var totals = Map<Zone, Int>()
+  for cell, count in counts {
+    if layout.zones[cell] is some(zone) { totals.get_or_insert(zone, 0) += count }
+  }
+
+  if totals.any((zone, total) => picture.total_in(zone) != total) { fail :wrong_total }
+  check_dots(layout, counts, threshold, picture.dots, picture.max_shift)
+}
+
+fn check_dots(layout: Layout, counts: [u32], threshold: u32, dots: [Dot], max_shift: Int) -> Int
+    fails Fault {
+  var dense = List<Dot>()
+  for cell, count in counts {
+    if count > threshold and layout.zones[cell] is some(zone) {
+      dense.push(Dot {
+        x: cell % layout.width,
+        y: cell / layout.width,
+        zone,
+        count,
+        is_dense: true,
+      })
+    }
+  }
+
+  if dots.filter(dot => dot.is_dense) != dense { fail :wrong_dense_cells }
+
+  ordinary = dots.filter(dot => not dot.is_dense)
+  sites = ordinary.map(dot => dot.y * layout.width + dot.x)
+  for i, site in sites {
+    if not (0 < counts[site] <= threshold) or layout.zones[site] != ordinary[i].zone {
+      fail :misplaced_dot
+    }
+  }
+
+  // Everybody walks to the nearest dot. If that fills each dot exactly, the picture is fair.
+  routes = nearest_sites(layout, sites)
+  var arrivals = List.filled(sites.size, 0), longest = 0, walked = 0
+  for cell, count in counts {
+    if count == 0 or count > threshold { continue }
+    route = routes[cell] else fail :cut_off
+    arrivals[route.site] += count
+    longest = max(longest, route.steps)
+    walked += route.steps * count
+  }
+
+  if arrivals != ordinary.map(dot => dot.count) { fail :wrong_count }
+  if longest != max_shift { fail :wrong_shift }
+  walked
+}
+
+data Route { site: Int, steps: Int }
+
+// Finds each cell's nearest site on foot. Each ring of cells is kept in order of site, so a tie
+// goes to the first.
+fn nearest_sites(layout: Layout, sites: [Int]) -> List<Route?> {
+  fences = Set.of(layout.fences)
+  var routes = List<Route?>.filled(layout.zones.size, none), ring = copy sites
+  for site, cell in sites { routes[cell] = Route { site, steps: 0 } }
+  while not ring.is_empty() {
+    for cell in replace(edit ring, []) {
+      route = routes[cell] else panic("a ring's cells have been reached")
+      (x, y) = (cell % layout.width, cell / layout.width)
+      for (next, is_beside, fence) in [
+        (cell + 1, x + 1 < layout.width, Fence { x, y, side: :east }),
+        (cell - 1, x > 0, Fence { x: x - 1, y, side: :east }),
+        (cell + layout.width, cell + layout.width < routes.size, Fence { x, y, side: :south }),
+        (cell - layout.width, y > 0, Fence { x, y: y - 1, side: :south }),
+      ] {
+        if not is_beside or routes[next] is not none { continue }
+        if layout.zones[next] != layout.zones[cell] or fences.has(fence) { continue }
+        routes[next] = Route { ..route, steps: route.steps + 1 }
+        ring.push(next)
+      }
+    }
+  }
+
+  routes
+}

@@ -1,0 +1,43 @@
+fn corridor(fences: [Fence] = []) -> Layout {
+  Layout { width: 4, zones: List.filled(4, some(Zone(0))), fences }
+}
+
+const counts: List<u32> = [2, 9, 0, 1]
+const dense = Dot { x: 1, y: 0, zone: 0, count: 9, is_dense: true }
+const merged = Dot { x: 0, y: 0, zone: 0, count: 3, is_dense: false }
+
+fn audited(dots: [Dot], max_shift: Int = 3) -> Int {
+  check_dots(corridor(), counts, 5, dots, max_shift)
+}
+
+test "a fair picture passes" { expect audited([dense, merged]) == 3 }
+
+test "a count that crossed a barrier is noticed" {
+  layout = each(
+    corridor([Fence { x: 2, y: 0, side: :east }]),
+    Layout { ..corridor([Fence { x: 0, y: 2, side: :south }]), width: 1 },
+    Layout { ..corridor(), zones: [0, 0, none, 0] },
+    Layout { ..corridor(), zones: [0, 0, 1, 0] },
+  )
+
+  expect check_dots(layout, [2, 0, 0, 1], 5, [merged], 3) fails :cut_off
+}
+
+test "a dense cell that was moved, changed or merged is noticed" {
+  expect audited([Dot { ..dense, x: 2 }, merged]) fails :wrong_dense_cells
+  expect audited([Dot { ..dense, count: 10 }, Dot { ..merged, count: 2 }]) fails :wrong_dense_cells
+  expect audited([Dot { ..merged, count: 12 }]) fails :wrong_dense_cells
+  expect audited([dense, Dot { ..merged, x: 1 }]) fails :misplaced_dot
+}
+
+test "a wrong count, zone or shift bound is noticed" {
+  expect audited([dense, Dot { ..merged, count: each(2, 4) }]) fails :wrong_count
+  expect audited([dense, Dot { ..merged, zone: 1 }]) fails :misplaced_dot
+  expect audited([dense, merged], each(2, 4)) fails :wrong_shift
+}
+
+test "a picture of another crowd has the wrong total" {
+  plan = corridor().plan()
+  sent = dotcoder.encode(plan, [2, 9, 0, 2], 5, dotcoder.Budget { message_bytes: 32 }, 0)
+  expect check(corridor(), counts, 5, dotcoder.decode(plan, sent.messages)) fails :wrong_total
+}

@@ -1,0 +1,79 @@
+// Checks the rules in NOTES.md on floors that are too large, and crowds that are too many, for the
+// model in rules.tests to follow each person.
+
+import dotcoder { Budget, Fence, Side, Zone }
+import random
+import ../bench/audit { Layout }
+
+// Makes a floor of up to 3,600 cells, from a single lane to a square, with up to 12 patches of
+// zones.
+fn random_layout(edit rng: random.Rng) -> Layout {
+  width = 1 + rng.below([3, 60, 60, 400][rng.below(4)])
+  height = 1 + rng.below(3600 / max(width, 9))
+  var zones = List.filled(width * height, some(Zone(0)))
+  for _ in 0..rng.below(12) {
+    zone = [0, 1, 2, u32.max_value(), u32(rng.below(1 << 32))][rng.below(5)]
+    (left, top) = (rng.below(width), rng.below(height))
+    (right, bottom) = (left + rng.below(width - left), top + rng.below(height - top))
+    for y in top..=bottom { zones[y * width + left..=y * width + right].fill(zone) }
+  }
+
+  odds = [0.0, 0.02, 0.1, 0.35]
+  (walls, fenced) = (odds[rng.below(4)], odds[rng.below(4)])
+  var fences = List<Fence>()
+  for cell in 0..zones.size {
+    if rng.chance(walls) { zones[cell] = none }
+    for side in Side.all {
+      if rng.chance(fenced) {
+        fences.push(Fence { x: cell % width, y: cell / width, side })
+      }
+    }
+  }
+
+  Layout { width, zones, fences }
+}
+
+// Returns a number of any width, from 0 to the largest count.
+fn random_count(edit rng: random.Rng) -> u32 {
+  if rng.chance(0.1) { u32.max_value() } else { u32(rng.below(1 << rng.below(33))) }
+}
+
+fn random_counts(layout: Layout, threshold: u32, edit rng: random.Rng) -> List<u32> {
+  (occupied, dense) = ([0.01, 0.2, 1.0][rng.below(3)], [0.0, 0.01, 0.3][rng.below(3)])
+  layout.zones.map(zone => {
+    if zone is none or not rng.chance(occupied) { return u32(0) }
+    if not rng.chance(dense) { return u32(rng.below(Int(threshold) + 1)) }
+
+    // These are at the threshold or just above it, if a count can be.
+    u32.of(Int(threshold) + rng.below(3)) else random_count(edit rng)
+  })
+}
+
+test "the rules hold for large floors, many zones, and any threshold and counts" (
+  seed: Int,
+  serial: u8,
+) {
+  var rng = random.new(seed)
+  layout = random_layout(edit rng)
+  threshold = if rng.chance(0.5) { u32(rng.below(12)) } else { random_count(edit rng) }
+  counts = random_counts(layout, threshold, edit rng)
+  budget = Budget { message_bytes: 40 + rng.below(200), messages: 1 + rng.below(1 << rng.below(7)) }
+
+  plan = layout.plan()
+  encoded = dotcoder.encode(plan, counts, threshold, budget, serial)
+  expect encoded.messages.all(message => message.size <= budget.message_bytes)
+  expect encoded.extra_messages == max(encoded.messages.size - budget.messages, 0)
+  if encoded.extra_messages > 0 {
+    enough = Budget { ..budget, messages: encoded.messages.size + rng.below(2) }
+    expect dotcoder.encode(plan, counts, threshold, enough, serial).extra_messages == 0
+  }
+
+  var arrived = encoded.messages + encoded.messages.first_items(rng.below(3))
+  rng.shuffle(edit arrived)
+  picture = dotcoder.decode(plan, arrived)
+  expect (picture.serial, picture.max_shift) == (serial, encoded.max_shift)
+  expect audit.check(layout, counts, threshold, picture) succeeds
+
+  lost = encoded.messages[rng.below(encoded.messages.size)]
+  expect dotcoder.decode(plan, arrived.filter(message => message != lost)) fails :missing(_)
+}
