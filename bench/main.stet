@@ -1,75 +1,83 @@
-// Times floors of 1.2 million cells, and fails if a total or a message's size comes out wrong.
+// Times floors of 1.2 million cells, and fails if a picture breaks one of rules 1 to 5.
 
-import dotcoder { Budget, Picture, Plan, Zone }
+import dotcoder { Budget, Fence, Zone }
 import random
 import ../demo/shrine
-import ../src/territories { Territories }
+import ./audit { Layout }
 
 const scale = 14
 const width = 96 * scale
 const height = 64 * scale
 
-data Wrong { name: Text }
+type Wrong = long_message | needless_extra
 
 fn main() {
   site = shrine.site(scale)
+  zones = List.filled_by(width * height, cell => site.plan.zone_at(cell % width, cell / width))
+  layout = Layout { width, zones, fences: site.fences }
   short = Budget { message_bytes: 140 }
-  run("shrine", site.plan, site.counts, 9, short)
-  run("shrine, 32 bytes", site.plan, site.counts, 9, Budget { message_bytes: 32 })
-  run("shrine, 100 messages", site.plan, site.counts, 9, Budget { ..short, messages: 100 })
-  run("shrine, nearly lossless", site.plan, site.counts, 9, Budget { ..short, messages: 1400 })
-  run("shrine, many dense", site.plan, site.counts, shrine.danger_threshold, short)
+  run("shrine", layout, site.counts, 9, short)
+  run("shrine, 32 bytes", layout, site.counts, 9, Budget { message_bytes: 32 })
+  run("shrine, 100 messages", layout, site.counts, 9, Budget { ..short, messages: 100 })
+  run("shrine, nearly lossless", layout, site.counts, 9, Budget { ..short, messages: 1400 })
+  run("shrine, many dense", layout, site.counts, shrine.danger_threshold, short)
 
   run_full("open", (_, _) => 0, 9)
   run_full("open, all dense", (_, _) => 0, 0)
   run_full("one winding lane", (x, y) => if is_lane(x, y) { 0 } else { none }, 9)
   run_full("19,000 rooms", (x, y) => if x % 8 == 7 or y % 8 == 7 { none } else { 0 }, 9)
+  run_full("300 zones", (x, y) => u32(x / 64 + 100 * (y / 64)), 9)
+  run_full("a maze of fences", (_, _) => 0, 3, random_fences())
 }
 
 fn is_lane(x: Int, y: Int) -> Bool {
   x % 2 == 0 or y == if x % 4 == 1 { height - 1 } else { 0 }
 }
 
+// Fences a third of all sides, which leaves one large room full of detours, and many small ones.
+fn random_fences() -> List<Fence> {
+  var rng = random.new(2)
+  List.filled_by(width * height * 5 / 6, _ => {
+    Fence {
+      x: rng.below(width),
+      y: rng.below(height),
+      side: if rng.chance(0.5) { :east } else { :south },
+    }
+  })
+}
+
 // Runs a floor that has somebody on every cell.
-fn run_full(name: Str, zone_at: fn(Int, Int) -> Zone?, threshold: u32) {
+fn run_full(name: Str, zone_at: fn(Int, Int) -> Zone?, threshold: u32, fences: [Fence] = []) {
   var rng = random.new(1)
   zones = List.filled_by(width * height, cell => zone_at(cell % width, cell / width))
   counts = zones.map(zone => if zone is none { u32(0) } else { u32(1 + rng.below(4)) })
-  run(name, Plan.new(width, height, zones), counts, threshold, Budget { message_bytes: 140 })
+  run(name, Layout { width, zones, fences }, counts, threshold, Budget { message_bytes: 140 })
 }
 
-fn run(name: Str, plan: Plan, counts: [u32], threshold: u32, budget: Budget) {
+fn run(name: Str, layout: Layout, counts: [u32], threshold: u32, budget: Budget) {
+  plan = layout.plan()
   start = Clock.monotonic()
   encoded = dotcoder.encode(plan, counts, threshold, budget, 0)
   sent = Clock.monotonic()
   picture = dotcoder.decode(plan, encoded.messages)
   received = Clock.monotonic()
 
-  var totals = Map<Zone, Int>()
-  for cell, count in counts {
-    if plan.zone_at(cell % width, cell / width) is some(zone) {
-      totals.get_or_insert(zone, 0) += count
-    }
-  }
-
-  if totals.any((zone, total) => picture.total_in(zone) != total) { fail Wrong { name } }
-  if encoded.messages.any(message => message.size > budget.message_bytes) { fail Wrong { name } }
-
   times = "encode {(sent - start).ms()} ms, decode {(received - sent).ms()} ms"
   size = "{encoded.messages.sum(message => message.size)} bytes in {encoded.messages.size}"
-  mean = mean_shift(plan, counts, threshold, picture).to_fixed(2)
-  shifts = "shift {mean} on average, {picture.max_shift} at most"
-  Console.print("{name.pad_end(24)} {times}, {picture.dots.size} dots, {size}, {shifts}")
-}
+  Console.print("{name.pad_end(24)} {times}, {picture.dots.size} dots, {size}")
 
-fn mean_shift(plan: Plan, counts: [u32], threshold: u32, picture: Picture) -> F64 {
-  var territories = Territories.new(plan), walked = 0, people = 0
-  ordinary = picture.dots.filter(dot => not dot.is_dense)
-  territories.flood(plan, ordinary.map(dot => u32(dot.y * width + dot.x)))
-  for cell, count in counts {
-    people += count
-    if 0 < count <= threshold { walked += Int(count) * territories.steps[cell] }
+  walked = audit.check(layout, counts, threshold, picture)
+  mean = (F64(walked) / F64(counts.sum(count => Int(count)))).to_fixed(2)
+  Console.print("{"".pad_end(24)} shift {mean} on average, {picture.max_shift} at most")
+
+  if encoded.messages.any(message => message.size > budget.message_bytes) {
+    fail Wrong.long_message
   }
 
-  F64(walked) / F64(people)
+  if encoded.extra_messages > 0 {
+    larger = Budget { ..budget, messages: encoded.messages.size - 1 }
+    if dotcoder.encode(plan, counts, threshold, larger, 0).messages != encoded.messages {
+      fail Wrong.needless_extra
+    }
+  }
 }

@@ -1,5 +1,5 @@
 #!/bin/sh
-# The benchmark fails if a zone's total or a message's size is wrong on any of its large floors.
+# The benchmark fails if any of its large floors breaks one of rules 1 to 5 in NOTES.md.
 set -e
 stet build bench/main.stet -o tmp/large
 tmp/large
