@@ -38,10 +38,27 @@ pub fn encode(
 
 // Rebuilds a picture from all of its messages, which may be in any order and may repeat.
 pub fn decode(plan: Plan, messages: [List<u8>]) -> Picture fails DecodeError {
+  // Whatever arrives, this ends without a crash, and gives only dots that can be drawn.
+  claim never panics
+  claim terminates
+  claim if succeeds {
+    every dot in result.dots { picture.is_on_floor(plan, dot) }
+  }
+
+  // It refuses a set with a message that's unreadable, is missing or disagrees with another.
+  claim if succeeds { picture.is_one_picture(plan, messages) }
+
   picture.decode(plan, messages)
 }
 
 // Reads one message alone: to see which picture it's of, or to show its dots while others are late.
 pub fn decode_part(plan: Plan, message: [u8]) -> Part fails DecodeError {
+  // Whatever arrives, this ends without a crash, and gives only dots that can be drawn.
+  claim never panics
+  claim terminates
+  claim if succeeds {
+    every dot in result.dots { picture.is_on_floor(plan, dot) }
+  }
+
   picture.decode_part(plan, message)
 }

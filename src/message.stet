@@ -150,11 +150,8 @@ fn write_section(edit writer: bits.Writer, plan: Plan, section: Section) {
 // Fails if the message is damaged, or was made for another plan.
 pub fn read(plan: Plan, bytes: [u8]) -> Message fails Unreadable {
   claim never panics
-  claim if succeeds {
-    result.header.index <= result.header.last_index
-      and every entry in result.dense { is_possible(plan, entry) }
-      and every entry in result.ordinary { is_possible(plan, entry) }
-  }
+  claim terminates
+  claim if succeeds { result.is_possible(plan) }
 
   if bytes.size < check_bytes { fail Unreadable {} }
   body = bytes[..bytes.size - check_bytes]
@@ -166,6 +163,12 @@ pub fn read(plan: Plan, bytes: [u8]) -> Message fails Unreadable {
   ordinary = read_section(edit reader, plan)
   if reader.align() != 0 or reader.remaining() != 0 { fail Unreadable {} }
   Message { header, dense, ordinary }
+}
+
+pub spec fn Message.is_possible(self, plan: Plan) -> Bool {
+  @header.index <= @header.last_index
+    and (every entry in @dense { is_possible(plan, entry) })
+    and every entry in @ordinary { is_possible(plan, entry) }
 }
 
 // Whether the entry is on the plan's floor, and stands for somebody.

@@ -46,18 +46,30 @@ pub type Plan {
   pub readonly height: Extent,
 
   // A wall has no zone.
-  internal zones: List<Zone?>,
+  internal readonly zones: List<Zone?>,
 
   // The steps that can be taken from each cell. None leads into a wall, over a fence or into
   // another zone, so code that only follows these can't move anyone there.
-  internal exits: List<u8>,
+  internal readonly exits: List<u8>,
 
   // How many floor cells come before each cell, and how many there are in all.
-  internal ranks: List<u32>,
-  internal floor_size: u32,
+  internal readonly ranks: List<u32>,
+  internal readonly floor_size: u32,
 
   // A checksum of the above, by which a receiver notices that the sender has another plan.
-  internal fingerprint: u32,
+  internal readonly fingerprint: u32,
+}
+  claim @zones.size == @width * @height and 1 <= @zones.size <= max_cells
+  claim @exits.size == @zones.size and @ranks.size == @zones.size
+  claim counts_floor(@zones, @ranks, @floor_size)
+
+// Whether the ranks start at 0, and rise by one after each floor cell, up to `floor_size`.
+spec fn counts_floor(zones: [Zone?], ranks: [u32], floor_size: Int) -> Bool {
+  opaque
+
+  ranks.size == zones.size and (ranks.get(0) else floor_size) == 0 and every cell in 0..ranks.size {
+    (ranks.get(cell + 1) else floor_size) == ranks[cell] + Int(zones[cell] is not none)
+  }
 }
 
 // Makes a plan from each cell's zone, row by row, where none is a wall.
@@ -81,12 +93,7 @@ pub fn Plan.new(width: Int, height: Int, zones: [Zone?], fences: [Fence] = []) -
     }
   }
 
-  var ranks = List.filled(zones.size, u32(0)), floor_size = u32(0)
-  for cell, zone in zones {
-    ranks[cell] = floor_size
-    if zone is not none { floor_size += 1 }
-  }
-
+  (ranks, floor_size) = ranks_of(zones)
   fingerprint = fingerprint_of(width, zones, exits)
   Plan { width, height, zones, exits, ranks, floor_size, fingerprint }
 }
@@ -117,6 +124,9 @@ pub fn Plan.zone_at(self, x: Int, y: Int) -> Zone? {
 // Returns the floor cell that has this rank. Walls just before it have the same one, so it's the
 // last.
 internal fn Plan.cell_of_rank(self, rank: Int) -> Int {
+  proved require 0 <= rank < @floor_size
+  claim 0 <= result < @zones.size and @zones[result] is not none and @ranks[result] == rank
+
   @ranks.partition_point(each => each <= rank) - 1
 }
 
@@ -138,6 +148,20 @@ fn exits_within_zones(width: Extent, zones: [Zone?]) -> List<u8> {
   }
 
   exits
+}
+
+fn ranks_of(zones: [Zone?]) -> (List<u32>, u32) {
+  claim result.0.size == zones.size and counts_floor(zones, result.0, result.1)
+
+  var ranks = List.filled(zones.size, u32(0)), floor_size = u32(0)
+  for cell, zone in zones {
+    invariant counts_floor(zones[..cell], ranks[..cell], floor_size)
+
+    ranks[cell] = floor_size
+    if zone is not none { floor_size += 1 }
+  }
+
+  (ranks, floor_size)
 }
 
 fn fingerprint_of(width: Extent, zones: [Zone?], exits: [u8]) -> u32 {
