@@ -3,6 +3,8 @@
 // Inside the package, a cell is known by its index, `y * width + x`. A message gives a
 // cell's rank instead, which counts only floor cells, so that walls cost it no bits.
 
+part walks
+
 import crc
 
 // With no more than this, an index fits in a u32, and the total of a u32 per cell fits in an Int.
@@ -62,6 +64,7 @@ pub type Plan {
   claim @zones.size == @width * @height and 1 <= @zones.size <= max_cells
   claim @exits.size == @zones.size and @ranks.size == @zones.size
   claim counts_floor(@zones, @ranks, @floor_size)
+  claim are_sound(@exits, @width, @zones)
 
 // Whether the ranks start at 0, and rise by one after each floor cell, up to `floor_size`.
 spec fn counts_floor(zones: [Zone?], ranks: [u32], floor_size: Int) -> Bool {
@@ -75,22 +78,29 @@ spec fn counts_floor(zones: [Zone?], ranks: [u32], floor_size: Int) -> Bool {
 // Makes a plan from each cell's zone, row by row, where none is a wall.
 pub fn Plan.new(width: Int, height: Int, zones: [Zone?], fences: [Fence] = []) -> Plan
     fails PlanError {
+  claim if succeeds {
+    result.width == width and result.height == height and result.zones == zones
+  }
+
+  // A step can be taken just where no wall, fence or border of a zone is in the way.
+  claim if succeeds {
+    every a in 0..zones.size {
+      every b in 0..zones.size {
+        result.has_step(a, b)
+          == (is_open(width, zones, fences, a, b) or is_open(width, zones, fences, b, a))
+      }
+    }
+  }
+
   if width < 1 or height < 1 or width > max_cells / height { fail :bad_size(width, height) }
   if zones.size != width * height { fail :wrong_cell_count(width * height, zones.size) }
 
   var exits = exits_within_zones(width, zones)
-  for fence in fences {
-    if not (0 <= fence.x < width and 0 <= fence.y < height) { fail :fence_outside(fence) }
-    cell = fence.y * width + fence.x
-    (stride, out, back) = match fence.side {
-      :east => (1, east_exit, west_exit)
-      :south => (width, south_exit, north_exit)
-    }
+  for at, fence in fences {
+    invariant are_exits_of(exits, width, zones, fences[..at])
 
-    if exits[cell] & out != 0 {
-      exits[cell] &= ~out
-      exits[cell + stride] &= ~back
-    }
+    if not (0 <= fence.x < width and 0 <= fence.y < height) { fail :fence_outside(fence) }
+    close(edit exits, width, fence.y * width + fence.x, fence.side)
   }
 
   (ranks, floor_size) = ranks_of(zones)
@@ -131,23 +141,46 @@ internal fn Plan.cell_of_rank(self, rank: Int) -> Int {
 }
 
 fn exits_within_zones(width: Extent, zones: [Zone?]) -> List<u8> {
-  var exits = List.filled(zones.size, u8(0))
-  for row in 0..zones.size by width {
-    for cell in row..row + width {
-      if zones[cell] is none { continue }
-      if cell > row and zones[cell - 1] == zones[cell] {
-        exits[cell - 1] |= east_exit
-        exits[cell] |= west_exit
-      }
+  claim are_exits_of(result, width, zones, [])
 
-      if row > 0 and zones[cell - width] == zones[cell] {
-        exits[cell - width] |= south_exit
-        exits[cell] |= north_exit
-      }
-    }
+  List.filled_by(zones.size, cell => exits_of(width, zones, cell))
+}
+
+inline fn exits_of(width: Extent, zones: [Zone?], cell: Int) -> u8 {
+  require 0 <= cell < zones.size
+
+  zone = zones[cell] else return 0
+  var exits = u8(0)
+  if (cell + 1) % width != 0 and cell + 1 < zones.size and zones[cell + 1] == zone {
+    exits |= east_exit
   }
 
+  if cell % width != 0 and zones[cell - 1] == zone { exits |= west_exit }
+  if zones.size - cell > width and zones[cell + width] == zone { exits |= south_exit }
+  if cell >= width and zones[cell - width] == zone { exits |= north_exit }
   exits
+}
+
+// Takes away the exits on both sides of a fence.
+fn close(edit exits: List<u8>, width: Extent, cell: Int, side: Side) {
+  spec closes_east = side == :east and has_exit(old exits, cell, east_exit)
+  spec closes_south = side == :south and has_exit(old exits, cell, south_exit)
+
+  claim exits.size == old exits.size
+  claim only_loses(old exits, exits, east_exit, cell, closes_east)
+  claim only_loses(old exits, exits, west_exit, cell + 1, closes_east)
+  claim only_loses(old exits, exits, south_exit, cell, closes_south)
+  claim only_loses(old exits, exits, north_exit, cell + width, closes_south)
+
+  (stride, out, back) = match side {
+    :east => (1, east_exit, west_exit)
+    :south => (width, south_exit, north_exit)
+  }
+
+  if exits[cell] & out != 0 {
+    exits[cell] &= ~out
+    exits[cell + stride] &= ~back
+  }
 }
 
 fn ranks_of(zones: [Zone?]) -> (List<u32>, u32) {
