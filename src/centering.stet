@@ -2,7 +2,7 @@
 // many merges it's often near an edge.
 
 import ./plan { Plan }
-import ./territories { Territories }
+import ./territories { Territories, are_sites }
 
 // Sums over a territory's people. They're floats since they could overflow, and only guide a
 // choice.
@@ -17,6 +17,9 @@ pub fn centered(
   sites: [u32],
   edit territories: Territories,
 ) -> List<u32> {
+  proved require are_sites(counts, sites)
+  claim are_sites(counts, result)
+
   territories.flood(plan, sites)
   before = walking(counts, sites.size, territories)
   var moved = middle_cells(plan, counts, sites, territories)
@@ -24,11 +27,21 @@ pub fn centered(
   after = walking(counts, sites.size, territories)
 
   for dot, site in sites {
+    invariant moved.size == sites.size and are_at_home(counts, territories.owners, moved)
+
     if after[dot] >= before[dot] { moved[dot] = site }
   }
 
+  prove moved.all_distinct(site => site)
   moved.sort_by_int(site => site)
   moved
+}
+
+// Whether each dot's cell has people, and is in that dot's own territory.
+spec fn are_at_home(counts: [u32], owners: [u32], cells: [u32]) -> Bool {
+  every dot, cell in cells {
+    cell < counts.size and counts[cell] > 0 and owners.get(cell) == dot
+  }
 }
 
 // Returns the steps that each territory's people take in all.
@@ -44,6 +57,9 @@ fn walking(counts: [u32], dots: Size, territories: Territories) -> List<F64> {
 }
 
 fn middle_cells(plan: Plan, counts: [u32], sites: [u32], territories: Territories) -> List<u32> {
+  proved require are_at_home(counts, territories.owners, sites)
+  claim result.size == sites.size and are_at_home(counts, territories.owners, result)
+
   var masses = List.filled(sites.size, Mass {})
   for_each_occupied(plan, counts, (cell, x, y) => {
     people = F64(counts[cell])
@@ -54,6 +70,8 @@ fn middle_cells(plan: Plan, counts: [u32], sites: [u32], territories: Territorie
   centers = masses.map(mass => (mass.x / mass.people, mass.y / mass.people))
   var middles = copy sites, distances = List.filled(sites.size, F64.infinity())
   for_each_occupied(plan, counts, (cell, x, y) => {
+    invariant middles.size == sites.size and are_at_home(counts, territories.owners, middles)
+
     dot = territories.owners[cell]
     distance = (x - centers[dot].0).abs() + (y - centers[dot].1).abs()
     if distance < distances[dot] { (middles[dot], distances[dot]) = (u32(cell), distance) }

@@ -4,6 +4,7 @@ import ./gathering { Draft, Gathering }
 import ./message { Entry }
 import ./packing { Cut, Summary }
 import ./plan { Plan, max_cells }
+import ./territories { are_sites }
 
 // A round that nearly fits still merges at least 1 dot in this many. Otherwise a large budget could
 // be approached a dot at a time.
@@ -58,10 +59,17 @@ pub fn encode(
 }
 
 fn split(plan: Plan, counts: [u32], danger_threshold: u32) -> Crowd fails EncodeError {
+  claim if succeeds { are_sites(result.ordinary_counts, result.ordinary_cells) }
+
   if counts.size != plan.zones.size { fail :wrong_cell_count(plan.zones.size, counts.size) }
 
   var crowd = Crowd { dense: [], ordinary_counts: copy counts, ordinary_cells: [] }
   for cell, count in counts {
+    invariant crowd.ordinary_counts.size == counts.size
+      and crowd.ordinary_counts[cell..] == counts[cell..]
+    invariant are_sites(crowd.ordinary_counts, crowd.ordinary_cells)
+    invariant every site in crowd.ordinary_cells { site < cell }
+
     if count == 0 { continue }
 
     // Such people are in no zone, so they could only be dropped or moved out of the wall.

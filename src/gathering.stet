@@ -8,21 +8,62 @@ import ./centering
 import ./merging { Merger }
 import ./message { Entry }
 import ./numbers { Number }
-import ./plan { Plan }
-import ./territories { Territories }
+import ./plan { Plan, more_steps_do_too }
+import ./territories { Territories, are_sites }
 
 // A link's length is overstated more with each merge, so a round leaves at least 1 dot in this
 // many.
 const max_shrink = 8
 
 // Dots, in rising order of cell. Each stands on a cell that has some of the ordinary crowd.
-pub data Draft { sites: List<u32>, entries: List<Entry>, max_shift: Number }
+pub data Draft {
+  sites: List<u32>,
+  entries: List<Entry>,
+  max_shift: Number,
+
+  // For each cell that has people, the position of their dot.
+  homes: ProofOnly<List<u32>>,
+}
+
+// Whether the draft's dots have just these people, and nobody is more than its shift from theirs.
+pub spec fn Draft.is_fair(self, plan: Plan, counts: [u32]) -> Bool {
+  opaque
+
+  are_sites(counts, @sites)
+    and @entries.size == @sites.size
+    and (every dot, entry in @entries {
+      plan.ranks.get(@sites[dot]) == entry.rank
+        and entry.count > 0
+        and entry.count == people_in(dot, counts, @homes, counts.size)
+    })
+    and can_walk_home(plan, counts, @sites, @homes, @max_shift)
+}
+
+// How many people of the cells before `end` have this dot as their home.
+pub spec fn people_in(dot: Int, counts: [u32], homes: [u32], end: Int) -> Int {
+  range_list(0, end).sum(cell => if homes.get(cell) == dot { counts.get(cell) else 0 } else { 0 })
+}
+
+pub spec fn can_walk_home(
+  plan: Plan,
+  counts: [u32],
+  sites: [u32],
+  homes: [u32],
+  steps: Int,
+) -> Bool {
+  every cell, count in counts {
+    count == 0
+      or (cell < homes.size
+        and homes[cell] < sites.size
+        and plan.has_walk(cell, sites[homes[cell]], steps))
+  }
+}
 
 pub type Gathering {
-  plan: read Plan,
+  pub readonly plan: read Plan,
 
   // Each cell's count, or 0 if the cell is dense.
-  counts: [u32],
+  pub readonly counts: [u32],
 
   pub readonly draft: Draft,
 
@@ -33,9 +74,14 @@ pub type Gathering {
   // These are always the draft's.
   territories: Territories,
 }
+  claim @draft.is_fair(@plan, @counts)
+  claim every draft in @earlier { draft.is_fair(@plan, @counts) }
 
 // Starts with a dot on each of these cells. Every cell with a count has to be able to reach one.
 pub fn Gathering.new(plan: Plan, counts: [u32], take sites: List<u32>) -> Gathering {
+  proved require are_sites(counts, sites)
+  claim identical(result.plan, plan) and result.counts == counts
+
   var territories = Territories.new(plan)
   draft = survey(plan, counts, sites, edit territories)
   Gathering { plan, counts, draft, earlier: [], coarse_rounds: 0, territories }
@@ -50,6 +96,11 @@ pub fn Gathering.merge_toward(edit self, target: Size) -> Bool {
 
   var sites = List<u32>()
   for dot, site in @draft.sites {
+    invariant are_sites(@counts, sites)
+    invariant every kept in sites {
+      every later in dot..size { kept < @draft.sites[later] }
+    }
+
     if merger.has(dot) { sites.push(site) }
   }
 
@@ -87,13 +138,34 @@ fn survey(
   take sites: List<u32>,
   edit territories: Territories,
 ) -> Draft {
+  proved require are_sites(counts, sites)
+  claim result.is_fair(plan, counts)
+
   territories.flood(plan, sites)
+  spec homes = territories.owners
   var entries = sites.map(site => Entry { rank: plan.ranks[site], count: 0 }), max_shift = u32(0)
   for cell, count in counts {
+    invariant entries.size == sites.size and every dot, entry in entries {
+      plan.ranks.get(sites[dot]) == entry.rank
+        and entry.count == people_in(dot, counts, homes, cell)
+        and (sites[dot] >= cell or entry.count > 0)
+    }
+
+    invariant every done in 0..cell {
+      counts[done] == 0
+        or (done < homes.size and homes[done] < sites.size and territories.steps[done] <= max_shift)
+    }
+
     if count == 0 { continue }
     entries[territories.owners[cell]].count += count
     max_shift = max(max_shift, territories.steps[cell])
   }
 
-  Draft { sites, entries, max_shift }
+  prove every cell, count in counts {
+    if count > 0 { plan.has_walk(cell, sites[homes[cell]], max_shift) }
+  } by {
+    more_steps_do_too(plan, cell, sites[homes[cell]], territories.steps[cell], max_shift)
+  }
+
+  Draft { sites, entries, max_shift, homes: proof_only(homes) }
 }

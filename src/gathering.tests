@@ -48,6 +48,6 @@ test "a restart leaves no trace of earlier targets" (seed: Int) {
   for _ in 0..4 {
     target = rng.below(1 << rng.below(11))
     merge_down(edit gathering, target)
-    expect gathering.draft == gathered(plan, counts, target)
+    expect dots_of(gathering.draft) == dots_of(gathered(plan, counts, target))
   }
 }

@@ -1,6 +1,6 @@
 // Gives each cell to the site that's nearest on foot. A site is the cell where a dot stands.
 
-import ./plan { Plan, east_exit, north_exit, south_exit, west_exit }
+import ./plan { Plan, east_exit, north_exit, south_exit, steps_lead_back, west_exit }
 
 pub const nobody = u32.max_value()
 
@@ -23,48 +23,83 @@ pub fn Territories.new(plan: Plan) -> Territories {
   Territories { owners: cells, steps: cells, queue: cells }
 }
 
+// Whether each cell that has an owner can walk to that site, in the steps that it's said to take.
+pub spec fn are_walks(plan: Plan, sites: [u32], owners: [u32], steps: [u32]) -> Bool {
+  owners.size == steps.size and every cell, owner in owners {
+    owner == nobody or (owner < sites.size and plan.has_walk(cell, sites[owner], steps[cell]))
+  }
+}
+
+// Whether the sites are in rising order, and each stands on a cell that has people.
+pub spec fn are_sites(counts: [u32], sites: [u32]) -> Bool {
+  every j, site in sites {
+    site < counts.size and counts[site] > 0 and every i in 0..j { sites[i] < site }
+  }
+}
+
+// Whether each site is its own owner.
+pub spec fn own_themselves(sites: [u32], owners: [u32]) -> Bool {
+  every site in sites {
+    site < owners.size and owners[site] != nobody and sites.get(owners[site]) == site
+  }
+}
+
 // Searches breadth first from all the sites at once. A tie goes to the site that's listed first.
 pub fn Territories.flood(edit self, plan: Plan, sites: [u32]) {
-  @owners.fill(nobody)
-  for owner, site in sites { @owners[site] = u32(owner) }
-  spread(plan, sites, edit @steps, edit @queue, (cell, next) => {
-    if @owners[next] != nobody { return false }
-    @owners[next] = @owners[cell]
-    true
-  })
+  claim are_walks(plan, sites, @owners, @steps) and own_themselves(sites, @owners)
+
+  spread(plan, sites, edit @owners, edit @steps, edit @queue, (_, _) => true)
 }
 
 // Keeps the borders, and measures `steps` anew from a given cell of each territory, by walks that
 // stay inside it. Links mean nothing then, until the next flood.
 pub fn Territories.measure_from(edit self, plan: Plan, starts: [u32]) {
-  var is_reached = List.filled(@owners.size, false)
-  for start in starts { is_reached[start] = true }
-  spread(plan, starts, edit @steps, edit @queue, (cell, next) => {
-    if is_reached[next] or @owners[next] != @owners[cell] { return false }
-    is_reached[next] = true
-    true
+  var reached_by = List.filled(@owners.size, nobody)
+  spread(plan, starts, edit reached_by, edit @steps, edit @queue, (cell, next) => {
+    @owners[next] == @owners[cell]
   })
 }
 
-// `enter` says whether to take a step from one cell to the next, and may say so once for each cell.
+// Gives each cell to the nearest start, by the steps that `may_step` allows.
 inline fn spread(
   plan: Plan,
   starts: [u32],
+  edit owners: [u32],
   edit steps: [u32],
   edit queue: [u32],
-  enter: fn(Int, Int) -> Bool,
+  may_step: pure fn(Int, Int) -> Bool,
 ) {
-  for start in starts { steps[start] = 0 }
+  require starts.size < nobody, owners.size == steps.size
+  claim are_walks(plan, starts, owners, steps) and own_themselves(starts, owners)
+
+  owners.fill(nobody)
+  for owner, start in starts {
+    invariant are_walks(plan, starts, owners, steps)
+    invariant every i in 0..owner {
+      starts[i] < owners.size
+        and owners[starts[i]] != nobody
+        and starts.get(owners[starts[i]]) == starts[i]
+    }
+
+    (owners[start], steps[start]) = (u32(owner), 0)
+  }
+
   queue[..starts.size].copy_from(starts)
 
   var head = 0, tail = starts.size
   while head < tail {
+    invariant are_walks(plan, starts, owners, steps) and own_themselves(starts, owners)
+    invariant tail <= queue.size
+      and every i in 0..tail { queue[i] < owners.size and owners[queue[i]] != nobody }
+
     cell = Int(queue[head])
     head += 1
-    next_steps = steps[cell] + 1
+    (owner, next_steps) = (owners[cell], steps[cell] + 1)
     for_each_neighbor(plan.exits[cell], cell, plan.width, next => {
-      if enter(cell, next) {
-        steps[next] = next_steps
+      proof steps_lead_back(plan, cell, next)
+      prove plan.has_walk(next, starts[owner], next_steps)
+      if owners[next] == nobody and may_step(cell, next) {
+        (owners[next], steps[next]) = (owner, next_steps)
         queue[tail] = u32(next)
         tail += 1
       }

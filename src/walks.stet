@@ -67,3 +67,33 @@ spec fn only_loses(before: [u8], after: [u8], exit: u8, cell: Int, is_lost: Bool
     has_exit(after, at, exit) == (has_exit(before, at, exit) and not (is_lost and at == cell))
   }
 }
+
+// Whether a walk of at most this many steps leads from one cell to the other.
+pub spec fn Plan.has_walk(self, from: Int, to: Int, steps: Int) -> Bool {
+  decreases max(steps, 0)
+
+  // No walk changes zone.
+  claim if result { @zones.get(from) == @zones.get(to) }
+
+  if steps <= 0 { return steps == 0 and from == to }
+  from == to
+    or any next in 0..@zones.size { @has_step(from, next) and @has_walk(next, to, steps - 1) }
+}
+
+pub proof fn more_steps_do_too(plan: Plan, from: Int, to: Int, steps: Int, more: Int) {
+  require plan.has_walk(from, to, steps), steps <= more
+  claim plan.has_walk(from, to, more)
+  decreases max(steps, 0)
+
+  if from == to { return }
+  cells = range_list(0, plan.zones.size)
+  if cells.first_where(cell => plan.has_step(from, cell) and plan.has_walk(cell, to, steps - 1))
+      is some(next) {
+    more_steps_do_too(plan, next, to, steps - 1, more - 1)
+  }
+}
+
+pub proof fn steps_lead_back(plan: Plan, from: Int, to: Int) {
+  require plan.has_step(from, to)
+  claim plan.has_step(to, from) and 0 <= from < plan.zones.size and 0 <= to < plan.zones.size
+}
