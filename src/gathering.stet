@@ -4,10 +4,10 @@
 // that's left. That last part is exact, and it alone decides the counts and the shift that are
 // sent.
 
+import ./bits { Number }
 import ./centering
 import ./merging { Merger }
 import ./message { Entry }
-import ./numbers { Number }
 import ./plan { Plan, more_steps_do_too }
 import ./territories { Territories, are_sites }
 

@@ -22,8 +22,8 @@
 //               plan's last. Each of the others is a gap: how many floor cells were skipped
 
 import crc
-import cursor/bits
-import ./numbers { Number, Order, Unreadable, Width }
+import ./bits { Number, Reader, Unreadable, Width, Writer }
+import ./numbers { Order }
 import ./plan { Plan }
 
 const serial_bits = 8
@@ -114,10 +114,10 @@ pub fn Section.part(self, start: Int, end: Int) -> Section {
 }
 
 pub fn write(plan: Plan, header: Header, dense: Section, ordinary: Section) -> List<u8> {
-  var writer = bits.Writer.new()
+  var writer = Writer.new()
   writer.put(header.serial, serial_bits)
   numbers.write(edit writer, header.last_index, 0)
-  numbers.write_fixed(edit writer, header.index, numbers.width_of(header.last_index))
+  writer.put(header.index, numbers.width_of(header.last_index))
   if header.last_index > 0 { writer.put(header.tag, tag_bits) }
   numbers.write(edit writer, header.max_shift, shift_order)
   write_section(edit writer, plan, dense)
@@ -128,7 +128,7 @@ pub fn write(plan: Plan, header: Header, dense: Section, ordinary: Section) -> L
   bytes
 }
 
-fn write_section(edit writer: bits.Writer, plan: Plan, section: Section) {
+fn write_section(edit writer: Writer, plan: Plan, section: Section) {
   numbers.write(edit writer, section.entries.size, 0)
   if section.entries.is_empty() { return }
 
@@ -138,7 +138,7 @@ fn write_section(edit writer: bits.Writer, plan: Plan, section: Section) {
   numbers.write(edit writer, coding.base, base_order)
   for i, entry in section.entries {
     if i == 0 {
-      numbers.write_fixed(edit writer, entry.rank, rank_width(plan))
+      writer.put(entry.rank, rank_width(plan))
     } else {
       numbers.write(edit writer, gap_before(section.entries, i), coding.gap_order)
     }
@@ -157,11 +157,11 @@ pub fn read(plan: Plan, bytes: [u8]) -> Message fails Unreadable {
   body = bytes[..bytes.size - check_bytes]
   if bytes[body.size..] != checksum(plan, body) { fail Unreadable {} }
 
-  var reader = bits.reader(body)
+  var reader = Reader.new(body)
   header = read_header(edit reader)
   dense = read_section(edit reader, plan)
   ordinary = read_section(edit reader, plan)
-  if reader.align() != 0 or reader.remaining() != 0 { fail Unreadable {} }
+  reader.finish()
   Message { header, dense, ordinary }
 }
 
@@ -176,17 +176,17 @@ pub spec fn is_possible(plan: Plan, entry: Entry) -> Bool {
   entry.rank < plan.floor_size and entry.count > 0
 }
 
-fn read_header(edit reader: bits.Reader) -> Header {
-  serial = u8(numbers.read_fixed(edit reader, serial_bits))
+fn read_header(edit reader: Reader) -> Header {
+  serial = u8(reader.read(serial_bits))
   last_index = numbers.read(edit reader, 0)
-  index = numbers.read_fixed(edit reader, numbers.width_of(last_index))
+  index = reader.read(numbers.width_of(last_index))
   if index > last_index { fail Unreadable {} }
 
-  tag = if last_index > 0 { u16(numbers.read_fixed(edit reader, tag_bits)) } else { 0 }
+  tag = if last_index > 0 { u16(reader.read(tag_bits)) } else { 0 }
   Header { serial, index, last_index, tag, max_shift: numbers.read(edit reader, shift_order) }
 }
 
-fn read_section(edit reader: bits.Reader, plan: Plan) -> List<Entry> {
+fn read_section(edit reader: Reader, plan: Plan) -> List<Entry> {
   claim if succeeds {
     every entry in result { is_possible(plan, entry) }
   }
@@ -194,8 +194,8 @@ fn read_section(edit reader: bits.Reader, plan: Plan) -> List<Entry> {
   size = numbers.read(edit reader, 0)
   if size == 0 { return [] }
 
-  gap_order: Order = numbers.read_fixed(edit reader, numbers.order_bits)
-  count_order: Order = numbers.read_fixed(edit reader, numbers.order_bits)
+  gap_order: Order = reader.read(numbers.order_bits)
+  count_order: Order = reader.read(numbers.order_bits)
   base = numbers.read(edit reader, base_order)
 
   // Nothing is reserved, since a forged size could be huge. The bits run out first.
@@ -204,7 +204,7 @@ fn read_section(edit reader: bits.Reader, plan: Plan) -> List<Entry> {
     rank = if entries.last() is some(previous) {
       Int(previous.rank) + 1 + numbers.read(edit reader, gap_order)
     } else {
-      numbers.read_fixed(edit reader, rank_width(plan))
+      reader.read(rank_width(plan))
     }
 
     count = Number.of(base + numbers.read(edit reader, count_order)) else fail Unreadable {}

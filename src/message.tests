@@ -13,7 +13,7 @@ fn sealed(body: [u8]) -> List<u8> { concat([body, checksum(hall(), body)]) }
 
 // Packs a text of 0s and 1s, whose spaces mean nothing.
 fn packed(digits: Str) -> List<u8> {
-  var writer = bits.Writer.new()
+  var writer = Writer.new()
   for digit in digits.replace(" ", "").bytes { writer.put(digit - '0', 1) }
   writer.finish()
 }

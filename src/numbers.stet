@@ -7,62 +7,62 @@
 //
 // A number's size depends only on its width, so a histogram of widths gives the best order exactly.
 
-import cursor
-import cursor/bits
-
-const max_width = 62
+import ./bits { Number, Reader, Unreadable, Width, Writer, field, max_width, zeros }
 
 pub const order_bits = 5
 
-pub type Number = Int where 0 <= it < 1 << max_width
-pub type Width = Int where 0 <= it <= max_width
 pub type Order = Int where 0 <= it < 1 << order_bits
 
-// The bits ran out, or described a number that's too large.
-pub data Unreadable {}
+pub fn width_of(number: Number) -> Width {
+  claim number < 1 << result and (result == 0 or number >= 1 << (result - 1))
 
-pub fn width_of(number: Number) -> Width { u64(number).bit_width() }
+  u64(number).bit_width()
+}
+
+// The bits that a number is written as.
+pub spec fn code(number: Int, order: Order) -> [Bool] {
+  opaque
+
+  if not (0 <= number < 1 << max_width) { return [] }
+  width = width_of(number)
+  zeros(width - order) + [true] + field(number, max(width - 1, order))
+}
 
 // Returns how many bits `write` takes.
-pub fn size_of(number: Number, order: Order) -> Size { size_at_width(width_of(number), order) }
+pub fn size_of(number: Number, order: Order) -> Size {
+  claim result == code(number, order).size
+
+  size_at_width(width_of(number), order)
+}
 
 fn size_at_width(width: Width, order: Order) -> Size {
   if width <= order { order + 1 } else { 2 * width - order }
 }
 
-pub fn write(edit writer: bits.Writer, number: Number, order: Order) {
+pub fn write(edit writer: Writer, number: Number, order: Order) {
+  claim writer.written == old writer.written + code(number, order)
+
   width = width_of(number)
-  writer.unary(u32(max(width - order, 0)))
-  write_fixed(edit writer, number, max(width - 1, order))
+  writer.put_unary(max(width - order, 0))
+  writer.put(number, max(width - 1, order))
 }
 
-// Writes the number's lowest bits.
-pub fn write_fixed(edit writer: bits.Writer, number: Number, width: Width) {
-  if width > 32 { writer.put(number >> 32, width - 32) }
-  writer.put(number, min(width, 32))
-}
+pub fn read(edit reader: Reader, order: Order) -> Number fails Unreadable {
+  spec before = (old reader).rest()
 
-pub fn read(edit reader: bits.Reader, order: Order) -> Number fails Unreadable {
   claim never panics
+  claim every number: Number {
+    if code(number, order).is_prefix_of(before) {
+      succeeds and result == number and before == code(number, order) + reader.rest()
+    }
+  }
 
-  excess = reader.unary() catch cursor.Error(_) { fail Unreadable {} }
+  excess = reader.read_unary()
   if excess > max_width - order { fail Unreadable {} }
-  if excess == 0 { return read_fixed(edit reader, order) }
+  if excess == 0 { return reader.read(order) }
 
   width = order + excess - 1
-  (1 << width) + read_fixed(edit reader, width)
-}
-
-pub fn read_fixed(edit reader: bits.Reader, width: Width) -> Number fails Unreadable {
-  claim if succeeds { result < 1 << width }
-
-  var number = 0
-  {
-    if width > 32 { number = reader.unsigned(width - 32) << 32 }
-    number + reader.unsigned(min(width, 32))
-  } catch cursor.Error(_) {
-    fail Unreadable {}
-  }
+  (1 << width) + reader.read(width)
 }
 
 // Counts numbers by their width.

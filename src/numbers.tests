@@ -1,11 +1,11 @@
 fn written(number: Number, order: Order) -> List<u8> {
-  var writer = bits.Writer.new()
+  var writer = Writer.new()
   write(edit writer, number, order)
   writer.finish()
 }
 
 fn read_one(bytes: [u8], order: Order) -> Number {
-  var reader = bits.reader(bytes)
+  var reader = Reader.new(bytes)
   read(edit reader, order)
 }
 
@@ -22,7 +22,7 @@ test "the numbers at both ends of every width read back, from as many bits as wa
     for width in 0..=max_width {
       for number in [(1 << width) / 2, (1 << width) - 1] {
         bytes = written(number, order)
-        var reader = bits.reader(bytes)
+        var reader = Reader.new(bytes)
         expect read(edit reader, order) == number
         expect reader.position == size_of(number, order)
       }

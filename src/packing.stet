@@ -1,8 +1,8 @@
 // Spreads a picture's dots over as few messages as will hold them, with the dense cells first.
 
 import splitmix
+import ./bits { Number }
 import ./message { Entry, Header, Section }
-import ./numbers { Number }
 import ./plan { Plan }
 
 // All that a picture says. Each list is in rising order of rank.

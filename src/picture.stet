@@ -1,7 +1,7 @@
 // The receiver's side: turns messages into dots to draw.
 
+import ./bits { Unreadable }
 import ./message { Entry, Header, Message }
-import ./numbers { Unreadable }
 import ./packing { Summary }
 import ./plan { Plan, Zone }
 
