@@ -21,9 +21,11 @@
 //   each dot    its position, and then its count. The first position is a rank, as wide as the
 //               plan's last. Each of the others is a gap: how many floor cells were skipped
 
+part format
+
 import crc
-import ./bits { Number, Reader, Unreadable, Width, Writer }
-import ./numbers { Order }
+import ./bits { Number, Reader, Unreadable, Width, Writer, field, is_padded }
+import ./numbers { Order, code }
 import ./plan { Plan }
 
 const serial_bits = 8
@@ -114,21 +116,41 @@ pub fn Section.part(self, start: Int, end: Int) -> Section {
 }
 
 pub fn write(plan: Plan, header: Header, dense: Section, ordinary: Section) -> List<u8> {
+  spec sent = Message { header, dense: dense.entries, ordinary: ordinary.entries }
+
+  claim if header.is_valid() and sent.is_possible(plan) { read(plan, result) == sent }
+
   var writer = Writer.new()
+  write_header(edit writer, header)
+  write_section(edit writer, plan, dense)
+  write_section(edit writer, plan, ordinary)
+
+  var bytes = writer.finish()
+  spec body = bytes
+  bytes.extend(checksum(plan, bytes))
+  prove bytes[..bytes.size - check_bytes] == body
+  spec codings = (dense.coding, ordinary.coding)
+  prove if header.is_valid() and sent.is_possible(plan) {
+    is_written_as(plan, sent, codings.0, codings.1, bytes)
+  }
+
+  bytes
+}
+
+fn write_header(edit writer: Writer, header: Header) {
+  claim writer.written == old writer.written + header_bits(header)
+
   writer.put(header.serial, serial_bits)
   numbers.write(edit writer, header.last_index, 0)
   writer.put(header.index, numbers.width_of(header.last_index))
   if header.last_index > 0 { writer.put(header.tag, tag_bits) }
   numbers.write(edit writer, header.max_shift, shift_order)
-  write_section(edit writer, plan, dense)
-  write_section(edit writer, plan, ordinary)
-
-  var bytes = writer.finish()
-  bytes.extend(checksum(plan, bytes))
-  bytes
 }
 
 fn write_section(edit writer: Writer, plan: Plan, section: Section) {
+  claim writer.written == old writer.written + section_bits(plan, section.entries, section.coding)
+  claim can_code(section.entries, section.coding)
+
   numbers.write(edit writer, section.entries.size, 0)
   if section.entries.is_empty() { return }
 
@@ -136,7 +158,12 @@ fn write_section(edit writer: Writer, plan: Plan, section: Section) {
   writer.put(coding.gap_order, numbers.order_bits)
   writer.put(coding.count_order, numbers.order_bits)
   numbers.write(edit writer, coding.base, base_order)
+  spec opened = writer.written
+  prove opened == old writer.written + code(section.entries.size, 0) + coding_bits(coding)
   for i, entry in section.entries {
+    invariant writer.written == opened + entries_bits(plan, section.entries[..i], coding)
+    invariant can_code(section.entries[..i], coding)
+
     if i == 0 {
       writer.put(entry.rank, rank_width(plan))
     } else {
@@ -152,6 +179,11 @@ pub fn read(plan: Plan, bytes: [u8]) -> Message fails Unreadable {
   claim never panics
   claim terminates
   claim if succeeds { result.is_possible(plan) }
+  claim every sent: Message {
+    every codings: (Coding, Coding) {
+      if is_written_as(plan, sent, codings.0, codings.1, bytes) { succeeds and result == sent }
+    }
+  }
 
   if bytes.size < check_bytes { fail Unreadable {} }
   body = bytes[..bytes.size - check_bytes]
@@ -167,8 +199,8 @@ pub fn read(plan: Plan, bytes: [u8]) -> Message fails Unreadable {
 
 pub spec fn Message.is_possible(self, plan: Plan) -> Bool {
   @header.index <= @header.last_index
-    and (every entry in @dense { is_possible(plan, entry) })
-    and every entry in @ordinary { is_possible(plan, entry) }
+    and are_possible(plan, @dense)
+    and are_possible(plan, @ordinary)
 }
 
 // Whether the entry is on the plan's floor, and stands for somebody.
@@ -177,6 +209,15 @@ pub spec fn is_possible(plan: Plan, entry: Entry) -> Bool {
 }
 
 fn read_header(edit reader: Reader) -> Header {
+  spec before = (old reader).rest()
+
+  claim if succeeds { result.is_valid() }
+  claim every header: Header {
+    if header.is_valid() and header_bits(header).is_prefix_of(before) {
+      succeeds and result == header and before == header_bits(header) + reader.rest()
+    }
+  }
+
   serial = u8(reader.read(serial_bits))
   last_index = numbers.read(edit reader, 0)
   index = reader.read(numbers.width_of(last_index))
@@ -187,30 +228,106 @@ fn read_header(edit reader: Reader) -> Header {
 }
 
 fn read_section(edit reader: Reader, plan: Plan) -> List<Entry> {
-  claim if succeeds {
-    every entry in result { is_possible(plan, entry) }
+  spec before = (old reader).rest()
+
+  claim if succeeds { are_possible(plan, result) }
+  claim every entries: List<Entry> {
+    every coding: Coding {
+      if are_possible(plan, entries)
+          and can_code(entries, coding)
+          and section_bits(plan, entries, coding).is_prefix_of(before) {
+        succeeds
+          and result == entries
+          and before == section_bits(plan, entries, coding) + reader.rest()
+      }
+    }
   }
 
   size = numbers.read(edit reader, 0)
   if size == 0 { return [] }
+  coding = read_coding(edit reader)
+  read_entries(edit reader, plan, size, coding)
+}
+
+fn read_coding(edit reader: Reader) -> Coding {
+  spec before = (old reader).rest()
+
+  claim every coding: Coding {
+    if coding_bits(coding).is_prefix_of(before) {
+      succeeds and result == coding and before == coding_bits(coding) + reader.rest()
+    }
+  }
 
   gap_order: Order = reader.read(numbers.order_bits)
   count_order: Order = reader.read(numbers.order_bits)
-  base = numbers.read(edit reader, base_order)
+  Coding { gap_order, count_order, base: numbers.read(edit reader, base_order) }
+}
+
+fn read_entries(edit reader: Reader, plan: Plan, size: Number, coding: Coding) -> List<Entry> {
+  spec before = (old reader).rest()
+
+  claim if succeeds { are_possible(plan, result) }
+  claim every sent: List<Entry> {
+    if sent.size == size
+        and are_possible(plan, sent)
+        and can_code(sent, coding)
+        and entries_bits(plan, sent, coding).is_prefix_of(before) {
+      succeeds and result == sent and before == entries_bits(plan, sent, coding) + reader.rest()
+    }
+  }
 
   // Nothing is reserved, since a forged size could be huge. The bits run out first.
   var entries = List<Entry>()
-  for _ in 0..size {
-    rank = if entries.last() is some(previous) {
-      Int(previous.rank) + 1 + numbers.read(edit reader, gap_order)
-    } else {
-      reader.read(rank_width(plan))
+  for i in 0..size {
+    invariant entries.size == i and are_possible(plan, entries)
+    invariant every sent: List<Entry> {
+      if sent.size == size
+          and are_possible(plan, sent)
+          and can_code(sent, coding)
+          and entries_bits(plan, sent, coding).is_prefix_of(before) {
+        entries == sent[..i] and before == entries_bits(plan, entries, coding) + reader.rest()
+      }
     }
 
-    count = Number.of(base + numbers.read(edit reader, count_order)) else fail Unreadable {}
-    if rank >= plan.floor_size or count == 0 { fail Unreadable {} }
-    entries.push(Entry { rank: u32(rank), count })
+    prove every sent: List<Entry> {
+      if sent.size == size
+          and are_possible(plan, sent)
+          and can_code(sent, coding)
+          and entries_bits(plan, sent, coding).is_prefix_of(before) {
+        entry_bits(plan, entries.last(), sent[i], coding).is_prefix_of(reader.rest())
+      }
+    } by {
+      entries_start_alike(plan, sent, coding, i + 1)
+    }
+
+    entries.push(read_entry(edit reader, plan, entries.last(), coding))
   }
 
   entries
+}
+
+fn read_entry(edit reader: Reader, plan: Plan, previous: Entry?, coding: Coding) -> Entry {
+  spec before = (old reader).rest()
+
+  claim if succeeds { is_possible(plan, result) }
+  claim every entry: Entry {
+    if is_possible(plan, entry)
+        and can_follow(previous, entry, coding)
+        and entry_bits(plan, previous, entry, coding).is_prefix_of(before) {
+      succeeds
+        and result == entry
+        and before == entry_bits(plan, previous, entry, coding) + reader.rest()
+    }
+  }
+
+  rank = if previous is some(earlier) {
+    Int(earlier.rank) + 1 + numbers.read(edit reader, coding.gap_order)
+  } else {
+    reader.read(rank_width(plan))
+  }
+
+  count = Number.of(coding.base + numbers.read(edit reader, coding.count_order))
+    else fail Unreadable {}
+  if rank >= plan.floor_size or count == 0 { fail Unreadable {} }
+  Entry { rank: u32(rank), count }
 }

@@ -1,0 +1,93 @@
+// The format at the top of message.stet, as the bits that each part of a message is written as.
+// The writer claims to write these, and the reader to read them back.
+
+part of message
+
+// Whether the bytes are this message, with its sections in these codings.
+spec fn is_written_as(
+  plan: Plan,
+  sent: Message,
+  dense: Coding,
+  ordinary: Coding,
+  bytes: [u8],
+) -> Bool {
+  end = bytes.size - check_bytes
+  bits = header_bits(sent.header)
+    + section_bits(plan, sent.dense, dense)
+    + section_bits(plan, sent.ordinary, ordinary)
+
+  sent.header.is_valid()
+    and sent.is_possible(plan)
+    and can_code(sent.dense, dense)
+    and can_code(sent.ordinary, ordinary)
+    and end >= 0
+    and is_padded(bytes[..end], bits)
+    and bytes[end..] == checksum(plan, bytes[..end])
+}
+
+spec fn header_bits(header: Header) -> [Bool] {
+  opaque
+
+  field(header.serial, serial_bits)
+    + code(header.last_index, 0)
+    + field(header.index, numbers.width_of(header.last_index))
+    + field(header.tag, if header.last_index > 0 { tag_bits } else { 0 })
+    + code(header.max_shift, shift_order)
+}
+
+pub spec fn section_bits(plan: Plan, entries: [Entry], coding: Coding) -> [Bool] {
+  opaque
+
+  if entries.size == 0 { return code(0, 0) }
+  code(entries.size, 0) + coding_bits(coding) + entries_bits(plan, entries, coding)
+}
+
+spec fn coding_bits(coding: Coding) -> [Bool] {
+  opaque
+
+  field(coding.gap_order, numbers.order_bits)
+    + field(coding.count_order, numbers.order_bits)
+    + code(coding.base, base_order)
+}
+
+spec fn entries_bits(plan: Plan, entries: [Entry], coding: Coding) -> [Bool] {
+  last = entries.last() else return []
+  before = entries[..entries.size - 1]
+  entries_bits(plan, before, coding) + entry_bits(plan, before.last(), last, coding)
+}
+
+spec fn entry_bits(plan: Plan, previous: Entry?, entry: Entry, coding: Coding) -> [Bool] {
+  opaque
+
+  position = if previous is some(before) {
+    code(entry.rank - before.rank - 1, coding.gap_order)
+  } else {
+    field(entry.rank, rank_width(plan))
+  }
+
+  position + code(entry.count - coding.base, coding.count_order)
+}
+
+// Whether the header can be sent. A picture's only message has no tag.
+pub spec fn Header.is_valid(self) -> Bool {
+  @index <= @last_index and (@last_index > 0 or @tag == 0)
+}
+
+// Whether the entry can be sent in this coding, after the one before it.
+spec fn can_follow(previous: Entry?, entry: Entry, coding: Coding) -> Bool {
+  entry.count >= coding.base
+    and (if previous is some(before) { before.rank < entry.rank } else { true })
+}
+
+spec fn can_code(entries: [Entry], coding: Coding) -> Bool {
+  every i, entry in entries { can_follow(entries.get(i - 1), entry, coding) }
+}
+
+pub spec fn are_possible(plan: Plan, entries: [Entry]) -> Bool {
+  every entry in entries { is_possible(plan, entry) }
+}
+
+proof fn entries_start_alike(plan: Plan, entries: [Entry], coding: Coding, end: Int) {
+  require 0 <= end <= entries.size
+  claim entries_bits(plan, entries[..end], coding).is_prefix_of(entries_bits(plan, entries, coding))
+}
