@@ -33,6 +33,15 @@ pub fn encode(
   budget: Budget,
   serial: u8,
 ) -> Encoded fails EncodeError {
+  // No message is too long, and each one that's over the budget is reported.
+  claim if succeeds {
+    every bytes in result.messages { bytes.size <= budget.message_bytes }
+  }
+
+  claim if succeeds {
+    result.extra_messages == max(result.messages.size - budget.messages, 0)
+  }
+
   encoding.encode(plan, counts, danger_threshold, budget, serial)
 }
 

@@ -2,7 +2,7 @@
 
 import ./gathering { Draft, Gathering }
 import ./message { Entry }
-import ./packing { Cut, Summary }
+import ./packing { Packing, Summary }
 import ./plan { Plan, max_cells }
 import ./territories { are_sites }
 
@@ -34,7 +34,7 @@ EncodeError is Shown {
 data Crowd { dense: List<Entry>, ordinary_counts: List<u32>, ordinary_cells: List<u32> }
 
 // A summary, and how it's cut into messages.
-data Packed { summary: Summary, cuts: List<Cut> }
+data Packed { summary: Summary, packing: Packing }
 
 pub fn encode(
   plan: Plan,
@@ -43,6 +43,14 @@ pub fn encode(
   budget: Budget,
   serial: u8,
 ) -> Encoded fails EncodeError {
+  claim if succeeds {
+    every bytes in result.messages { bytes.size <= budget.message_bytes }
+  }
+
+  claim if succeeds {
+    result.extra_messages == max(result.messages.size - budget.messages, 0)
+  }
+
   Crowd { dense, ordinary_counts, ordinary_cells } = split(plan, counts, danger_threshold)
   var gathering = Gathering.new(plan, ordinary_counts, ordinary_cells)
 
@@ -52,8 +60,8 @@ pub fn encode(
     else exceed_budget(plan, dense, edit gathering, usable)
 
   Encoded {
-    messages: packed.summary.write(plan, serial, packed.cuts),
-    extra_messages: max(packed.cuts.size - budget.messages, 0),
+    messages: packed.summary.write(plan, serial, packed.packing),
+    extra_messages: max(packed.packing.cuts.size - budget.messages, 0),
     max_shift: packed.summary.max_shift,
   }
 }
@@ -88,6 +96,10 @@ fn split(plan: Plan, counts: [u32], danger_threshold: u32) -> Crowd fails Encode
 // Returns none if the dots don't fit even when all that can be merged has been. The answer doesn't
 // depend on the budgets that the gathering was used for before.
 fn merge_to_fit(plan: Plan, dense: [Entry], edit gathering: Gathering, budget: Budget) -> Packed? {
+  claim if result is some(packed) {
+    packed.summary.fits_in(plan, packed.packing, budget.message_bytes)
+  }
+
   gathering.restart(draft => {
     match summary_of(dense, draft).fit(plan, budget.message_bytes, budget.messages) {
       :fits(_) => draft.sites.size
@@ -98,7 +110,7 @@ fn merge_to_fit(plan: Plan, dense: [Entry], edit gathering: Gathering, budget: B
   loop {
     summary = summary_of(dense, gathering.draft)
     match summary.fit(plan, budget.message_bytes, budget.messages) {
-      :fits(cuts) => return Packed { summary, cuts }
+      :fits(packing) => return Packed { summary, packing }
       :overflows(room) => {
         if not gathering.merge_toward(next_target(gathering.draft, room)) { return none }
       }
@@ -115,21 +127,27 @@ fn next_target(draft: Draft, room: Int) -> Size {
 // from a budget of one, or a larger budget could take more messages than a smaller one.
 fn exceed_budget(plan: Plan, dense: [Entry], edit gathering: Gathering, missed: Budget) -> Packed
     fails EncodeError {
+  claim if succeeds {
+    result.summary.fits_in(plan, result.packing, missed.message_bytes)
+  }
+
   single = Budget { ..missed, messages: 1 }
   if missed.messages > 1 and merge_to_fit(plan, dense, edit gathering, single) is some(packed) {
     return packed
   }
 
   summary = summary_of(dense, gathering.draft)
-  :fits(cuts) = summary.fit(plan, missed.message_bytes, max_cells) else fail :message_too_short
+  :fits(packing) = summary.fit(plan, missed.message_bytes, max_cells) else fail :message_too_short
 
   // Any space that's left is spent on detail.
-  var best = merge_to_fit(plan, dense, edit gathering, Budget { ..missed, messages: cuts.size })
-    else Packed { summary, cuts }
+  var best = merge_to_fit(plan, dense, edit gathering, Budget {
+    ..missed,
+    messages: packing.cuts.size,
+  }) else Packed { summary, packing }
 
   // More dots can take fewer bits, since their counts and their shift are smaller.
-  while best.cuts.size > 1 {
-    tighter = Budget { ..missed, messages: best.cuts.size - 1 }
+  while best.packing.cuts.size > 1 {
+    tighter = Budget { ..missed, messages: best.packing.cuts.size - 1 }
     best = merge_to_fit(plan, dense, edit gathering, tighter) else break
   }
 

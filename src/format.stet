@@ -35,11 +35,18 @@ spec fn header_bits(header: Header) -> [Bool] {
     + code(header.max_shift, shift_order)
 }
 
-pub spec fn section_bits(plan: Plan, entries: [Entry], coding: Coding) -> [Bool] {
+spec fn section_bits(plan: Plan, entries: [Entry], coding: Coding) -> [Bool] {
   opaque
 
   if entries.size == 0 { return code(0, 0) }
   code(entries.size, 0) + coding_bits(coding) + entries_bits(plan, entries, coding)
+}
+
+// How many bits a section takes, beyond those of an empty one.
+pub spec fn added_size(plan: Plan, entries: [Entry], coding: Coding) -> Int {
+  opaque
+
+  section_bits(plan, entries, coding).size - code(0, 0).size
 }
 
 spec fn coding_bits(coding: Coding) -> [Bool] {

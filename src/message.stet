@@ -99,11 +99,23 @@ fn Section.count_size(self, i: Int) -> Int {
 // Takes entries from `start` on while they fit in a message's spare bits, and returns where they
 // end.
 pub fn Section.fill(self, plan: Plan, start: Int, edit spare: Int) -> Int {
+  require 0 <= start <= @entries.size, spare >= 0
+  claim start <= result <= @entries.size
+  claim 0 <= spare == old spare - added_size(plan, @entries[start..result], @coding)
+
+  // The next entry really wouldn't fit.
+  claim result == @entries.size
+    or added_size(plan, @entries[start..result + 1], @coding) > old spare
+
   opening = 2 * numbers.order_bits + numbers.size_of(@coding.base, base_order) + rank_width(plan)
   for i in start..@entries.size {
+    invariant 0 <= spare == old spare - added_size(plan, @entries[start..i], @coding)
+
     taken = i - start
     longer_size_field = numbers.size_of(taken + 1, 0) - numbers.size_of(taken, 0)
     needed = longer_size_field + if taken == 0 { opening + @count_size(i) } else { @entry_size(i) }
+    prove added_size(plan, @entries[start..i + 1], @coding)
+      == added_size(plan, @entries[start..i], @coding) + needed
     if needed > spare { return i }
     spare -= needed
   }
@@ -119,6 +131,11 @@ pub fn write(plan: Plan, header: Header, dense: Section, ordinary: Section) -> L
   spec sent = Message { header, dense: dense.entries, ordinary: ordinary.entries }
 
   claim if header.is_valid() and sent.is_possible(plan) { read(plan, result) == sent }
+  claim 8 * result.size
+    < empty_size(header.last_index, header.max_shift)
+      + added_size(plan, dense.entries, dense.coding)
+      + added_size(plan, ordinary.entries, ordinary.coding)
+      + 8
 
   var writer = Writer.new()
   write_header(edit writer, header)

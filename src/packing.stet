@@ -2,7 +2,7 @@
 
 import splitmix
 import ./bits { Number }
-import ./message { Entry, Header, Section }
+import ./message { Coding, Entry, Header, Section, added_size }
 import ./plan { Plan }
 
 // All that a picture says. Each list is in rising order of rank.
@@ -11,12 +11,55 @@ pub data Summary { dense: List<Entry>, ordinary: List<Entry>, max_shift: Number 
 // Where a message's share of each of those lists ends.
 pub data Cut { dense: Int = 0, ordinary: Int = 0 }
 
+// How a summary is cut into messages, and how each of its lists is coded.
+pub data Packing { cuts: List<Cut>, dense: Coding, ordinary: Coding }
+
 // If the summary overflows, this has an estimate of how many ordinary dots there's room for.
-pub type Fit = fits(List<Cut>) | overflows(Int)
+pub type Fit = fits(Packing) | overflows(Int)
+
+// Whether the packing has all of the summary, in messages of this many bytes or fewer.
+pub spec fn Summary.fits_in(self, plan: Plan, packing: Packing, message_bytes: Int) -> Bool {
+  opaque
+
+  packing.cuts.last() is some(last)
+    and last.dense == @dense.size
+    and last.ordinary == @ordinary.size
+    and @shares_fit(
+      plan,
+      packing.cuts,
+      packing.dense,
+      packing.ordinary,
+      8 * message_bytes - message.empty_size(packing.cuts.size - 1, @max_shift),
+    )
+}
+
+// Whether each message's share starts where the last one's ends, and takes at most `room` bits.
+spec fn Summary.shares_fit(
+  self,
+  plan: Plan,
+  cuts: [Cut],
+  dense: Coding,
+  ordinary: Coding,
+  room: Int,
+) -> Bool {
+  every index, to in cuts {
+    from = start_of(cuts, index)
+    0 <= from.dense <= to.dense <= @dense.size
+      and 0 <= from.ordinary <= to.ordinary <= @ordinary.size
+      and added_size(plan, @dense[from.dense..to.dense], dense)
+          + added_size(plan, @ordinary[from.ordinary..to.ordinary], ordinary)
+        <= room
+  }
+}
+
+spec fn start_of(cuts: [Cut], index: Int) -> Cut { cuts.get(index - 1) else Cut {} }
 
 // Finds how to cut the summary into at most `max_messages`, of `message_bytes` or less each.
 pub fn Summary.fit(self, plan: Plan, message_bytes: Size, max_messages: Number) -> Fit {
   require max_messages >= 1
+  claim if result is :fits(packing) {
+    packing.cuts.size <= max_messages and @fits_in(plan, packing, message_bytes)
+  }
 
   (dense, ordinary) = (Section.of(@dense), Section.of(@ordinary))
   whole = Cut { dense: @dense.size, ordinary: @ordinary.size }
@@ -24,18 +67,28 @@ pub fn Summary.fit(self, plan: Plan, message_bytes: Size, max_messages: Number) 
   // A header grows with the width of the last message's index, so each width is tried in turn.
   var limit = 1, most_placed = 0
   loop {
+    invariant 1 <= limit <= max_messages
+
     room = 8 * message_bytes - message.empty_size(limit - 1, @max_shift)
     var cuts = List<Cut>(), cut = Cut {}
     while cuts.size < limit and room >= 0 {
+      invariant cut == start_of(cuts, cuts.size)
+      invariant @shares_fit(plan, cuts, dense.coding, ordinary.coding, room)
+
       var spare = room
       next = Cut {
         dense: dense.fill(plan, cut.dense, edit spare),
         ordinary: ordinary.fill(plan, cut.ordinary, edit spare),
       }
 
-      if next == whole { return :fits(cuts + [next]) }
-      if next == cut { break }
+      if next == cut and next != whole { break }
       cuts.push(next)
+      if next == whole {
+        prove message.empty_size(cuts.size - 1, @max_shift)
+          <= message.empty_size(limit - 1, @max_shift)
+        return :fits(Packing { cuts, dense: dense.coding, ordinary: ordinary.coding })
+      }
+
       cut = next
     }
 
@@ -62,11 +115,27 @@ fn estimate_room(section: Section, placed: Int) -> Int {
   placed_bits.mul_div(section.entries.size, all_bits, :half_even) else panic("it's a fraction")
 }
 
-pub fn Summary.write(self, plan: Plan, serial: u8, cuts: [Cut]) -> List<List<u8>> {
-  (dense, ordinary) = (Section.of(@dense), Section.of(@ordinary))
+pub fn Summary.write(self, plan: Plan, serial: u8, packing: Packing) -> List<List<u8>> {
+  claim result.size == packing.cuts.size
+  claim every limit: Size {
+    if @fits_in(plan, packing, limit) {
+      every bytes in result { bytes.size <= limit }
+    }
+  }
+
+  cuts = packing.cuts
+  dense = Section { entries: @dense, coding: packing.dense }
+  ordinary = Section { entries: @ordinary, coding: packing.ordinary }
   tag = @tag()
   var messages = List<List<u8>>(), from = Cut {}
   for index, to in cuts {
+    invariant messages.size == index and from == start_of(cuts, index)
+    invariant every limit: Size {
+      if @fits_in(plan, packing, limit) {
+        every bytes in messages { bytes.size <= limit }
+      }
+    }
+
     header = Header { serial, index, last_index: cuts.size - 1, tag, max_shift: @max_shift }
     dense_part = dense.part(from.dense, to.dense)
     messages.push(

@@ -19,17 +19,17 @@ fn summary_of(cells: [Cell]) -> Summary {
 
 fn expect_exact_packing(summary: Summary, message_bytes: Size) {
   plan = corridor()
-  :fits(cuts) = summary.fit(plan, message_bytes, 1000) else panic("it should fit")
-  messages = summary.write(plan, 1, cuts)
+  :fits(packing) = summary.fit(plan, message_bytes, 1000) else panic("it should fit")
+  messages = summary.write(plan, 1, packing)
   expect messages.all(bytes => bytes.size <= message_bytes)
 
   received = messages.map(bytes => message.read(plan, bytes))
   expect received.flat_map(part => part.dense) == summary.dense
   expect received.flat_map(part => part.ordinary) == summary.ordinary
 
-  expect summary.fit(plan, message_bytes, cuts.size) == :fits(cuts)
-  if cuts.size > 1 {
-    expect summary.fit(plan, message_bytes, cuts.size - 1) is :overflows(_)
+  expect summary.fit(plan, message_bytes, packing.cuts.size) == :fits(packing)
+  if packing.cuts.size > 1 {
+    expect summary.fit(plan, message_bytes, packing.cuts.size - 1) is :overflows(_)
   }
 }
 
@@ -46,7 +46,7 @@ test "the header has room to number any count of messages" {
 test "a message that can't hold a dot, or even a header, is too short however many there are" {
   expect summary_of([:ordinary(5)]).fit(corridor(), 8, 1 << 60) == :overflows(0)
   expect summary_of([]).fit(corridor(), 5, 1 << 60) == :overflows(0)
-  expect summary_of([]).fit(corridor(), 6, 1) == :fits([Cut {}])
+  expect summary_of([]).fit(corridor(), 6, 1) is :fits(packing) and packing.cuts == [Cut {}]
 }
 
 test "the estimate of room isn't misled by costly dots that come first" {

@@ -10,8 +10,8 @@ fn summary_with(last_count: Int) -> Summary {
 }
 
 fn sent(summary: Summary, serial: u8, message_bytes: Size) -> List<List<u8>> {
-  :fits(cuts) = summary.fit(halls(), message_bytes, 99) else panic("it should fit")
-  summary.write(halls(), serial, cuts)
+  :fits(packing) = summary.fit(halls(), message_bytes, 99) else panic("it should fit")
+  summary.write(halls(), serial, packing)
 }
 
 fn three_messages(serial: u8 = 4, last_count: Int = 5) -> List<List<u8>> {
