@@ -5,6 +5,30 @@ pub module
 import ./src/encoding
 import ./src/picture
 import ./src/plan
+import ./src/packing
+import ./src/message
+import ./src/bits
+import ./src/numbers
+
+pub type Header = message.Header
+
+pub type Message = message.Message
+
+pub type Order = numbers.Order
+
+pub type Coding = message.Coding
+
+pub type Packing = packing.Packing
+
+pub type Fit = packing.Fit
+
+pub type Cut = packing.Cut
+
+pub type Number = bits.Number
+
+pub type Entry = message.Entry
+
+pub type Summary = packing.Summary
 
 pub type MessageCount = encoding.MessageCount
 

@@ -297,6 +297,9 @@ fn read_entries(edit reader: Reader, plan: Plan, size: Number, coding: Coding) -
   var entries = List<Entry>()
   for i in 0..size {
     invariant entries.size == i and are_possible(plan, entries)
+
+    // Ranks rise, so the list can't outgrow the floor.
+    invariant i == 0 or i <= entries[i - 1].rank + 1
     invariant every sent: List<Entry> {
       if sent.size == size
           and are_possible(plan, sent)
@@ -326,7 +329,10 @@ fn read_entries(edit reader: Reader, plan: Plan, size: Number, coding: Coding) -
 fn read_entry(edit reader: Reader, plan: Plan, previous: Entry?, coding: Coding) -> Entry {
   spec before = (old reader).rest()
 
-  claim if succeeds { is_possible(plan, result) }
+  claim if succeeds {
+    is_possible(plan, result) and can_follow(previous, result, coding)
+  }
+
   claim every entry: Entry {
     if is_possible(plan, entry)
         and can_follow(previous, entry, coding)

@@ -2,7 +2,7 @@
 
 import splitmix
 import ./bits { Number }
-import ./message { Coding, Entry, Header, Section, added_size }
+import ./message { Coding, Entry, Header, Message, Section, added_size, are_possible }
 import ./plan { Plan }
 
 // All that a picture says. Each list is in rising order of rank.
@@ -21,9 +21,7 @@ pub type Fit = fits(Packing) | overflows(Int)
 pub spec fn Summary.fits_in(self, plan: Plan, packing: Packing, message_bytes: Int) -> Bool {
   opaque
 
-  packing.cuts.last() is some(last)
-    and last.dense == @dense.size
-    and last.ordinary == @ordinary.size
+  @ends_at(packing.cuts)
     and @shares_fit(
       plan,
       packing.cuts,
@@ -31,6 +29,10 @@ pub spec fn Summary.fits_in(self, plan: Plan, packing: Packing, message_bytes: I
       packing.ordinary,
       8 * message_bytes - message.empty_size(packing.cuts.size - 1, @max_shift),
     )
+}
+
+pub spec fn Summary.ends_at(self, cuts: [Cut]) -> Bool {
+  cuts.last() is some(last) and last.dense == @dense.size and last.ordinary == @ordinary.size
 }
 
 // Whether each message's share starts where the last one's ends, and takes at most `room` bits.
@@ -115,8 +117,65 @@ fn estimate_room(section: Section, placed: Int) -> Int {
   placed_bits.mul_div(section.entries.size, all_bits, :half_even) else panic("it's a fraction")
 }
 
+// Whether these are all of the summary's messages and no others, in any order and with any repeats.
+pub spec fn Summary.is_sent_as(self, plan: Plan, serial: u8, messages: [List<u8>]) -> Bool {
+  any parts: List<Message> {
+    @is_split_into(serial, parts) and carry(plan, messages, parts)
+  }
+}
+
+pub spec fn Summary.is_split_into(self, serial: u8, parts: [Message]) -> Bool {
+  is_whole(parts)
+    and parts[0].header.serial == serial
+    and parts[0].header.max_shift == @max_shift
+    and (parts.size == 1 or parts[0].header.tag == @tag())
+    and parts.flat_map(part => part.dense) == @dense
+    and parts.flat_map(part => part.ordinary) == @ordinary
+}
+
+// Whether the parts have every index in turn, and headers that agree on all else.
+pub spec fn is_whole(parts: [Message]) -> Bool {
+  parts.size > 0 and parts.size == parts[0].header.last_index + 1 and every i, part in parts {
+    part.header.index == i and agree(part.header, parts[0].header)
+  }
+}
+
+spec fn agree(a: Header, b: Header) -> Bool {
+  a.serial == b.serial
+    and a.last_index == b.last_index
+    and a.tag == b.tag
+    and a.max_shift == b.max_shift
+}
+
+// Whether the messages are these parts and no others, in any order and with any repeats.
+pub spec fn carry(plan: Plan, messages: [List<u8>], parts: [Message]) -> Bool {
+  (every bytes in messages { message.read(plan, bytes) returns part and parts.has(part) })
+    and every part in parts {
+      any bytes in messages { message.read(plan, bytes) returns found and found == part }
+    }
+}
+
+proof fn carried_in_turn(plan: Plan, messages: [List<u8>], parts: [Message]) {
+  require messages.size == parts.size
+  require every i, part in parts {
+    message.read(plan, messages[i]) returns found and found == part
+  }
+
+  claim carry(plan, messages, parts)
+
+  prove every i, bytes in messages { message.read(plan, bytes) returns part and part == parts[i] }
+}
+
+pub spec fn Summary.total(self) -> Int {
+  @dense.sum(entry => entry.count) + @ordinary.sum(entry => entry.count)
+}
+
 pub fn Summary.write(self, plan: Plan, serial: u8, packing: Packing) -> List<List<u8>> {
+  spec is_sendable =
+    are_possible(plan, @dense) and are_possible(plan, @ordinary) and @ends_at(packing.cuts)
+
   claim result.size == packing.cuts.size
+  claim if is_sendable { @is_sent_as(plan, serial, result) }
   claim every limit: Size {
     if @fits_in(plan, packing, limit) {
       every bytes in result { bytes.size <= limit }
@@ -126,7 +185,8 @@ pub fn Summary.write(self, plan: Plan, serial: u8, packing: Packing) -> List<Lis
   cuts = packing.cuts
   dense = Section { entries: @dense, coding: packing.dense }
   ordinary = Section { entries: @ordinary, coding: packing.ordinary }
-  tag = @tag()
+  tag = if cuts.size > 1 { @tag() } else { 0 }
+  spec var parts = List<Message>()
   var messages = List<List<u8>>(), from = Cut {}
   for index, to in cuts {
     invariant messages.size == index and from == start_of(cuts, index)
@@ -136,18 +196,44 @@ pub fn Summary.write(self, plan: Plan, serial: u8, packing: Packing) -> List<Lis
       }
     }
 
+    invariant 0 <= from.dense <= @dense.size and 0 <= from.ordinary <= @ordinary.size
+    invariant parts.size == index and every i, part in parts {
+      part.header
+        == Header { serial, index: i, last_index: cuts.size - 1, tag, max_shift: @max_shift }
+    }
+
+    invariant parts.flat_map(part => part.dense) == @dense[..from.dense]
+    invariant parts.flat_map(part => part.ordinary) == @ordinary[..from.ordinary]
+    invariant if is_sendable {
+      every i, part in parts { message.read(plan, messages[i]) == part }
+    }
+
     header = Header { serial, index, last_index: cuts.size - 1, tag, max_shift: @max_shift }
     dense_part = dense.part(from.dense, to.dense)
     messages.push(
       message.write(plan, header, dense_part, ordinary.part(from.ordinary, to.ordinary))
     )
+    spec parts += [
+      Message {
+        header,
+        dense: dense_part.entries,
+        ordinary: @ordinary[from.ordinary..to.ordinary],
+      },
+    ]
     from = to
   }
 
+  prove if is_sendable { carry(plan, messages, parts) } by {
+    carried_in_turn(plan, messages, parts)
+  }
+
+  prove if is_sendable { @is_split_into(serial, parts) }
   messages
 }
 
 pub fn Summary.tag(self) -> u16 {
+  claim never panics
+
   hash = hash_entries(splitmix.mix(u64(@max_shift)), @dense)
   u16.wrap(hash_entries(hash, @ordinary))
 }

@@ -2,7 +2,7 @@
 
 import ./bits { Unreadable }
 import ./message { Entry, Header, Message }
-import ./packing { Summary }
+import ./packing { Summary, carry, is_whole }
 import ./plan { Plan, Zone }
 
 // A dense dot is one cell's own count. Any other stands for people who are up to the picture's
@@ -67,12 +67,15 @@ pub fn decode(plan: Plan, messages: [List<u8>]) -> Picture fails DecodeError {
   }
 
   claim if succeeds { is_one_picture(plan, messages) }
+  claim every sent: Summary {
+    every serial: u8 {
+      if sent.is_sent_as(plan, serial, messages) and sent.total() <= Int.max_value() {
+        succeeds and result.serial == serial and result.shows(plan, sent)
+      }
+    }
+  }
 
-  arrived = read_all(plan, messages)
-  parts = in_order(arrived)
-  prove every bytes in messages { message.read(plan, bytes) returns part and parts.has(part) }
-  prove carry(plan, messages, parts)
-  prove is_one_picture(plan, messages)
+  parts = parts_of(plan, messages)
   first = parts[0].header
   summary = joined(parts)
 
@@ -82,7 +85,11 @@ pub fn decode(plan: Plan, messages: [List<u8>]) -> Picture fails DecodeError {
   // No floor holds so many that the total overflows, and `total_in` would panic if it did.
   dots = dots_of(plan, summary.dense, summary.ordinary)
   var total = 0
-  for dot in dots {
+  prove dots.sum(dot => dot.count) == summary.total() by { totals_agree(plan, summary, dots) }
+  for at, dot in dots {
+    invariant total == dots[..at].sum(each => each.count)
+
+    prove dots[..at + 1].sum(each => each.count) <= dots.sum(each => each.count)
     total = total.checked_add(dot.count) else fail :unreadable(0)
   }
 
@@ -94,29 +101,65 @@ pub spec fn is_one_picture(plan: Plan, messages: [List<u8>]) -> Bool {
   any parts: List<Message> { is_whole(parts) and carry(plan, messages, parts) }
 }
 
-// Whether the parts have every index in turn, and headers that agree on all else.
-pub spec fn is_whole(parts: [Message]) -> Bool {
-  parts.size > 0 and parts.size == parts[0].header.last_index + 1 and every i, part in parts {
-    part.header.index == i and agree(part.header, parts[0].header)
+// Whether the picture has a dot for each of the summary's entries, and no others.
+pub spec fn Picture.shows(self, plan: Plan, summary: Summary) -> Bool {
+  @max_shift == summary.max_shift and are_dots_of(plan, summary.dense, summary.ordinary, @dots)
+}
+
+pub spec fn are_dots_of(plan: Plan, dense: [Entry], ordinary: [Entry], dots: [Dot]) -> Bool {
+  dots.size == dense.size + ordinary.size
+    and stand_for(plan, dense, true, dots[..dense.size])
+    and stand_for(plan, ordinary, false, dots[dense.size..])
+}
+
+pub spec fn stand_for(plan: Plan, entries: [Entry], is_dense: Bool, dots: [Dot]) -> Bool {
+  dots.size == entries.size and every i, dot in dots { stands_for(plan, entries[i], is_dense, dot) }
+}
+
+pub spec fn stands_for(plan: Plan, entry: Entry, is_dense: Bool, dot: Dot) -> Bool {
+  is_on_floor(plan, dot)
+    and plan.ranks.get(cell_of(plan, dot)) == entry.rank
+    and dot.count == entry.count
+    and dot.is_dense == is_dense
+}
+
+pub spec fn cell_of(plan: Plan, dot: Dot) -> Int { dot.y * plan.width + dot.x }
+
+proof fn totals_agree(plan: Plan, summary: Summary, dots: [Dot]) {
+  require are_dots_of(plan, summary.dense, summary.ordinary, dots)
+  claim dots.sum(dot => dot.count) == summary.total()
+
+  prove dots.map(dot => dot.count)
+    == summary.dense.map(entry => Int(entry.count))
+      + summary.ordinary.map(entry => Int(entry.count))
+}
+
+fn parts_of(plan: Plan, messages: [List<u8>]) -> List<Message> fails DecodeError {
+  claim if succeeds { is_whole(result) and carry(plan, messages, result) }
+  claim if succeeds {
+    every part in result { part.is_possible(plan) }
   }
+
+  claim every sent: List<Message> {
+    if is_whole(sent) and carry(plan, messages, sent) { succeeds and result == sent }
+  }
+
+  arrived = read_all(plan, messages)
+  prove every sent: List<Message> {
+    if carry(plan, messages, sent) { have_same_items(arrived, sent) }
+  }
+
+  parts = in_order(arrived)
+  prove every bytes in messages { message.read(plan, bytes) returns part and parts.has(part) }
+  parts
 }
 
-spec fn agree(a: Header, b: Header) -> Bool {
-  a.serial == b.serial
-    and a.last_index == b.last_index
-    and a.tag == b.tag
-    and a.max_shift == b.max_shift
-}
-
-// Whether the messages are these parts and no others, in any order and with any repeats.
-pub spec fn carry(plan: Plan, messages: [List<u8>], parts: [Message]) -> Bool {
-  (every bytes in messages { message.read(plan, bytes) returns part and parts.has(part) })
-    and every part in parts {
-      any bytes in messages { message.read(plan, bytes) returns found and found == part }
-    }
+spec fn have_same_items(a: [Message], b: [Message]) -> Bool {
+  (every part in a { b.has(part) }) and every part in b { a.has(part) }
 }
 
 fn read_all(plan: Plan, messages: [List<u8>]) -> List<Message> fails DecodeError {
+  claim succeeds == every bytes in messages { message.read(plan, bytes) succeeds }
   claim if succeeds {
     result.size == messages.size
       and every at, bytes in messages { message.read(plan, bytes) == result[at] }
@@ -140,17 +183,23 @@ fn read_all(plan: Plan, messages: [List<u8>]) -> List<Message> fails DecodeError
 // Sorts the parts and drops repeats. Fails unless that leaves one whole set.
 fn in_order(take parts: List<Message>) -> List<Message> fails DecodeError {
   proved require every part in parts { part.header.index <= part.header.last_index }
-  claim if succeeds { is_whole(result) }
-  claim if succeeds {
-    every part in result { (old parts).has(part) }
-  }
-
-  claim if succeeds {
-    every part in old parts { result.has(part) }
+  claim if succeeds { is_whole(result) and have_same_items(result, old parts) }
+  claim every sent: List<Message> {
+    if is_whole(sent) and have_same_items(old parts, sent) { succeeds and result == sent }
   }
 
   parts.sort_by_int(part => part.header.index)
+  spec sorted = parts
   parts.dedup()
+  prove have_same_items(parts, old parts)
+  prove every i in 1..parts.size { parts[i - 1] != parts[i] }
+  prove every i in 1..parts.size { parts[i - 1].header.index <= parts[i].header.index }
+  prove every sent: List<Message> {
+    if is_whole(sent) and have_same_items(old parts, sent) { parts == sent }
+  } by {
+    only_one_order(parts, sent)
+  }
+
   first = parts.first()?.header else fail :missing(0)
   if parts.any(part => Header { ..part.header, index: first.index } != first) {
     fail :mixed_pictures
@@ -163,6 +212,24 @@ fn in_order(take parts: List<Message>) -> List<Message> fails DecodeError {
 
   if parts.size <= first.last_index { fail :missing(parts.size) }
   parts
+}
+
+// A whole set's parts, in order and without repeats, are that set.
+proof fn only_one_order(parts: [Message], sent: [Message]) {
+  require is_whole(sent), have_same_items(parts, sent)
+  require every i in 1..parts.size {
+    parts[i - 1] != parts[i] and parts[i - 1].header.index <= parts[i].header.index
+  }
+
+  claim parts == sent
+
+  prove every part in parts { sent.get(part.header.index) == part }
+  prove every i in 1..parts.size { parts[i - 1].header.index < parts[i].header.index }
+  prove every j in 0..parts.size {
+    every i in 0..j { parts[i].header.index < parts[j].header.index }
+  }
+
+  prove every i in 0..sent.size { parts.get(i) == sent[i] }
 }
 
 fn joined(parts: [Message]) -> Summary {
@@ -182,17 +249,28 @@ fn joined(parts: [Message]) -> Summary {
 fn dots_of(plan: Plan, dense: [Entry], ordinary: [Entry]) -> List<Dot> {
   proved require every entry in dense { message.is_possible(plan, entry) }
   proved require every entry in ordinary { message.is_possible(plan, entry) }
+  claim are_dots_of(plan, dense, ordinary, result)
   claim every dot in result { is_on_floor(plan, dot) }
 
   var dots = List<Dot>()
-  for entry in dense { dots.push(dot_of(plan, entry, true)) }
-  for entry in ordinary { dots.push(dot_of(plan, entry, false)) }
+  for at, entry in dense {
+    invariant stand_for(plan, dense[..at], true, dots)
+
+    dots.push(dot_of(plan, entry, true))
+  }
+
+  for at, entry in ordinary {
+    invariant are_dots_of(plan, dense, ordinary[..at], dots)
+
+    dots.push(dot_of(plan, entry, false))
+  }
+
   dots
 }
 
 fn dot_of(plan: Plan, entry: Entry, is_dense: Bool) -> Dot {
   proved require message.is_possible(plan, entry)
-  claim is_on_floor(plan, result)
+  claim stands_for(plan, entry, is_dense, result)
 
   cell = plan.cell_of_rank(entry.rank)
   (x, y) = (cell % plan.width, cell / plan.width)
