@@ -3,8 +3,10 @@
 pub module
 
 import ./src/encoding
+import ./src/packing
 import ./src/picture
 import ./src/plan
+import ./src/rules
 import ./src/packing
 import ./src/message
 import ./src/bits
@@ -57,6 +59,19 @@ pub fn encode(
   budget: Budget,
   serial: u8,
 ) -> Encoded fails EncodeError {
+  // If all the messages arrive, in any order and with any repeats, they decode to a picture that
+  // keeps each zone's total, the barriers, the dense cells and its own bound on the shift.
+  claim if succeeds {
+    every arrived: List<List<u8>> {
+      if packing.are_same_set(arrived, result.messages) {
+        decode(plan, arrived) returns seen
+          and seen.serial == serial
+          and seen.max_shift == result.max_shift
+          and rules.is_faithful(plan, counts, danger_threshold, seen)
+      }
+    }
+  }
+
   // No message is too long, and each one that's over the budget is reported.
   claim if succeeds {
     every bytes in result.messages { bytes.size <= budget.message_bytes }

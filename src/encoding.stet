@@ -1,9 +1,16 @@
 // The sender's side: turns counts into messages that fit a budget.
 
+part faithful
+
 import ./gathering { Draft, Gathering }
-import ./message { Entry }
-import ./packing { Packing, Summary }
-import ./plan { Plan, max_cells }
+import ./message { Entry, are_possible }
+import ./packing { Packing, Summary, any_order_will_do, are_same_set }
+import ./picture { Dot, Picture, cell_of, stands_for, total_of }
+import ./plan { Plan, Zone, max_cells, ranks_rise }
+import ./rules {
+  Homes, are_homes, dense_cells, is_faithful, keeps_dense_cells, keeps_people_near, ordinary_counts,
+  people_in,
+}
 import ./territories { are_sites }
 
 // A round that nearly fits still merges at least 1 dot in this many. Otherwise a large budget could
@@ -31,10 +38,24 @@ EncodeError is Shown {
 }
 
 // The counts, split at the danger threshold.
-data Crowd { dense: List<Entry>, ordinary_counts: List<u32>, ordinary_cells: List<u32> }
+data Crowd { dense: List<Entry>, ordinary: List<u32>, ordinary_cells: List<u32> }
 
-// A summary, and how it's cut into messages.
-data Packed { summary: Summary, packing: Packing }
+// A summary, how it's cut into messages, and the draft that it was made from.
+data Packed { summary: Summary, packing: Packing, draft: ProofOnly<Draft> }
+
+spec fn Packed.is_valid(
+  self,
+  plan: Plan,
+  dense: [Entry],
+  gathering: Gathering,
+  message_bytes: Int,
+) -> Bool {
+  @summary.fits_in(plan, @packing, message_bytes)
+    and @draft.is_fair(gathering.plan, gathering.counts)
+    and @summary.dense == dense
+    and @summary.ordinary == @draft.entries
+    and @summary.max_shift == @draft.max_shift
+}
 
 pub fn encode(
   plan: Plan,
@@ -51,31 +72,55 @@ pub fn encode(
     result.extra_messages == max(result.messages.size - budget.messages, 0)
   }
 
-  Crowd { dense, ordinary_counts, ordinary_cells } = split(plan, counts, danger_threshold)
-  var gathering = Gathering.new(plan, ordinary_counts, ordinary_cells)
+  Crowd { dense, ordinary, ordinary_cells } = split(plan, counts, danger_threshold)
+  var gathering = Gathering.new(plan, ordinary, ordinary_cells)
 
   // Each message has a dot, so more messages than cells would be no use.
   usable = Budget { ..budget, messages: min(budget.messages, max_cells) }
   packed = merge_to_fit(plan, dense, edit gathering, usable)
     else exceed_budget(plan, dense, edit gathering, usable)
 
+  proof summary_can_be_sent(plan, counts, danger_threshold, packed.summary, packed.draft)
+  messages = packed.summary.write(plan, serial, packed.packing)
+  prove every arrived: List<List<u8>> {
+    if are_same_set(arrived, messages) { packed.summary.is_sent_as(plan, serial, arrived) }
+  } by {
+    any_order_will_do(plan, packed.summary, serial, messages, arrived)
+  }
+
+  prove every seen: Picture {
+    if seen.shows(plan, packed.summary) { is_faithful(plan, counts, danger_threshold, seen) }
+  } by {
+    picture_is_faithful(plan, counts, danger_threshold, packed.summary, packed.draft, seen)
+  }
+
   Encoded {
-    messages: packed.summary.write(plan, serial, packed.packing),
+    messages,
     extra_messages: max(packed.packing.cuts.size - budget.messages, 0),
     max_shift: packed.summary.max_shift,
   }
 }
 
 fn split(plan: Plan, counts: [u32], danger_threshold: u32) -> Crowd fails EncodeError {
-  claim if succeeds { are_sites(result.ordinary_counts, result.ordinary_cells) }
+  claim succeeds == are_counts_of(plan, counts)
+  claim if succeeds {
+    are_entries_of(plan, counts, dense_cells(counts, danger_threshold), result.dense)
+      and result.ordinary == ordinary_counts(counts, danger_threshold)
+      and are_sites(result.ordinary, result.ordinary_cells)
+  }
 
   if counts.size != plan.zones.size { fail :wrong_cell_count(plan.zones.size, counts.size) }
 
-  var crowd = Crowd { dense: [], ordinary_counts: copy counts, ordinary_cells: [] }
+  var crowd = Crowd { dense: [], ordinary: copy counts, ordinary_cells: [] }
   for cell, count in counts {
-    invariant crowd.ordinary_counts.size == counts.size
-      and crowd.ordinary_counts[cell..] == counts[cell..]
-    invariant are_sites(crowd.ordinary_counts, crowd.ordinary_cells)
+    invariant crowd.ordinary == ordinary_counts(counts[..cell], danger_threshold) + counts[cell..]
+    invariant are_entries_of(
+      plan,
+      counts,
+      range_list(0, cell).filter(done => counts[done] > danger_threshold),
+      crowd.dense,
+    )
+    invariant are_sites(crowd.ordinary, crowd.ordinary_cells)
     invariant every site in crowd.ordinary_cells { site < cell }
 
     if count == 0 { continue }
@@ -84,7 +129,7 @@ fn split(plan: Plan, counts: [u32], danger_threshold: u32) -> Crowd fails Encode
     if plan.zones[cell] is none { fail :count_in_wall(cell % plan.width, cell / plan.width) }
     if count > danger_threshold {
       crowd.dense.push(Entry { rank: plan.ranks[cell], count })
-      crowd.ordinary_counts[cell] = 0
+      crowd.ordinary[cell] = 0
     } else {
       crowd.ordinary_cells.push(u32(cell))
     }
@@ -97,7 +142,7 @@ fn split(plan: Plan, counts: [u32], danger_threshold: u32) -> Crowd fails Encode
 // depend on the budgets that the gathering was used for before.
 fn merge_to_fit(plan: Plan, dense: [Entry], edit gathering: Gathering, budget: Budget) -> Packed? {
   claim if result is some(packed) {
-    packed.summary.fits_in(plan, packed.packing, budget.message_bytes)
+    packed.is_valid(plan, dense, gathering, budget.message_bytes)
   }
 
   gathering.restart(draft => {
@@ -110,7 +155,7 @@ fn merge_to_fit(plan: Plan, dense: [Entry], edit gathering: Gathering, budget: B
   loop {
     summary = summary_of(dense, gathering.draft)
     match summary.fit(plan, budget.message_bytes, budget.messages) {
-      :fits(packing) => return Packed { summary, packing }
+      :fits(packing) => return Packed { summary, packing, draft: proof_only(gathering.draft) }
       :overflows(room) => {
         if not gathering.merge_toward(next_target(gathering.draft, room)) { return none }
       }
@@ -128,7 +173,7 @@ fn next_target(draft: Draft, room: Int) -> Size {
 fn exceed_budget(plan: Plan, dense: [Entry], edit gathering: Gathering, missed: Budget) -> Packed
     fails EncodeError {
   claim if succeeds {
-    result.summary.fits_in(plan, result.packing, missed.message_bytes)
+    result.is_valid(plan, dense, gathering, missed.message_bytes)
   }
 
   single = Budget { ..missed, messages: 1 }
@@ -138,12 +183,13 @@ fn exceed_budget(plan: Plan, dense: [Entry], edit gathering: Gathering, missed: 
 
   summary = summary_of(dense, gathering.draft)
   :fits(packing) = summary.fit(plan, missed.message_bytes, max_cells) else fail :message_too_short
+  fully_merged = Packed { summary, packing, draft: proof_only(gathering.draft) }
 
   // Any space that's left is spent on detail.
   var best = merge_to_fit(plan, dense, edit gathering, Budget {
     ..missed,
     messages: packing.cuts.size,
-  }) else Packed { summary, packing }
+  }) else fully_merged
 
   // More dots can take fewer bits, since their counts and their shift are smaller.
   while best.packing.cuts.size > 1 {

@@ -9,6 +9,7 @@ import ./centering
 import ./merging { Merger }
 import ./message { Entry }
 import ./plan { Plan, more_steps_do_too }
+import ./rules { people_in }
 import ./territories { Territories, are_sites }
 
 // A link's length is overstated more with each merge, so a round leaves at least 1 dot in this
@@ -37,11 +38,6 @@ pub spec fn Draft.is_fair(self, plan: Plan, counts: [u32]) -> Bool {
         and entry.count == people_in(dot, counts, @homes, counts.size)
     })
     and can_walk_home(plan, counts, @sites, @homes, @max_shift)
-}
-
-// How many people of the cells before `end` have this dot as their home.
-pub spec fn people_in(dot: Int, counts: [u32], homes: [u32], end: Int) -> Int {
-  range_list(0, end).sum(cell => if homes.get(cell) == dot { counts.get(cell) else 0 } else { 0 })
 }
 
 pub spec fn can_walk_home(

@@ -155,6 +155,26 @@ pub spec fn carry(plan: Plan, messages: [List<u8>], parts: [Message]) -> Bool {
     }
 }
 
+// Whether two lists have the same messages, in any order and with any repeats.
+pub spec fn are_same_set(a: [List<u8>], b: [List<u8>]) -> Bool {
+  (every bytes in a { b.has(bytes) }) and every bytes in b { a.has(bytes) }
+}
+
+pub proof fn any_order_will_do(
+  plan: Plan,
+  summary: Summary,
+  serial: u8,
+  sent: [List<u8>],
+  arrived: [List<u8>],
+) {
+  require summary.is_sent_as(plan, serial, sent), are_same_set(arrived, sent)
+  claim summary.is_sent_as(plan, serial, arrived)
+
+  prove every parts: List<Message> {
+    if carry(plan, sent, parts) { carry(plan, arrived, parts) }
+  }
+}
+
 proof fn carried_in_turn(plan: Plan, messages: [List<u8>], parts: [Message]) {
   require messages.size == parts.size
   require every i, part in parts {

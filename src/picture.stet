@@ -39,8 +39,13 @@ pub spec fn is_on_floor(plan: Plan, dot: Dot) -> Bool {
   dot.count > 0 and plan.zone_at(dot.x, dot.y) == dot.zone
 }
 
+pub spec fn total_of(dots: [Dot], zone: Zone) -> Int {
+  dots.filter(dot => dot.zone == zone).sum(dot => dot.count)
+}
+
 pub fn Picture.total_in(self, zone: Zone) -> Int {
   claim never panics
+  claim result == total_of(@dots, zone)
 
   @dots.sum(dot => if dot.zone == zone { dot.count } else { 0 })
 }

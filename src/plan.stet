@@ -75,6 +75,12 @@ spec fn counts_floor(zones: [Zone?], ranks: [u32], floor_size: Int) -> Bool {
   }
 }
 
+// A floor cell's rank is below that of any later cell, and below the number of floor cells.
+pub proof fn ranks_rise(plan: Plan, cell: Int, later: Int) {
+  require 0 <= cell < later <= plan.zones.size, plan.zones[cell] is not none
+  claim plan.ranks[cell] < (plan.ranks.get(later) else plan.floor_size)
+}
+
 // Makes a plan from each cell's zone, row by row, where none is a wall.
 pub fn Plan.new(width: Int, height: Int, zones: [Zone?], fences: [Fence] = []) -> Plan
     fails PlanError {

@@ -1,0 +1,82 @@
+// Rules 1 to 4 of NOTES.md, in terms of what was counted and what a steward is shown. `encode`
+// claims them, and faithful.stet has the proof.
+
+import ./picture { Dot, Picture, cell_of, total_of }
+import ./plan { Plan, Zone }
+
+pub spec fn is_faithful(plan: Plan, counts: [u32], threshold: u32, picture: Picture) -> Bool {
+  keeps_totals(plan, counts, picture.dots)
+    and keeps_dense_cells(plan, counts, threshold, picture.dots)
+    and keeps_people_near(plan, counts, threshold, picture.dots, picture.max_shift)
+}
+
+// Rule 1. Each zone's total, as `total_in` gives it, is exactly what was counted there.
+pub spec fn keeps_totals(plan: Plan, counts: [u32], dots: [Dot]) -> Bool {
+  every zone: Zone {
+    total_of(dots, zone)
+      == range_list(0, counts.size)
+        .sum(cell => if plan.zones.get(cell) == some(zone) { counts[cell] } else { 0 })
+  }
+}
+
+// Rule 3. The dense dots are the cells above the threshold, once each and with their own counts.
+// Any other dot stands on a cell that has people and isn't dense.
+pub spec fn keeps_dense_cells(plan: Plan, counts: [u32], threshold: u32, dots: [Dot]) -> Bool {
+  dense = dots.filter(dot => dot.is_dense)
+  dense.map(dot => cell_of(plan, dot)) == dense_cells(counts, threshold)
+    and (every dot in dense { counts.get(cell_of(plan, dot)) == dot.count })
+    and every dot in dots {
+      dot.is_dense or (counts.get(cell_of(plan, dot)) is some(count) and 0 < count <= threshold)
+    }
+}
+
+pub spec fn dense_cells(counts: [u32], threshold: u32) -> [Int] {
+  range_list(0, counts.size).filter(cell => counts[cell] > threshold)
+}
+
+// Rules 2 and 4. Each other cell's people can walk to one ordinary dot, in `max_shift` steps or
+// fewer and through no barrier, so that every such dot gets exactly its count.
+pub spec fn keeps_people_near(
+  plan: Plan,
+  counts: [u32],
+  threshold: u32,
+  dots: [Dot],
+  max_shift: Int,
+) -> Bool {
+  any homes: Homes {
+    are_homes(
+      plan,
+      ordinary_counts(counts, threshold),
+      dots.filter(dot => not dot.is_dense),
+      max_shift,
+      homes.of_cell,
+    )
+  }
+}
+
+// For each cell that has people, the position of their dot.
+pub spec data Homes { of_cell: List<u32> }
+
+pub spec fn ordinary_counts(counts: [u32], threshold: u32) -> [u32] {
+  counts.map(count => if count > threshold { 0 } else { count })
+}
+
+pub spec fn are_homes(
+  plan: Plan,
+  counts: [u32],
+  dots: [Dot],
+  max_shift: Int,
+  homes: [u32],
+) -> Bool {
+  (every cell, count in counts {
+    count == 0
+      or (cell < homes.size
+        and homes[cell] < dots.size
+        and plan.has_walk(cell, cell_of(plan, dots[homes[cell]]), max_shift))
+  }) and every home, dot in dots { dot.count == people_in(home, counts, homes, counts.size) }
+}
+
+// How many people of the cells before `end` have this home.
+pub spec fn people_in(home: Int, counts: [u32], homes: [u32], end: Int) -> Int {
+  range_list(0, end).sum(cell => if homes.get(cell) == home { counts.get(cell) else 0 } else { 0 })
+}
