@@ -81,6 +81,10 @@ pub fn encode(
     result.extra_messages == max(result.messages.size - budget.messages, 0)
   }
 
+  // Counts that don't match the plan are refused, and no others are if a message has 80 bytes.
+  claim if encoding.are_counts_of(plan, counts) and budget.message_bytes >= 80 { succeeds }
+  claim if succeeds { encoding.are_counts_of(plan, counts) }
+
   encoding.encode(plan, counts, danger_threshold, budget, serial)
 }
 

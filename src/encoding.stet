@@ -4,7 +4,7 @@ part faithful
 
 import ./gathering { Draft, Gathering }
 import ./message { Entry, are_possible }
-import ./packing { Packing, Summary, any_order_will_do, are_same_set }
+import ./packing { Packing, Summary, ample_bytes, any_order_will_do, are_same_set }
 import ./picture { Dot, Picture, cell_of, stands_for, total_of }
 import ./plan { Plan, Zone, max_cells, ranks_rise }
 import ./rules {
@@ -64,6 +64,8 @@ pub fn encode(
   budget: Budget,
   serial: u8,
 ) -> Encoded fails EncodeError {
+  claim if are_counts_of(plan, counts) and budget.message_bytes >= ample_bytes { succeeds }
+  claim if succeeds { are_counts_of(plan, counts) }
   claim if succeeds {
     every bytes in result.messages { bytes.size <= budget.message_bytes }
   }
@@ -182,7 +184,8 @@ fn exceed_budget(plan: Plan, dense: [Entry], edit gathering: Gathering, missed: 
   }
 
   summary = summary_of(dense, gathering.draft)
-  :fits(packing) = summary.fit(plan, missed.message_bytes, max_cells) else fail :message_too_short
+  one_each = max(summary.dense.size + summary.ordinary.size, 1)
+  :fits(packing) = summary.fit(plan, missed.message_bytes, one_each) else fail :message_too_short
   fully_merged = Packed { summary, packing, draft: proof_only(gathering.draft) }
 
   // Any space that's left is spent on detail.

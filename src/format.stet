@@ -98,3 +98,11 @@ proof fn entries_start_alike(plan: Plan, entries: [Entry], coding: Coding, end: 
   require 0 <= end <= entries.size
   claim entries_bits(plan, entries[..end], coding).is_prefix_of(entries_bits(plan, entries, coding))
 }
+
+// No dot takes more than this, even with its section's opening.
+pub const max_dot_size = 290
+
+pub proof fn any_dot_fits(plan: Plan, entries: [Entry], coding: Coding) {
+  require entries.size <= 1
+  claim 0 <= added_size(plan, entries, coding) <= max_dot_size * entries.size
+}

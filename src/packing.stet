@@ -5,6 +5,9 @@ import ./bits { Number }
 import ./message { Coding, Entry, Header, Message, Section, added_size, are_possible }
 import ./plan { Plan }
 
+// A message of this size holds any header and any dot.
+pub const ample_bytes = 80
+
 // All that a picture says. Each list is in rising order of rank.
 pub data Summary { dense: List<Entry>, ordinary: List<Entry>, max_shift: Number }
 
@@ -58,7 +61,11 @@ spec fn start_of(cuts: [Cut], index: Int) -> Cut { cuts.get(index - 1) else Cut 
 
 // Finds how to cut the summary into at most `max_messages`, of `message_bytes` or less each.
 pub fn Summary.fit(self, plan: Plan, message_bytes: Size, max_messages: Number) -> Fit {
+  spec is_ample =
+    message_bytes >= ample_bytes and @dense.size + @ordinary.size <= max_messages <= 1 << 50
+
   require max_messages >= 1
+  claim if is_ample { result is :fits(_) }
   claim if result is :fits(packing) {
     packing.cuts.size <= max_messages and @fits_in(plan, packing, message_bytes)
   }
@@ -72,11 +79,26 @@ pub fn Summary.fit(self, plan: Plan, message_bytes: Size, max_messages: Number) 
     invariant 1 <= limit <= max_messages
 
     room = 8 * message_bytes - message.empty_size(limit - 1, @max_shift)
+    prove if is_ample { room >= message.max_dot_size }
     var cuts = List<Cut>(), cut = Cut {}
     while cuts.size < limit and room >= 0 {
       invariant cut == start_of(cuts, cuts.size)
       invariant @shares_fit(plan, cuts, dense.coding, ordinary.coding, room)
 
+      invariant 0 <= cut.dense <= @dense.size and 0 <= cut.ordinary <= @ordinary.size
+      invariant cuts.size <= cut.dense + cut.ordinary and (cuts.size == 0 or cut != whole)
+
+      proof message.any_dot_fits(plan, @dense[cut.dense..cut.dense], dense.coding)
+      proof message.any_dot_fits(
+        plan,
+        @dense[cut.dense..min(cut.dense + 1, @dense.size)],
+        dense.coding,
+      )
+      proof message.any_dot_fits(
+        plan,
+        @ordinary[cut.ordinary..min(cut.ordinary + 1, @ordinary.size)],
+        ordinary.coding,
+      )
       var spare = room
       next = Cut {
         dense: dense.fill(plan, cut.dense, edit spare),
