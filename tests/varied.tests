@@ -1,7 +1,7 @@
 // Checks the rules in NOTES.md on floors that are too large, and crowds that are too many, for the
 // model in rules.tests to follow each person.
 
-import dotcoder { Budget, Fence, Side, Zone }
+import dotcoder { Budget, DecodeError, Fence, Side, Zone }
 import random
 import ../bench/audit { Layout }
 
@@ -76,4 +76,53 @@ test "the rules hold for large floors, many zones, and any threshold and counts"
 
   lost = encoded.messages[rng.below(encoded.messages.size)]
   expect dotcoder.decode(plan, arrived.filter(message => message != lost)) fails :missing(_)
+}
+
+// Returns the messages of a new crowd on this floor. They're short, so there are often several.
+fn random_messages(layout: Layout, edit rng: random.Rng) -> List<List<u8>> {
+  counts = random_counts(layout, 6, edit rng)
+  dotcoder.encode(layout.plan(), counts, 6, Budget { message_bytes: 32, messages: 3 }, 0).messages
+}
+
+test "a message is refused if up to three bytes in a row are damaged" (seed: Int) {
+  var rng = random.new(seed)
+  layout = random_layout(edit rng)
+  var messages = random_messages(layout, edit rng)
+  which = rng.below(messages.size)
+  (at, noise) = (rng.below(messages[which].size - 2), 1 + rng.below((1 << 24) - 1))
+  for i in 0..3 { messages[which][at + i] ^= u8.wrap(noise >> (8 * i)) }
+  expect dotcoder.decode(layout.plan(), messages) fails DecodeError.unreadable(which)
+}
+
+test "messages are refused by a plan that differs in one cell or fence" (seed: Int) {
+  var rng = random.new(seed)
+  layout = random_layout(edit rng)
+  messages = random_messages(layout, edit rng)
+
+  var other = copy layout
+  cell = rng.below(layout.zones.size)
+  (x, y) = (cell % layout.width, cell / layout.width)
+  match rng.below(3) {
+    0 => other.zones[cell] = none
+    1 => other.zones[cell] = 7
+    else => other.fences.push(Fence { x, y, side: Side.all[rng.below(2)] })
+  }
+
+  // A fence along a wall, for one, changes nothing.
+  if other.plan() == layout.plan() { return }
+  expect dotcoder.decode(other.plan(), messages) fails :unreadable(0)
+}
+
+test "a mix of two pictures with one serial number is never shown as a whole" (seed: Int) {
+  var rng = random.new(seed)
+  layout = random_layout(edit rng)
+  (ours, theirs) = (random_messages(layout, edit rng), random_messages(layout, edit rng))
+  mix = List.filled_by(min(ours.size, theirs.size), i => if rng.chance(0.5) {
+    ours[i]
+  } else {
+    theirs[i]
+  })
+
+  if mix == ours or mix == theirs { return }
+  expect dotcoder.decode(layout.plan(), mix) fails _
 }
