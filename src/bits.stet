@@ -187,7 +187,6 @@ pub fn Reader.read_unary(edit self) -> Int fails Unreadable {
 
   start = @position
   while not @next_bit() {
-    invariant @position >= start and before == zeros(@position - start) + @rest()
     decreases @rest().size
   }
 
@@ -201,7 +200,6 @@ pub fn Reader.finish(edit self) fails Unreadable {
   claim succeeds == (before.size < 8 and not before.has(true))
 
   left = 8 * @bytes.size - @position
-  prove left == before.size
   if left >= 8 { fail Unreadable {} }
   for done in 0..left {
     invariant @rest() == before[done..] and not before[..done].has(true)

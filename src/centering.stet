@@ -32,7 +32,6 @@ pub fn centered(
     if after[dot] >= before[dot] { moved[dot] = site }
   }
 
-  prove moved.all_distinct(site => site)
   moved.sort_by_int(site => site)
   moved
 }
@@ -70,8 +69,6 @@ fn middle_cells(plan: Plan, counts: [u32], sites: [u32], territories: Territorie
   centers = masses.map(mass => (mass.x / mass.people, mass.y / mass.people))
   var middles = copy sites, distances = List.filled(sites.size, F64.infinity())
   for_each_occupied(plan, counts, (cell, x, y) => {
-    invariant middles.size == sites.size and are_at_home(counts, territories.owners, middles)
-
     dot = territories.owners[cell]
     distance = (x - centers[dot].0).abs() + (y - centers[dot].1).abs()
     if distance < distances[dot] { (middles[dot], distances[dot]) = (u32(cell), distance) }

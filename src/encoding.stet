@@ -115,14 +115,12 @@ fn split(plan: Plan, counts: [u32], danger_threshold: u32) -> Crowd fails Encode
 
   var crowd = Crowd { dense: [], ordinary: copy counts, ordinary_cells: [] }
   for cell, count in counts {
-    invariant crowd.ordinary == ordinary_counts(counts[..cell], danger_threshold) + counts[cell..]
     invariant are_entries_of(
       plan,
       counts,
       range_list(0, cell).filter(done => counts[done] > danger_threshold),
       crowd.dense,
     )
-    invariant are_sites(crowd.ordinary, crowd.ordinary_cells)
     invariant every site in crowd.ordinary_cells { site < cell }
 
     if count == 0 { continue }

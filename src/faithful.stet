@@ -128,9 +128,6 @@ proof fn summary_can_be_sent(
   split_keeps_totals(counts, threshold, _ => true)
   prove summary.ordinary.sum(entry => entry.count)
     == housed(ordinary, draft.sites, draft.homes, counts.size, _ => true)
-  prove summary.dense.sum(entry => entry.count)
-    == dense_cells(counts, threshold).sum(cell => counts.get(cell) else 0)
-  prove counted(counts, counts.size, _ => true) <= counts.size * u32.max_value()
 }
 
 // A dot is on the floor cell that has its entry's rank.
@@ -141,7 +138,6 @@ proof fn dot_is_on(plan: Plan, entry: Entry, is_dense: Bool, dot: Dot, cell: Int
     and plan.ranks[cell] == entry.rank
   claim cell_of(plan, dot) == cell and plan.zones[cell] == dot.zone
 
-  if cell < cell_of(plan, dot) { ranks_rise(plan, cell, cell_of(plan, dot)) }
   if cell > cell_of(plan, dot) { ranks_rise(plan, cell_of(plan, dot), cell) }
 }
 

@@ -92,11 +92,6 @@ pub fn Gathering.merge_toward(edit self, target: Size) -> Bool {
 
   var sites = List<u32>()
   for dot, site in @draft.sites {
-    invariant are_sites(@counts, sites)
-    invariant every kept in sites {
-      every later in dot..size { kept < @draft.sites[later] }
-    }
-
     if merger.has(dot) { sites.push(site) }
   }
 

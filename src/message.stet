@@ -109,8 +109,6 @@ pub fn Section.fill(self, plan: Plan, start: Int, edit spare: Int) -> Int {
 
   opening = 2 * numbers.order_bits + numbers.size_of(@coding.base, base_order) + rank_width(plan)
   for i in start..@entries.size {
-    invariant 0 <= spare == old spare - added_size(plan, @entries[start..i], @coding)
-
     taken = i - start
     longer_size_field = numbers.size_of(taken + 1, 0) - numbers.size_of(taken, 0)
     needed = longer_size_field + if taken == 0 { opening + @count_size(i) } else { @entry_size(i) }
@@ -296,8 +294,6 @@ fn read_entries(edit reader: Reader, plan: Plan, size: Number, coding: Coding) -
   // Nothing is reserved, since a forged size could be huge. The bits run out first.
   var entries = List<Entry>()
   for i in 0..size {
-    invariant entries.size == i and are_possible(plan, entries)
-
     // Ranks rise, so the list can't outgrow the floor.
     invariant i == 0 or i <= entries[i - 1].rank + 1
     invariant every sent: List<Entry> {

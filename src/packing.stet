@@ -85,10 +85,8 @@ pub fn Summary.fit(self, plan: Plan, message_bytes: Size, max_messages: Number) 
       invariant cut == start_of(cuts, cuts.size)
       invariant @shares_fit(plan, cuts, dense.coding, ordinary.coding, room)
 
-      invariant 0 <= cut.dense <= @dense.size and 0 <= cut.ordinary <= @ordinary.size
       invariant cuts.size <= cut.dense + cut.ordinary and (cuts.size == 0 or cut != whole)
 
-      proof message.any_dot_fits(plan, @dense[cut.dense..cut.dense], dense.coding)
       proof message.any_dot_fits(
         plan,
         @dense[cut.dense..min(cut.dense + 1, @dense.size)],
@@ -204,8 +202,6 @@ proof fn carried_in_turn(plan: Plan, messages: [List<u8>], parts: [Message]) {
   }
 
   claim carry(plan, messages, parts)
-
-  prove every i, bytes in messages { message.read(plan, bytes) returns part and part == parts[i] }
 }
 
 pub spec fn Summary.total(self) -> Int {

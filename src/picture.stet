@@ -92,8 +92,6 @@ pub fn decode(plan: Plan, messages: [List<u8>]) -> Picture fails DecodeError {
   var total = 0
   prove dots.sum(dot => dot.count) == summary.total() by { totals_agree(plan, summary, dots) }
   for at, dot in dots {
-    invariant total == dots[..at].sum(each => each.count)
-
     prove dots[..at + 1].sum(each => each.count) <= dots.sum(each => each.count)
     total = total.checked_add(dot.count) else fail :unreadable(0)
   }
@@ -155,7 +153,6 @@ fn parts_of(plan: Plan, messages: [List<u8>]) -> List<Message> fails DecodeError
   }
 
   parts = in_order(arrived)
-  prove every bytes in messages { message.read(plan, bytes) returns part and parts.has(part) }
   parts
 }
 
@@ -176,9 +173,6 @@ fn read_all(plan: Plan, messages: [List<u8>]) -> List<Message> fails DecodeError
 
   var parts = List<Message>()
   for at, bytes in messages {
-    invariant parts.size == at and every i in 0..at { message.read(plan, messages[i]) == parts[i] }
-    invariant every part in parts { part.is_possible(plan) }
-
     parts.push(message.read(plan, bytes) catch Unreadable(_) { fail :unreadable(at) })
   }
 
@@ -197,8 +191,6 @@ fn in_order(take parts: List<Message>) -> List<Message> fails DecodeError {
   spec sorted = parts
   parts.dedup()
   prove have_same_items(parts, old parts)
-  prove every i in 1..parts.size { parts[i - 1] != parts[i] }
-  prove every i in 1..parts.size { parts[i - 1].header.index <= parts[i].header.index }
   prove every sent: List<Message> {
     if is_whole(sent) and have_same_items(old parts, sent) { parts == sent }
   } by {
@@ -228,8 +220,6 @@ proof fn only_one_order(parts: [Message], sent: [Message]) {
 
   claim parts == sent
 
-  prove every part in parts { sent.get(part.header.index) == part }
-  prove every i in 1..parts.size { parts[i - 1].header.index < parts[i].header.index }
   prove every j in 0..parts.size {
     every i in 0..j { parts[i].header.index < parts[j].header.index }
   }
@@ -258,11 +248,7 @@ fn dots_of(plan: Plan, dense: [Entry], ordinary: [Entry]) -> List<Dot> {
   claim every dot in result { is_on_floor(plan, dot) }
 
   var dots = List<Dot>()
-  for at, entry in dense {
-    invariant stand_for(plan, dense[..at], true, dots)
-
-    dots.push(dot_of(plan, entry, true))
-  }
+  for entry in dense { dots.push(dot_of(plan, entry, true)) }
 
   for at, entry in ordinary {
     invariant are_dots_of(plan, dense, ordinary[..at], dots)

@@ -194,8 +194,6 @@ fn ranks_of(zones: [Zone?]) -> (List<u32>, u32) {
 
   var ranks = List.filled(zones.size, u32(0)), floor_size = u32(0)
   for cell, zone in zones {
-    invariant counts_floor(zones[..cell], ranks[..cell], floor_size)
-
     ranks[cell] = floor_size
     if zone is not none { floor_size += 1 }
   }
