@@ -3,34 +3,9 @@
 pub module
 
 import ./src/encoding
-import ./src/packing
 import ./src/picture
 import ./src/plan
 import ./src/rules
-import ./src/packing
-import ./src/message
-import ./src/bits
-import ./src/numbers
-
-pub type Header = message.Header
-
-pub type Message = message.Message
-
-pub type Order = numbers.Order
-
-pub type Coding = message.Coding
-
-pub type Packing = packing.Packing
-
-pub type Fit = packing.Fit
-
-pub type Cut = packing.Cut
-
-pub type Number = bits.Number
-
-pub type Entry = message.Entry
-
-pub type Summary = packing.Summary
 
 pub type MessageCount = encoding.MessageCount
 
@@ -63,7 +38,7 @@ pub fn encode(
   // keeps each zone's total, the barriers, the dense cells and its own bound on the shift.
   claim if succeeds {
     every arrived: List<List<u8>> {
-      if packing.are_same_set(arrived, result.messages) {
+      if rules.are_same_set(arrived, result.messages) {
         decode(plan, arrived) returns seen
           and seen.serial == serial
           and seen.max_shift == result.max_shift
@@ -82,8 +57,8 @@ pub fn encode(
   }
 
   // Counts that don't match the plan are refused, and no others are if a message has 80 bytes.
-  claim if encoding.are_counts_of(plan, counts) and budget.message_bytes >= 80 { succeeds }
-  claim if succeeds { encoding.are_counts_of(plan, counts) }
+  claim if rules.are_counts_of(plan, counts) and budget.message_bytes >= 80 { succeeds }
+  claim if succeeds { rules.are_counts_of(plan, counts) }
 
   encoding.encode(plan, counts, danger_threshold, budget, serial)
 }

@@ -4,12 +4,12 @@ part faithful
 
 import ./gathering { Draft, Gathering }
 import ./message { Entry, are_possible }
-import ./packing { Packing, Summary, ample_bytes, any_order_will_do, are_same_set }
-import ./picture { Dot, Picture, cell_of, stands_for, total_of }
+import ./packing { Packing, Summary, ample_bytes, any_order_will_do }
+import ./picture { Dot, Picture, cell_of, shows, stands_for, total_of }
 import ./plan { Plan, Zone, max_cells, ranks_rise }
 import ./rules {
-  Homes, are_homes, dense_cells, is_faithful, keeps_dense_cells, keeps_people_near, ordinary_counts,
-  people_in,
+  Homes, are_counts_of, are_homes, are_same_set, dense_cells, is_faithful, keeps_dense_cells,
+  keeps_people_near, ordinary_counts, people_in,
 }
 import ./territories { are_sites }
 
@@ -74,6 +74,17 @@ pub fn encode(
     result.extra_messages == max(result.messages.size - budget.messages, 0)
   }
 
+  claim if succeeds {
+    every arrived: List<List<u8>> {
+      if are_same_set(arrived, result.messages) {
+        picture.decode(plan, arrived) returns seen
+          and seen.serial == serial
+          and seen.max_shift == result.max_shift
+          and is_faithful(plan, counts, danger_threshold, seen)
+      }
+    }
+  }
+
   Crowd { dense, ordinary, ordinary_cells } = split(plan, counts, danger_threshold)
   var gathering = Gathering.new(plan, ordinary, ordinary_cells)
 
@@ -91,7 +102,7 @@ pub fn encode(
   }
 
   prove every seen: Picture {
-    if seen.shows(plan, packed.summary) { is_faithful(plan, counts, danger_threshold, seen) }
+    if shows(plan, seen, packed.summary) { is_faithful(plan, counts, danger_threshold, seen) }
   } by {
     picture_is_faithful(plan, counts, danger_threshold, packed.summary, packed.draft, seen)
   }
@@ -167,9 +178,9 @@ fn next_target(draft: Draft, room: Int) -> Size {
   min(room, draft.sites.size - draft.sites.size / finest_round)
 }
 
-// Finds the fewest messages that will do, once `merge_to_fit` has missed the budget. The cells that
-// dots end up on affect their size, and depend on the budget that was aimed at. So this starts over
-// from a budget of one, or a larger budget could take more messages than a smaller one.
+// Looks for the fewest messages that will do, once `merge_to_fit` has missed the budget. The cells
+// that dots end up on affect their size, and depend on the budget that was aimed at. So this starts
+// over from a budget of one, or a larger budget could take more messages than a smaller one.
 fn exceed_budget(plan: Plan, dense: [Entry], edit gathering: Gathering, missed: Budget) -> Packed
     fails EncodeError {
   claim if succeeds {
@@ -187,10 +198,8 @@ fn exceed_budget(plan: Plan, dense: [Entry], edit gathering: Gathering, missed: 
   fully_merged = Packed { summary, packing, draft: proof_only(gathering.draft) }
 
   // Any space that's left is spent on detail.
-  var best = merge_to_fit(plan, dense, edit gathering, Budget {
-    ..missed,
-    messages: packing.cuts.size,
-  }) else fully_merged
+  enough = Budget { ..missed, messages: packing.cuts.size }
+  var best = merge_to_fit(plan, dense, edit gathering, enough) else fully_merged
 
   // More dots can take fewer bits, since their counts and their shift are smaller.
   while best.packing.cuts.size > 1 {

@@ -3,12 +3,6 @@
 
 part of encoding
 
-// Whether there's a count for each cell, and nobody is in a wall.
-pub spec fn are_counts_of(plan: Plan, counts: [u32]) -> Bool {
-  counts.size == plan.zones.size
-    and every cell, count in counts { count == 0 or plan.zones[cell] is not none }
-}
-
 // Whether the entries are these cells, with their own counts.
 spec fn are_entries_of(plan: Plan, counts: [u32], cells: [Int], entries: [Entry]) -> Bool {
   entries.size == cells.size and every i, cell in cells {
@@ -149,7 +143,7 @@ proof fn picture_is_faithful(
   draft: Draft,
   seen: Picture,
 ) {
-  require is_summary_of(plan, counts, threshold, summary, draft), seen.shows(plan, summary)
+  require is_summary_of(plan, counts, threshold, summary, draft), shows(plan, seen, summary)
   claim is_faithful(plan, counts, threshold, seen)
 
   (cells, ordinary) = (dense_cells(counts, threshold), ordinary_counts(counts, threshold))

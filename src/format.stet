@@ -102,7 +102,8 @@ proof fn entries_start_alike(plan: Plan, entries: [Entry], coding: Coding, end: 
 // No dot takes more than this, even with its section's opening.
 pub const max_dot_size = 290
 
-pub proof fn any_dot_fits(plan: Plan, entries: [Entry], coding: Coding) {
-  require entries.size <= 1
-  claim 0 <= added_size(plan, entries, coding) <= max_dot_size * entries.size
+pub proof fn next_dot_fits(plan: Plan, entries: [Entry], coding: Coding, start: Int) {
+  require 0 <= start <= entries.size
+  claim added_size(plan, entries[start..start], coding) == 0
+  claim start == entries.size or added_size(plan, entries[start..start + 1], coding) <= max_dot_size
 }

@@ -114,10 +114,9 @@ fn is_coarse(draft: Draft, target: Size) -> Bool { target < draft.sites.size / m
 // Starts over for a caller who will give each draft this target. The first rounds take the longest,
 // so those that would come out the same again are kept.
 pub fn Gathering.restart(edit self, target_for: fn(Draft) -> Size) {
-  @coarse_rounds = @earlier[..@coarse_rounds].find_where(
-    draft => not is_coarse(draft, target_for(draft))
-  ) else @coarse_rounds
-
+  coarse = @earlier[..@coarse_rounds]
+  @coarse_rounds =
+    coarse.find_where(draft => not is_coarse(draft, target_for(draft))) else coarse.size
   if @coarse_rounds == @earlier.size { return }
   while @earlier.size > @coarse_rounds { @draft = @earlier.pop() else never }
   @territories.flood(@plan, @draft.sites)

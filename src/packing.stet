@@ -1,9 +1,12 @@
 // Spreads a picture's dots over as few messages as will hold them, with the dense cells first.
 
+part delivery
+
 import splitmix
 import ./bits { Number }
 import ./message { Coding, Entry, Header, Message, Section, added_size, are_possible }
 import ./plan { Plan }
+import ./rules { are_same_set }
 
 // A message of this size holds any header and any dot.
 pub const ample_bytes = 80
@@ -19,45 +22,6 @@ pub data Packing { cuts: List<Cut>, dense: Coding, ordinary: Coding }
 
 // If the summary overflows, this has an estimate of how many ordinary dots there's room for.
 pub type Fit = fits(Packing) | overflows(Int)
-
-// Whether the packing has all of the summary, in messages of this many bytes or fewer.
-pub spec fn Summary.fits_in(self, plan: Plan, packing: Packing, message_bytes: Int) -> Bool {
-  opaque
-
-  @ends_at(packing.cuts)
-    and @shares_fit(
-      plan,
-      packing.cuts,
-      packing.dense,
-      packing.ordinary,
-      8 * message_bytes - message.empty_size(packing.cuts.size - 1, @max_shift),
-    )
-}
-
-pub spec fn Summary.ends_at(self, cuts: [Cut]) -> Bool {
-  cuts.last() is some(last) and last.dense == @dense.size and last.ordinary == @ordinary.size
-}
-
-// Whether each message's share starts where the last one's ends, and takes at most `room` bits.
-spec fn Summary.shares_fit(
-  self,
-  plan: Plan,
-  cuts: [Cut],
-  dense: Coding,
-  ordinary: Coding,
-  room: Int,
-) -> Bool {
-  every index, to in cuts {
-    from = start_of(cuts, index)
-    0 <= from.dense <= to.dense <= @dense.size
-      and 0 <= from.ordinary <= to.ordinary <= @ordinary.size
-      and added_size(plan, @dense[from.dense..to.dense], dense)
-          + added_size(plan, @ordinary[from.ordinary..to.ordinary], ordinary)
-        <= room
-  }
-}
-
-spec fn start_of(cuts: [Cut], index: Int) -> Cut { cuts.get(index - 1) else Cut {} }
 
 // Finds how to cut the summary into at most `max_messages`, of `message_bytes` or less each.
 pub fn Summary.fit(self, plan: Plan, message_bytes: Size, max_messages: Number) -> Fit {
@@ -84,19 +48,10 @@ pub fn Summary.fit(self, plan: Plan, message_bytes: Size, max_messages: Number) 
     while cuts.size < limit and room >= 0 {
       invariant cut == start_of(cuts, cuts.size)
       invariant @shares_fit(plan, cuts, dense.coding, ordinary.coding, room)
-
       invariant cuts.size <= cut.dense + cut.ordinary and (cuts.size == 0 or cut != whole)
 
-      proof message.any_dot_fits(
-        plan,
-        @dense[cut.dense..min(cut.dense + 1, @dense.size)],
-        dense.coding,
-      )
-      proof message.any_dot_fits(
-        plan,
-        @ordinary[cut.ordinary..min(cut.ordinary + 1, @ordinary.size)],
-        ordinary.coding,
-      )
+      proof message.next_dot_fits(plan, @dense, dense.coding, cut.dense)
+      proof message.next_dot_fits(plan, @ordinary, ordinary.coding, cut.ordinary)
       var spare = room
       next = Cut {
         dense: dense.fill(plan, cut.dense, edit spare),
@@ -135,77 +90,6 @@ fn estimate_room(section: Section, placed: Int) -> Int {
 
   if placed == 0 { return 0 }
   placed_bits.mul_div(section.entries.size, all_bits, :half_even) else panic("it's a fraction")
-}
-
-// Whether these are all of the summary's messages and no others, in any order and with any repeats.
-pub spec fn Summary.is_sent_as(self, plan: Plan, serial: u8, messages: [List<u8>]) -> Bool {
-  any parts: List<Message> {
-    @is_split_into(serial, parts) and carry(plan, messages, parts)
-  }
-}
-
-pub spec fn Summary.is_split_into(self, serial: u8, parts: [Message]) -> Bool {
-  is_whole(parts)
-    and parts[0].header.serial == serial
-    and parts[0].header.max_shift == @max_shift
-    and (parts.size == 1 or parts[0].header.tag == @tag())
-    and parts.flat_map(part => part.dense) == @dense
-    and parts.flat_map(part => part.ordinary) == @ordinary
-}
-
-// Whether the parts have every index in turn, and headers that agree on all else.
-pub spec fn is_whole(parts: [Message]) -> Bool {
-  parts.size > 0 and parts.size == parts[0].header.last_index + 1 and every i, part in parts {
-    part.header.index == i and agree(part.header, parts[0].header)
-  }
-}
-
-spec fn agree(a: Header, b: Header) -> Bool {
-  a.serial == b.serial
-    and a.last_index == b.last_index
-    and a.tag == b.tag
-    and a.max_shift == b.max_shift
-}
-
-// Whether the messages are these parts and no others, in any order and with any repeats.
-pub spec fn carry(plan: Plan, messages: [List<u8>], parts: [Message]) -> Bool {
-  (every bytes in messages { message.read(plan, bytes) returns part and parts.has(part) })
-    and every part in parts {
-      any bytes in messages { message.read(plan, bytes) returns found and found == part }
-    }
-}
-
-// Whether two lists have the same messages, in any order and with any repeats.
-pub spec fn are_same_set(a: [List<u8>], b: [List<u8>]) -> Bool {
-  (every bytes in a { b.has(bytes) }) and every bytes in b { a.has(bytes) }
-}
-
-pub proof fn any_order_will_do(
-  plan: Plan,
-  summary: Summary,
-  serial: u8,
-  sent: [List<u8>],
-  arrived: [List<u8>],
-) {
-  require summary.is_sent_as(plan, serial, sent), are_same_set(arrived, sent)
-  claim summary.is_sent_as(plan, serial, arrived)
-
-  prove every parts: List<Message> {
-    if carry(plan, sent, parts) { carry(plan, arrived, parts) }
-  }
-}
-
-proof fn carried_in_turn(plan: Plan, messages: [List<u8>], parts: [Message]) {
-  require messages.size == parts.size
-  require every i, part in parts {
-    message.read(plan, messages[i]) returns found and found == part
-  }
-
-  claim carry(plan, messages, parts)
-}
-
-pub spec fn Summary.total(self) -> Int {
-  @dense.sum(entry => entry.count) + @ordinary.sum(entry => entry.count)
 }
 
 pub fn Summary.write(self, plan: Plan, serial: u8, packing: Packing) -> List<List<u8>> {
@@ -270,8 +154,6 @@ pub fn Summary.write(self, plan: Plan, serial: u8, packing: Packing) -> List<Lis
 }
 
 pub fn Summary.tag(self) -> u16 {
-  claim never panics
-
   hash = hash_entries(splitmix.mix(u64(@max_shift)), @dense)
   u16.wrap(hash_entries(hash, @ordinary))
 }

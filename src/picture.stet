@@ -1,5 +1,7 @@
 // The receiver's side: turns messages into dots to draw.
 
+part showing
+
 import ./bits { Unreadable }
 import ./message { Entry, Header, Message }
 import ./packing { Summary, carry, is_whole }
@@ -34,15 +36,6 @@ DecodeError is Shown {
   }
 }
 
-// Whether the dot stands for somebody, on a floor cell of the zone that it names.
-pub spec fn is_on_floor(plan: Plan, dot: Dot) -> Bool {
-  dot.count > 0 and plan.zone_at(dot.x, dot.y) == dot.zone
-}
-
-pub spec fn total_of(dots: [Dot], zone: Zone) -> Int {
-  dots.filter(dot => dot.zone == zone).sum(dot => dot.count)
-}
-
 pub fn Picture.total_in(self, zone: Zone) -> Int {
   claim never panics
   claim result == total_of(@dots, zone)
@@ -75,7 +68,7 @@ pub fn decode(plan: Plan, messages: [List<u8>]) -> Picture fails DecodeError {
   claim every sent: Summary {
     every serial: u8 {
       if sent.is_sent_as(plan, serial, messages) and sent.total() <= Int.max_value() {
-        succeeds and result.serial == serial and result.shows(plan, sent)
+        succeeds and result.serial == serial and shows(plan, result, sent)
       }
     }
   }
@@ -99,44 +92,7 @@ pub fn decode(plan: Plan, messages: [List<u8>]) -> Picture fails DecodeError {
   Picture { serial: first.serial, max_shift: first.max_shift, dots }
 }
 
-// Whether the messages are all of one whole set, and include each of its parts.
-pub spec fn is_one_picture(plan: Plan, messages: [List<u8>]) -> Bool {
-  any parts: List<Message> { is_whole(parts) and carry(plan, messages, parts) }
-}
-
-// Whether the picture has a dot for each of the summary's entries, and no others.
-pub spec fn Picture.shows(self, plan: Plan, summary: Summary) -> Bool {
-  @max_shift == summary.max_shift and are_dots_of(plan, summary.dense, summary.ordinary, @dots)
-}
-
-pub spec fn are_dots_of(plan: Plan, dense: [Entry], ordinary: [Entry], dots: [Dot]) -> Bool {
-  dots.size == dense.size + ordinary.size
-    and stand_for(plan, dense, true, dots[..dense.size])
-    and stand_for(plan, ordinary, false, dots[dense.size..])
-}
-
-pub spec fn stand_for(plan: Plan, entries: [Entry], is_dense: Bool, dots: [Dot]) -> Bool {
-  dots.size == entries.size and every i, dot in dots { stands_for(plan, entries[i], is_dense, dot) }
-}
-
-pub spec fn stands_for(plan: Plan, entry: Entry, is_dense: Bool, dot: Dot) -> Bool {
-  is_on_floor(plan, dot)
-    and plan.ranks.get(cell_of(plan, dot)) == entry.rank
-    and dot.count == entry.count
-    and dot.is_dense == is_dense
-}
-
-pub spec fn cell_of(plan: Plan, dot: Dot) -> Int { dot.y * plan.width + dot.x }
-
-proof fn totals_agree(plan: Plan, summary: Summary, dots: [Dot]) {
-  require are_dots_of(plan, summary.dense, summary.ordinary, dots)
-  claim dots.sum(dot => dot.count) == summary.total()
-
-  prove dots.map(dot => dot.count)
-    == summary.dense.map(entry => Int(entry.count))
-      + summary.ordinary.map(entry => Int(entry.count))
-}
-
+// Returns the one whole set of parts that the messages are, or fails.
 fn parts_of(plan: Plan, messages: [List<u8>]) -> List<Message> fails DecodeError {
   claim if succeeds { is_whole(result) and carry(plan, messages, result) }
   claim if succeeds {
@@ -152,12 +108,7 @@ fn parts_of(plan: Plan, messages: [List<u8>]) -> List<Message> fails DecodeError
     if carry(plan, messages, sent) { have_same_items(arrived, sent) }
   }
 
-  parts = in_order(arrived)
-  parts
-}
-
-spec fn have_same_items(a: [Message], b: [Message]) -> Bool {
-  (every part in a { b.has(part) }) and every part in b { a.has(part) }
+  in_order(arrived)
 }
 
 fn read_all(plan: Plan, messages: [List<u8>]) -> List<Message> fails DecodeError {
@@ -188,7 +139,6 @@ fn in_order(take parts: List<Message>) -> List<Message> fails DecodeError {
   }
 
   parts.sort_by_int(part => part.header.index)
-  spec sorted = parts
   parts.dedup()
   prove have_same_items(parts, old parts)
   prove every sent: List<Message> {
@@ -209,22 +159,6 @@ fn in_order(take parts: List<Message>) -> List<Message> fails DecodeError {
 
   if parts.size <= first.last_index { fail :missing(parts.size) }
   parts
-}
-
-// A whole set's parts, in order and without repeats, are that set.
-proof fn only_one_order(parts: [Message], sent: [Message]) {
-  require is_whole(sent), have_same_items(parts, sent)
-  require every i in 1..parts.size {
-    parts[i - 1] != parts[i] and parts[i - 1].header.index <= parts[i].header.index
-  }
-
-  claim parts == sent
-
-  prove every j in 0..parts.size {
-    every i in 0..j { parts[i].header.index < parts[j].header.index }
-  }
-
-  prove every i in 0..sent.size { parts.get(i) == sent[i] }
 }
 
 fn joined(parts: [Message]) -> Summary {
@@ -249,7 +183,6 @@ fn dots_of(plan: Plan, dense: [Entry], ordinary: [Entry]) -> List<Dot> {
 
   var dots = List<Dot>()
   for entry in dense { dots.push(dot_of(plan, entry, true)) }
-
   for at, entry in ordinary {
     invariant are_dots_of(plan, dense, ordinary[..at], dots)
 

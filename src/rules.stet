@@ -4,6 +4,17 @@
 import ./picture { Dot, Picture, cell_of, total_of }
 import ./plan { Plan, Zone }
 
+// Whether there's a count for each cell, and nobody is in a wall.
+pub spec fn are_counts_of(plan: Plan, counts: [u32]) -> Bool {
+  counts.size == plan.zones.size
+    and every cell, count in counts { count == 0 or plan.zones[cell] is not none }
+}
+
+// Whether two lists have the same messages, in any order and with any repeats.
+pub spec fn are_same_set(a: [List<u8>], b: [List<u8>]) -> Bool {
+  (every bytes in a { b.has(bytes) }) and every bytes in b { a.has(bytes) }
+}
+
 pub spec fn is_faithful(plan: Plan, counts: [u32], threshold: u32, picture: Picture) -> Bool {
   keeps_totals(plan, counts, picture.dots)
     and keeps_dense_cells(plan, counts, threshold, picture.dots)
