@@ -68,15 +68,30 @@ It sends a made-up pilgrimage in one message of 140 bytes, and draws what was co
 ## How it works, and how fast
 Each occupied cell starts as a dot. In rounds, the merges that add the least walking (people times steps) are made, the dots are centered, and each cell goes to the dot that's nearest on foot. That stops once the dots fit. It's a greedy choice on estimated lengths, so the dots aren't always the best possible, but the counts and `max_shift` are exact. The format is at the top of src/message.stet.
 
-On one core, a floor of 1.2 million cells takes 0.1 to 0.7 s to encode, and one of 30 million takes up to 15 s and 3 GB. A short picture is decoded in under a millisecond. bench/main.stet times the first of those.
+On one core, a floor of 1.2 million cells takes 0.1 to 0.9 s to encode, and one of 30 million takes up to 20 s and 3 GB. A short picture is decoded in under a millisecond. bench/main.stet times the first of those.
 
 ## What's proved, and what's tested
-**Proved:** Unpacking one message can't panic, whatever its bytes. Each dot that it yields has a count above zero, and a position below the plan's number of floor cells. That it accepts good messages, and the rest of decoding, are only tested.
+The main claims are in dotcoder.stet. src/rules.stet defines their terms, and src/walks.stet says what a walk is.
 
-**Tested:** The six rules in NOTES.md aren't proved.
-- Totals, barriers, dense cells, the shift bound and the budget are checked on random floors, against a slow model that finds each person a walk to a decoded dot (tests/rules.tests).
-- The order of merges, the searches and centering are each checked by a slow, plain calculation.
-- Lost, repeated, mixed, damaged and forged messages have their own tests, as does the format, bit by bit.
-- Totals and message sizes are checked again on floors of 1.2 million cells (test/large.sh).
+**Proved, whenever `encode` returns messages.** If they all arrive, in any order and with any repeats, `decode` accepts them with the same plan, and gives the same serial number and `max_shift`. In that picture:
+- Each zone's `total_in` is exactly what was counted there.
+- The dense dots are the cells above the threshold, once each and with their own counts. Any other dot stands on an occupied cell that isn't dense.
+- Everybody else can walk to an ordinary dot in `max_shift` steps or fewer, so that each such dot gets exactly its count. A step never crosses a wall, a fence or a zone's border, as those were given to `Plan.new`.
 
-The encoder's indexes and sums are checked at run time.
+No message is longer than `message_bytes`, and `extra_messages` is exactly how many are over the budget. `encode` refuses a wrong number of counts, or people in a wall. With 80 bytes a message or more, it refuses nothing else.
+
+**Proved, for any bytes that arrive.**
+- `decode`, `decode_part` and `total_in` never panic, and the first two always end.
+- Each dot has a count above zero, and is on a floor cell of the zone that it names.
+- `decode` only accepts messages that are all readable, whose headers agree, and that have one content for each index up to the last.
+
+The proofs suppose that memory doesn't run out.
+
+**Only tested.**
+- That an extra message is needed. On small floors it's checked against the fully merged pictures and against other budgets (tests/extras.tests). NOTES.md says where this falls short.
+- That damage, a wrong plan, or a mix of pictures with the same headers is noticed. That rests on the 24-bit checksum and a 16-bit hash of the picture, which can match by chance.
+- That `max_shift` is no larger than it has to be, and that merges and centering are well chosen. Slow, plain calculations check each.
+- How `Plan.parse` reads a drawing, that `decode_part` gives the dots that were sent, which error a refusal gives, the 34 bytes above, and that the bits are laid out as documented.
+- That `encode` and making a plan end, and don't panic. Their indexes and sums are checked at run time.
+
+The proved rules are tested too, by code that shares nothing with the encoder: person by person on floors of up to 9 by 9 (tests/rules.tests), on floors of up to 3,600 cells with any threshold and counts (tests/varied.tests), and on floors of 1.2 million cells (test/large.sh).

@@ -72,6 +72,7 @@ test "a message is only extra if one dot for each room can need it" (seed: Int) 
   })
 }
 
+// That no other gives fewer isn't certain (see NOTES.md), but it held for 380,000 of these cases.
 test "every budget that's exceeded gives the same messages, and no other gives fewer" (seed: Int) {
   var rng = random.new(seed)
   for _ in 0..8 {
