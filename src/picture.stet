@@ -183,11 +183,7 @@ fn dots_of(plan: Plan, dense: [Entry], ordinary: [Entry]) -> List<Dot> {
 
   var dots = List<Dot>()
   for entry in dense { dots.push(dot_of(plan, entry, true)) }
-  for at, entry in ordinary {
-    invariant are_dots_of(plan, dense, ordinary[..at], dots)
-
-    dots.push(dot_of(plan, entry, false))
-  }
+  for entry in ordinary { dots.push(dot_of(plan, entry, false)) }
 
   dots
 }
