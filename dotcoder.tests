@@ -117,3 +117,13 @@ test "a crowd that fits a budget of one message fits any larger one" {
   budget = Budget { message_bytes: 11, messages: each(1, 2, 3, 4) }
   expect encode(plan, counts, 99, budget, 0).messages.size == 1
 }
+
+test "a crowd isn't refused because its merged dots would be too large for a message" {
+  // Zone b's 43 ordinary people don't fit in these messages as one dot, but they do as two.
+  plan = Plan.parse("bbbbaa")
+  budget = Budget { message_bytes: 11, messages: each(1, 2, 3, 4) }
+  encoded = encode(plan, [27, 35, 10, 6, 18, 4], 31, budget, 0)
+  expect (encoded.messages.size, encoded.extra_messages) == (4, 4 - budget.messages)
+  expect dots_in(plan, encoded)[0] == (1, 0, 35, true)
+  expect decode(plan, encoded.messages).total_in('b') == 78
+}
