@@ -28,17 +28,25 @@ fn Case.encoded(self, messages: Int) -> Encoded {
   dotcoder.encode(@floor.plan(), @counts, threshold, budget, 0)
 }
 
+fn Case.rank_of(self, cell: Int) -> u32 {
+  u32(@floor.tiles[..cell].count(tile => tile.ground != :wall))
+}
+
+// Returns the picture in which each occupied cell has its own dot.
+fn Case.unmerged(self) -> Summary {
+  entries =
+    List.filled_by(@counts.size, cell => Entry { rank: @rank_of(cell), count: @counts[cell] })
+  Summary {
+    dense: entries.filter(entry => entry.count > threshold),
+    ordinary: entries.filter(entry => 0 < entry.count <= threshold),
+    max_shift: 0,
+  }
+}
+
 // Returns every picture that has just one dot for each occupied room.
 fn Case.fully_merged(self) -> List<Summary> {
-  rank_of = List.filled_by(@counts.size, cell => {
-    u32(@floor.tiles[..cell].count(tile => tile.ground != :wall))
-  })
-
   cells = List.filled_by(@counts.size, cell => cell)
-  dense = cells
-    .filter(cell => @counts[cell] > threshold)
-    .map(cell => Entry { rank: rank_of[cell], count: @counts[cell] })
-
+  dense = @unmerged().dense
   var pictures: List<Summary> = [Summary { dense, ordinary: [], max_shift: 0 }]
   var left = cells.filter(cell => 0 < @counts[cell] <= threshold)
   while left.first() is some(first) {
@@ -48,7 +56,7 @@ fn Case.fully_merged(self) -> List<Summary> {
     pictures = room.flat_map(site => {
       walks = @floor.walks_from(site)
       shift = room.map(cell => walks[cell]).max() else 0
-      dot = Entry { rank: rank_of[site], count: room.sum(cell => Int(@counts[cell])) }
+      dot = Entry { rank: @rank_of(site), count: room.sum(cell => Int(@counts[cell])) }
       pictures.map(picture => Summary {
         dense,
         ordinary: (picture.ordinary + [dot]).sorted_by(entry => entry.rank),
@@ -85,6 +93,18 @@ test "every budget that's exceeded gives the same messages, and no other gives f
       } else {
         expect fewest.size <= encoded.messages.size <= budget
       }
+    }
+  }
+}
+
+test "a crowd is only refused if the messages can't hold its cells as they were counted" (
+  seed: Int,
+) {
+  var rng = random.new(seed)
+  for _ in 0..40 {
+    case = Case { ..random_case(edit rng), message_bytes: 9 + rng.below(4) }
+    if case.unmerged().fit(case.floor.plan(), case.message_bytes, 1000) is :fits(_) {
+      expect case.encoded(1 + rng.below(4)) succeeds
     }
   }
 }
