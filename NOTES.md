@@ -20,6 +20,7 @@
 - An ordinary dot always stands on a cell that had people and wasn't dense. A cell's count is never split between dots.
 - A walk may pass through a dense cell.
 - If every cell's own count fits the budget, nothing is merged.
+- A crowd isn't refused as `:message_too_short` if its cells could be sent unmerged, in any number of messages.
 - Every budget that's exceeded gives the same messages as a budget of one. A budget of that many messages, or more, is never exceeded.
 - The same plan, counts and settings always give the same messages.
 - A plan has at most 2^30 cells, so that a cell's index fits in 32 bits and no total can overflow.

@@ -194,12 +194,15 @@ fn exceed_budget(plan: Plan, dense: [Entry], edit gathering: Gathering, missed: 
 
   summary = summary_of(dense, gathering.draft)
   one_each = max(summary.dense.size + summary.ordinary.size, 1)
-  :fits(packing) = summary.fit(plan, missed.message_bytes, one_each) else fail :message_too_short
-  fully_merged = Packed { summary, packing, draft: proof_only(gathering.draft) }
+  var best = if summary.fit(plan, missed.message_bytes, one_each) is :fits(packing) {
+    fully_merged = Packed { summary, packing, draft: proof_only(gathering.draft) }
 
-  // Any space that's left is spent on detail.
-  enough = Budget { ..missed, messages: packing.cuts.size }
-  var best = merge_to_fit(plan, dense, edit gathering, enough) else fully_merged
+    // Any space that's left is spent on detail.
+    enough = Budget { ..missed, messages: packing.cuts.size }
+    merge_to_fit(plan, dense, edit gathering, enough) else fully_merged
+  } else {
+    merge_less(plan, dense, edit gathering, missed.message_bytes) else fail :message_too_short
+  }
 
   // More dots can take fewer bits, since their counts and their shift are smaller.
   while best.packing.cuts.size > 1 {
@@ -208,6 +211,25 @@ fn exceed_budget(plan: Plan, dense: [Entry], edit gathering: Gathering, missed: 
   }
 
   best
+}
+
+// A dot grows with its count, and a header with the shift, so a message that can't hold a fully
+// merged dot may still hold smaller ones. This doubles the budget until it's met, or has a message
+// for each cell.
+fn merge_less(
+  plan: Plan,
+  dense: [Entry],
+  edit gathering: Gathering,
+  message_bytes: Size,
+) -> Packed? {
+  claim if result is some(packed) { packed.is_valid(plan, dense, gathering, message_bytes) }
+
+  for width in 1..=plan.floor_size.bit_width() {
+    budget = Budget { message_bytes, messages: 1 << width }
+    if merge_to_fit(plan, dense, edit gathering, budget) is some(packed) { return packed }
+  }
+
+  none
 }
 
 fn summary_of(dense: [Entry], draft: Draft) -> Summary {
