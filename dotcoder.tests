@@ -127,3 +127,25 @@ test "a crowd isn't refused because its merged dots would be too large for a mes
   expect dots_in(plan, encoded)[0] == (1, 0, 35, true)
   expect decode(plan, encoded.messages).total_in('b') == 78
 }
+
+// Encodes a plaza of 2,400 cells, and below it as many stalls, whose people can't be merged.
+fn plaza_and_stalls(most_in_stall: Int, messages: MessageCount) -> Encoded {
+  stalls = List.filled_by(2400, cell => some(Zone(1 + cell)))
+  plan = Plan.new(60, 80, List.filled(2400, some(Zone(0))) + stalls)
+  var rng = random.new(1)
+  counts =
+    List.filled_by(4800, cell => u32(1 + rng.below(if cell < 2400 { 30 } else { most_in_stall })))
+  encode(plan, counts, 99, Budget { message_bytes: 140, messages }, 0)
+}
+
+test "a plaza isn't merged into one dot while most of the budget is unused" {
+  encoded = plaza_and_stalls(1, 12)
+  expect (encoded.messages.size, encoded.extra_messages) == (12, 0)
+  expect encoded.max_shift <= 4
+}
+
+test "a plaza isn't merged into one dot while an extra message is nearly empty" {
+  encoded = plaza_and_stalls(2, 1)
+  expect (encoded.messages.size, encoded.extra_messages) == (7, 6)
+  expect encoded.max_shift <= 12
+}
