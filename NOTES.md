@@ -19,7 +19,7 @@
 - A count above zero on a wall is refused, since it belongs to no zone.
 - An ordinary dot always stands on a cell that had people and wasn't dense. A cell's count is never split between dots.
 - A walk may pass through a dense cell.
-- If every cell's own count fits the budget, nothing is merged.
+- If every cell's own count fits the budget, nothing is merged. Otherwise about a quarter of a message is left unused at most, unless a picture with one more dot didn't fit. One dot can make a large difference, since counts are sent as their excess over the smallest.
 - A crowd isn't refused as `:message_too_short` if its cells could be sent unmerged, in any number of messages.
 - Every budget that's exceeded gives the same messages as a budget of one. A budget of that many messages, or more, is never exceeded.
 - The same plan, counts and settings always give the same messages.

@@ -66,7 +66,7 @@ It sends a made-up pilgrimage in one message of 140 bytes, and draws what was co
     stet build demo/main.stet -o tmp/demo && tmp/demo > tmp/demo.svg
 
 ## How it works, and how fast
-Each occupied cell starts as a dot. In rounds, the merges that add the least walking (people times steps) are made, the dots are centered, and each cell goes to the dot that's nearest on foot. That stops once the dots fit. It's a greedy choice on estimated lengths, so the dots aren't always the best possible, but the counts and `max_shift` are exact. The format is at the top of src/message.stet.
+Each occupied cell starts as a dot. In rounds, the merges that add the least walking (people times steps) are made, the dots are centered, and each cell goes to the dot that's nearest on foot. That stops once the dots fit, and if a round leaves over a quarter of a message unused, it's tried again with fewer merges. It's a greedy choice on estimated lengths, so the dots aren't always the best possible, but the counts and `max_shift` are exact. The format is at the top of src/message.stet.
 
 On one core, a floor of 1.2 million cells takes 0.1 to 0.9 s to encode, and one of 30 million takes up to 20 s and 3 GB. A short picture is decoded in under a millisecond. bench/main.stet times the first of those.
 

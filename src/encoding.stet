@@ -90,8 +90,10 @@ pub fn encode(
 
   // Each message has a dot, so more messages than cells would be no use.
   usable = Budget { ..budget, messages: min(budget.messages, max_cells) }
-  packed = merge_to_fit(plan, dense, edit gathering, usable)
+  fitted = merge_to_fit(plan, dense, edit gathering, usable)
     else exceed_budget(plan, dense, edit gathering, usable)
+  allowed = Budget { ..usable, messages: max(usable.messages, fitted.packing.cuts.size) }
+  packed = add_detail(plan, dense, edit gathering, allowed, fitted)
 
   proof summary_can_be_sent(plan, counts, danger_threshold, packed.summary, packed.draft)
   messages = packed.summary.write(plan, serial, packed.packing)
@@ -176,6 +178,42 @@ fn merge_to_fit(plan: Plan, dense: [Entry], edit gathering: Gathering, budget: B
 
 fn next_target(draft: Draft, room: Int) -> Size {
   min(room, draft.sites.size - draft.sites.size / finest_round)
+}
+
+// A round aims at the dots that would fit if they stayed the same size, and merges far too many if
+// they shrink. While over a quarter of a message is unused, this goes back and merges half as many.
+fn add_detail(
+  plan: Plan,
+  dense: [Entry],
+  edit gathering: Gathering,
+  budget: Budget,
+  take fitted: Packed,
+) -> Packed {
+  proved require fitted.is_valid(plan, dense, gathering, budget.message_bytes)
+  claim result.is_valid(plan, dense, gathering, budget.message_bytes)
+
+  // Detail never costs a further message.
+  claim result.packing.cuts.size <= max(budget.messages, old fitted.packing.cuts.size)
+
+  var best = fitted
+  while best.packing.cuts.size < budget.messages
+      or best.packing.spare_bits / 8 > budget.message_bytes / 4 {
+    dots = best.summary.ordinary.size
+    if not gathering.go_back_above(dots) { break }
+    gap = gathering.draft.sites.size - dots
+    if gap > 1 and not gathering.merge_toward(dots + gap / 2) {
+      panic("a draft with more dots than another has some to merge")
+    }
+
+    summary = summary_of(dense, gathering.draft)
+    if summary.fit(plan, budget.message_bytes, budget.messages) is :fits(packing) {
+      best = Packed { summary, packing, draft: proof_only(gathering.draft) }
+    } else if summary.ordinary.size == dots + 1 {
+      break
+    }
+  }
+
+  best
 }
 
 // Looks for the fewest messages that will do, once `merge_to_fit` has missed the budget. The cells

@@ -117,8 +117,22 @@ pub fn Gathering.restart(edit self, target_for: fn(Draft) -> Size) {
   coarse = @earlier[..@coarse_rounds]
   @coarse_rounds =
     coarse.find_where(draft => not is_coarse(draft, target_for(draft))) else coarse.size
-  if @coarse_rounds == @earlier.size { return }
-  while @earlier.size > @coarse_rounds { @draft = @earlier.pop() else never }
+  @go_back_to(@coarse_rounds)
+}
+
+// Goes back to the latest draft that has more than this many dots, or returns false if none has.
+pub fn Gathering.go_back_above(edit self, dots: Size) -> Bool {
+  if @draft.sites.size > dots { return true }
+  at = @earlier.find_last_where(draft => draft.sites.size > dots) else return false
+  @go_back_to(at)
+  true
+}
+
+// Undoes rounds until there are just this many earlier drafts.
+fn Gathering.go_back_to(edit self, size: Size) {
+  if size == @earlier.size { return }
+  while @earlier.size > size { @draft = @earlier.pop() else never }
+  @coarse_rounds = min(@coarse_rounds, size)
   @territories.flood(@plan, @draft.sites)
 }
 

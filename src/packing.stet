@@ -17,8 +17,9 @@ pub data Summary { dense: List<Entry>, ordinary: List<Entry>, max_shift: Number 
 // Where a message's share of each of those lists ends.
 pub data Cut { dense: Int = 0, ordinary: Int = 0 }
 
-// How a summary is cut into messages, and how each of its lists is coded.
-pub data Packing { cuts: List<Cut>, dense: Coding, ordinary: Coding }
+// How a summary is cut into messages, how each of its lists is coded, and how much of the last
+// message that leaves.
+pub data Packing { cuts: List<Cut>, dense: Coding, ordinary: Coding, spare_bits: Int }
 
 // If the summary overflows, this has an estimate of how many ordinary dots there's room for.
 pub type Fit = fits(Packing) | overflows(Int)
@@ -63,7 +64,12 @@ pub fn Summary.fit(self, plan: Plan, message_bytes: Size, max_messages: Number) 
       if next == whole {
         prove message.empty_size(cuts.size - 1, @max_shift)
           <= message.empty_size(limit - 1, @max_shift)
-        return :fits(Packing { cuts, dense: dense.coding, ordinary: ordinary.coding })
+        return :fits(Packing {
+          cuts,
+          dense: dense.coding,
+          ordinary: ordinary.coding,
+          spare_bits: spare,
+        })
       }
 
       cut = next
