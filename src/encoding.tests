@@ -1,0 +1,30 @@
+import random
+import ./plan { Fence }
+
+// Returns rows of pens, which are this long on average.
+fn random_pens(side: Size, pen_length: Int, edit rng: random.Rng) -> Plan {
+  var fences = List<Fence>()
+  for y in 0..side {
+    for x in 0..side {
+      fences.push(Fence { x, y, side: :south })
+      if rng.below(pen_length) == 0 { fences.push(Fence { x, y, side: :east }) }
+    }
+  }
+
+  Plan.new(side, side, List.filled(side * side, some(Zone(0))), fences)
+}
+
+// A round searches the whole floor, so the number of rounds sets the time that encoding takes.
+fn encode_within(max_rounds: Int, plan: Plan, counts: [u32], budget: Budget) -> Encoded {
+  tested claim Gathering.merge_toward.calls.size <= max_rounds
+
+  encode(plan, counts, 99, budget, 0)
+}
+
+test "saving messages one by one doesn't repeat the rounds for each" {
+  // Each round here saves a message or two, until about a third of the dots have been merged.
+  var rng = random.new(1)
+  plan = random_pens(120, 2, edit rng)
+  encoded = encode_within(100, plan, List.filled(120 * 120, u32(1)), Budget { message_bytes: 20 })
+  expect encoded.messages.size <= 735
+}
