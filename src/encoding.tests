@@ -28,3 +28,15 @@ test "saving messages one by one doesn't repeat the rounds for each" {
   encoded = encode_within(100, plan, List.filled(120 * 120, u32(1)), Budget { message_bytes: 20 })
   expect encoded.messages.size <= 735
 }
+
+test "encoding takes no more rounds than a few passes from unmerged to fully merged" (seed: Int) {
+  var rng = random.new(seed)
+  (side, pen_length, most) = (80 + rng.below(60), 2 + rng.below(2), 1 + rng.below(2))
+  plan = random_pens(side, pen_length, edit rng)
+  counts = List.filled_by(side * side, _ => u32(1 + rng.below(most)))
+  budget = Budget { message_bytes: 18 + rng.below(8), messages: 1 + rng.below(1 << rng.below(11)) }
+
+  // A pass leaves about one dot for each pen, and a round merges at least 1 in `finest_round`.
+  pass = (F64(finest_round) * F64(pen_length).ln()).to_int() else panic("it's small")
+  _ = encode_within(4 * pass, plan, counts, budget)
+}
