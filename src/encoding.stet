@@ -165,6 +165,15 @@ fn merge_to_fit(plan: Plan, dense: [Entry], edit gathering: Gathering, budget: B
     }
   })
 
+  merge_on(plan, dense, edit gathering, budget)
+}
+
+// Does the same, but carries on from the gathering's current draft.
+fn merge_on(plan: Plan, dense: [Entry], edit gathering: Gathering, budget: Budget) -> Packed? {
+  claim if result is some(packed) {
+    packed.is_valid(plan, dense, gathering, budget.message_bytes)
+  }
+
   loop {
     summary = summary_of(dense, gathering.draft)
     match summary.fit(plan, budget.message_bytes, budget.messages) {
@@ -243,12 +252,21 @@ fn exceed_budget(plan: Plan, dense: [Entry], edit gathering: Gathering, missed: 
   }
 
   // More dots can take fewer bits, since their counts and their shift are smaller.
-  while best.packing.cuts.size > 1 {
-    tighter = Budget { ..missed, messages: best.packing.cuts.size - 1 }
+  while best.one_less(missed) is some(tighter) {
     best = merge_to_fit(plan, dense, edit gathering, tighter) else break
+
+    // Starting over for each message that's saved would repeat all the rounds so far.
+    while best.one_less(missed) is some(next) {
+      best = merge_on(plan, dense, edit gathering, next) else break
+    }
   }
 
   best
+}
+
+// Returns the budget that's one message short of this picture, unless that leaves none.
+fn Packed.one_less(self, budget: Budget) -> Budget? {
+  Budget { ..budget, messages: try MessageCount.of(@packing.cuts.size - 1) }
 }
 
 // A dot grows with its count, and a header with the shift, so a message that can't hold a fully
