@@ -51,3 +51,11 @@ test "a restart leaves no trace of earlier targets" (seed: Int) {
     expect dots_of(gathering.draft) == dots_of(gathered(plan, counts, target))
   }
 }
+
+test "many small rounds don't leave a draft each in memory" {
+  plan = Plan.parse("a".repeat(200))
+  counts = List.filled(200, u32(1))
+  var gathering = Gathering.new(plan, counts, List.filled_by(200, cell => u32(cell)))
+  for target in reverse 150..200 { expect gathering.merge_toward(target) }
+  expect gathering.earlier.map(draft => draft.sites.size) == [200, 151]
+}
