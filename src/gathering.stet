@@ -73,6 +73,9 @@ pub type Gathering {
   claim @draft.is_fair(@plan, @counts)
   claim every draft in @earlier { draft.is_fair(@plan, @counts) }
 
+  // Coarse rounds are few, so however many others there are, the drafts take little memory.
+  claim @earlier.size <= @coarse_rounds + 2
+
 // Starts with a dot on each of these cells. Every cell with a count has to be able to reach one.
 pub fn Gathering.new(plan: Plan, counts: [u32], take sites: List<u32>) -> Gathering {
   proved require are_sites(counts, sites)
