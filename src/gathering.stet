@@ -63,7 +63,8 @@ pub type Gathering {
 
   pub readonly draft: Draft,
 
-  // The drafts before this one, and how many of the first rounds were all coarse.
+  // The drafts to go back to, and how many of the first rounds were all coarse. The drafts before
+  // and after each of those are kept, and so is the one that the latest round started from.
   earlier: List<Draft>,
   coarse_rounds: Size,
 
@@ -107,6 +108,7 @@ pub fn Gathering.merge_toward(edit self, target: Size) -> Bool {
 
   next = survey(@plan, @counts, sites, edit @territories)
   if @coarse_rounds == @earlier.size and is_coarse(@draft, target) { @coarse_rounds += 1 }
+  @earlier.truncate(@coarse_rounds + 1)
   @earlier.push(replace(edit @draft, next))
   true
 }
@@ -118,12 +120,12 @@ fn is_coarse(draft: Draft, target: Size) -> Bool { target < draft.sites.size / m
 // so those that would come out the same again are kept.
 pub fn Gathering.restart(edit self, target_for: fn(Draft) -> Size) {
   coarse = @earlier[..@coarse_rounds]
-  @coarse_rounds =
-    coarse.find_where(draft => not is_coarse(draft, target_for(draft))) else coarse.size
-  @go_back_to(@coarse_rounds)
+  kept = coarse.find_where(draft => not is_coarse(draft, target_for(draft))) else coarse.size
+  @go_back_to(kept)
 }
 
-// Goes back to the latest draft that has more than this many dots, or returns false if none has.
+// Goes back to the latest kept draft that has more than this many dots, or returns false if none
+// has.
 pub fn Gathering.go_back_above(edit self, dots: Size) -> Bool {
   if @draft.sites.size > dots { return true }
   at = @earlier.find_last_where(draft => draft.sites.size > dots) else return false
