@@ -48,6 +48,11 @@ pub fn decode_part(plan: Plan, bytes: [u8]) -> Part fails DecodeError {
     every dot in result.dots { is_on_floor(plan, dot) }
   }
 
+  claim succeeds == (message.read(plan, bytes) succeeds)
+  claim if succeeds {
+    message.read(plan, bytes) returns sent and shows_part(plan, result, sent)
+  }
+
   received = message.read(plan, bytes) catch Unreadable(_) { fail :unreadable(0) }
   header = received.header
   Part {

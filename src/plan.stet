@@ -84,6 +84,13 @@ pub proof fn ranks_rise(plan: Plan, cell: Int, later: Int) {
 // Makes a plan from each cell's zone, row by row, where none is a wall.
 pub fn Plan.new(width: Int, height: Int, zones: [Zone?], fences: [Fence] = []) -> Plan
     fails PlanError {
+  // Only a plan of the wrong size, or with a fence outside it, is refused.
+  claim succeeds
+    == (width >= 1
+      and height >= 1
+      and zones.size == width * height <= max_cells
+      and every fence in fences { 0 <= fence.x < width and 0 <= fence.y < height })
+
   claim if succeeds {
     result.width == width and result.height == height and result.zones == zones
   }
@@ -134,6 +141,9 @@ pub fn Plan.parse(drawing: Str, fences: [Fence] = []) -> Plan fails PlanError {
 
 // Returns none for a wall, or a position that's outside the plan.
 pub fn Plan.zone_at(self, x: Int, y: Int) -> Zone? {
+  // Claims use this to say that a dot is on the floor, so no position may wrap into another row.
+  claim if result is not none { 0 <= x < @width and 0 <= y < @height }
+
   if 0 <= x < @width and 0 <= y < @height { @zones[y * @width + x] } else { none }
 }
 

@@ -22,6 +22,15 @@ pub spec fn shows(plan: Plan, picture: Picture, summary: Summary) -> Bool {
     and are_dots_of(plan, summary.dense, summary.ordinary, picture.dots)
 }
 
+// Whether the part has the message's header, and a dot for each of its entries and no others.
+pub spec fn shows_part(plan: Plan, part: Part, sent: Message) -> Bool {
+  part.serial == sent.header.serial
+    and part.index == sent.header.index
+    and part.message_count == sent.header.last_index + 1
+    and part.max_shift == sent.header.max_shift
+    and are_dots_of(plan, sent.dense, sent.ordinary, part.dots)
+}
+
 pub spec fn are_dots_of(plan: Plan, dense: [Entry], ordinary: [Entry], dots: [Dot]) -> Bool {
   dots.size == dense.size + ordinary.size
     and stand_for(plan, dense, true, dots[..dense.size])

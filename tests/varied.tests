@@ -84,6 +84,20 @@ fn random_messages(layout: Layout, edit rng: random.Rng) -> List<List<u8>> {
   dotcoder.encode(layout.plan(), counts, 6, Budget { message_bytes: 32, messages: 3 }, 0).messages
 }
 
+test "messages that are read one by one show just the picture's dots" (seed: Int) {
+  var rng = random.new(seed)
+  layout = random_layout(edit rng)
+  (plan, messages) = (layout.plan(), random_messages(layout, edit rng))
+  picture = dotcoder.decode(plan, messages)
+  parts = messages.map(message => dotcoder.decode_part(plan, message))
+  for index, part in parts {
+    expect (part.index, part.message_count) == (index, messages.size)
+    expect (part.serial, part.max_shift) == (picture.serial, picture.max_shift)
+  }
+
+  expect parts.flat_map(part => part.dots).sorted_by(dot => not dot.is_dense) == picture.dots
+}
+
 test "a message is refused if up to three bytes in a row are damaged" (seed: Int) {
   var rng = random.new(seed)
   layout = random_layout(edit rng)
