@@ -28,6 +28,10 @@ fn main() {
   run_full("19,000 rooms", (x, y) => if x % 8 == 7 or y % 8 == 7 { none } else { 0 }, 9)
   run_full("300 zones", (x, y) => u32(x / 64 + 100 * (y / 64)), 9)
   run_full("a maze of fences", (_, _) => 0, 3, random_fences())
+
+  // Merging hardly shortens this one, so it takes the most rounds.
+  pens = Layout { width, zones: List.filled(zones.size, some(Zone(0))), fences: pen_fences() }
+  run("600,000 pens", pens, List.filled(zones.size, u32(1)), 9, short)
 }
 
 fn is_lane(x: Int, y: Int) -> Bool {
@@ -44,6 +48,19 @@ fn random_fences() -> List<Fence> {
       side: if rng.chance(0.5) { :east } else { :south },
     }
   })
+}
+
+// Fences off each row, and cuts it into pens that are two cells long on average.
+fn pen_fences() -> List<Fence> {
+  var rng = random.new(3), fences = List<Fence>()
+  for y in 0..height {
+    for x in 0..width {
+      fences.push(Fence { x, y, side: :south })
+      if rng.chance(0.5) { fences.push(Fence { x, y, side: :east }) }
+    }
+  }
+
+  fences
 }
 
 // Runs a floor that has somebody on every cell.
