@@ -4,7 +4,7 @@
 - **May a merge go around a barrier?** It's taken that it may, within a zone, and that the whole way round counts as its distance. So a count can be drawn on the far side of a short fence, but the shift bound then covers the walk. To keep two sides apart altogether, give them different zones.
 - **What if the dense cells fit the budget, and the rest of the crowd then doesn't?** Each occupied room (a connected piece of a zone) needs a dot, or a total would be wrong. So that too takes extra messages.
 - **How much detail should the rest of the crowd get once the budget is exceeded?** It gets one dot per room and whatever space that leaves, and never a further message. So it's coarsest when many cells are dense, unless the caller raises the budget.
-- **How hard should the encoder try to avoid an extra message?** A dot's size depends on its cell, and the encoder doesn't search all cells for the cheapest. It takes the messages that full merging needs from a budget of one, and then tries budgets of one less for as long as they're met. So a hand-picked layout may be shorter still. So, rarely, is what a larger budget gives: that was seen for 14 of 65,000 random crowds that were over budget, all with messages of 17 bytes or fewer.
+- **How hard should the encoder try to avoid an extra message?** A dot's size depends on its cell, and the encoder doesn't search all cells for the cheapest. It takes the messages that full merging needs from a budget of one, and then tries budgets of one less for as long as they're met. So a hand-picked layout may be shorter still, and so, rarely, is what a larger budget gives. That's been seen with messages of 17 bytes or fewer, and at 140 bytes for a perfectly even crowd: 100 by 100 cells of 50 people each, in pens of 8 by 1, take 17 messages on a budget of 1 to 17, but 10 on a budget of 18. For the same reason, messages of about 11 bytes can be refused as too short although a few particular budgets work. The alternative is to try every budget, at the cost of a whole encoding for each.
 
 ## Rules that must always hold
 1. Nobody is lost or invented: each zone's decoded count is exactly its original count.

@@ -68,7 +68,7 @@ It sends a made-up pilgrimage in one message of 140 bytes, and draws what was co
 ## How it works, and how fast
 Each occupied cell starts as a dot. In rounds, the merges that add the least walking (people times steps) are made, the dots are centered, and each cell goes to the dot that's nearest on foot. That stops once the dots fit, and if a round leaves over a quarter of a message unused, it's tried again with fewer merges. It's a greedy choice on estimated lengths, so the dots aren't always the best possible, but the counts and `max_shift` are exact. The format is at the top of src/message.stet.
 
-On one core, a floor of 1.2 million cells takes 0.1 to 0.9 s to encode, and one of 30 million takes up to 20 s and 3 GB. A short picture is decoded in under a millisecond. bench/main.stet times the first of those.
+On one core, a floor of 1.2 million cells usually takes 0.1 to 2 s to encode, as bench/main.stet shows. It takes about 6 s if it's all tiny pens, and up to 15 s if a message can barely hold a dot. An open floor of 30 million cells takes about 20 s and 3 GB. A short picture is decoded in under a millisecond.
 
 ## What's proved, and what's tested
 The main claims are in dotcoder.stet. src/rules.stet defines their terms, and src/walks.stet says what a walk is.
@@ -78,20 +78,23 @@ The main claims are in dotcoder.stet. src/rules.stet defines their terms, and sr
 - The dense dots are the cells above the threshold, once each and with their own counts. Any other dot stands on an occupied cell that isn't dense.
 - Everybody else can walk to an ordinary dot in `max_shift` steps or fewer, so that each such dot gets exactly its count. A step never crosses a wall, a fence or a zone's border, as those were given to `Plan.new`.
 
-No message is longer than `message_bytes`, and `extra_messages` is exactly how many are over the budget. `encode` refuses a wrong number of counts, or people in a wall. With 80 bytes a message or more, it refuses nothing else.
+No message is longer than `message_bytes`, and `extra_messages` is exactly how many are over the budget. `encode` refuses a wrong number of counts, or people in a wall. With 80 bytes a message or more, it refuses nothing else. `Plan.new` only refuses a wrong size, or a fence outside the plan.
 
 **Proved, for any bytes that arrive.**
 - `decode`, `decode_part` and `total_in` never panic, and the first two always end.
 - Each dot has a count above zero, and is on a floor cell of the zone that it names.
+- `decode_part` accepts any readable message, and gives just the header and the dots that it holds.
 - `decode` only accepts messages that are all readable, whose headers agree, and that have one content for each index up to the last.
 
 The proofs suppose that memory doesn't run out.
 
 **Only tested.**
 - That an extra message is needed. On small floors it's checked against the fully merged pictures and against other budgets (tests/extras.tests). NOTES.md says where this falls short.
+- That the budget is put to use, and that encoding takes few rounds (tests/detail.tests, src/encoding.tests). The claims allow any amount of merging.
+- That below 80 bytes a message, a crowd isn't refused if it could be sent unmerged.
 - That damage, a wrong plan, or a mix of pictures with the same headers is noticed. That rests on the 24-bit checksum and a 16-bit hash of the picture, which can match by chance.
 - That `max_shift` is no larger than it has to be, and that merges and centering are well chosen. Slow, plain calculations check each.
-- How `Plan.parse` reads a drawing, that `decode_part` gives the dots that were sent, which error a refusal gives, the 34 bytes above, and that the bits are laid out as documented.
+- How `Plan.parse` reads a drawing, that a picture's parts add up to its dots, which error a refusal gives, the 34 bytes above, and that the bits are laid out as documented.
 - That `encode` and making a plan end, and don't panic. Their indexes and sums are checked at run time.
 
 The proved rules are tested too, by code that shares nothing with the encoder: person by person on floors of up to 9 by 9 (tests/rules.tests), on floors of up to 3,600 cells with any threshold and counts (tests/varied.tests), and on floors of 1.2 million cells (test/large.sh).
