@@ -193,6 +193,15 @@ pub fn Reader.read_unary(edit self) -> Int fails Unreadable {
   @position - start - 1
 }
 
+// Whether nothing is left but zeros up to a whole byte.
+pub fn Reader.is_finished(self) -> Bool {
+  claim result == (@rest().size < 8 and not @rest().has(true))
+
+  var ahead = Reader { bytes: @bytes, position: @position }
+  ahead.finish() catch _ { return false }
+  true
+}
+
 // Fails unless nothing is left but zeros up to a whole byte.
 pub fn Reader.finish(edit self) fails Unreadable {
   spec before = (old self).rest()

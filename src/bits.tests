@@ -20,6 +20,7 @@ test "the bytes are those of the standard writer, and read back" (fields: List<(
     expect reader.read_unary() == width
   }
 
+  expect reader.is_finished()
   expect reader.finish() succeeds
 }
 
@@ -27,5 +28,6 @@ test "only a last byte's zeros may be left unread" {
   bytes: List<u8> = each([0b1000_0001], [0b1000_0000, 0])
   var reader = Reader.new(bytes)
   expect reader.read(1) == 1
+  expect not reader.is_finished()
   expect reader.finish() fails Unreadable {}
 }

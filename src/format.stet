@@ -4,22 +4,18 @@
 part of message
 
 // Whether the bytes are this message, with its sections in these codings.
-spec fn is_written_as(
-  plan: Plan,
-  sent: Message,
-  dense: Coding,
-  ordinary: Coding,
-  bytes: [u8],
-) -> Bool {
+spec fn is_written_as(plan: Plan, sent: Message, codings: Codings, bytes: [u8]) -> Bool {
   end = bytes.size - check_bytes
   bits = header_bits(sent.header)
-    + section_bits(plan, sent.dense, dense)
-    + section_bits(plan, sent.ordinary, ordinary)
+    + section_bits(plan, sent.dense, codings.dense)
+    + section_bits(plan, sent.ordinary, codings.ordinary)
+    + bounds_bits(plan, sent.bounds, codings.bounds)
 
   sent.header.is_valid()
     and sent.is_possible(plan)
-    and can_code(sent.dense, dense)
-    and can_code(sent.ordinary, ordinary)
+    and can_code(sent.dense, codings.dense)
+    and can_code(sent.ordinary, codings.ordinary)
+    and can_code(sent.bounds, codings.bounds)
     and end >= 0
     and is_padded(bytes[..end], bits)
     and bytes[end..] == checksum(plan, bytes[..end])
@@ -40,6 +36,15 @@ spec fn section_bits(plan: Plan, entries: [Entry], coding: Coding) -> [Bool] {
 
   if entries.size == 0 { return code(0, 0) }
   code(entries.size, 0) + coding_bits(coding) + entries_bits(plan, entries, coding)
+}
+
+spec fn bounds_bits(plan: Plan, entries: [Entry], coding: Coding) -> [Bool] {
+  if entries.size == 0 { [] } else { section_bits(plan, entries, coding) }
+}
+
+// Whether all that's left is these bits, and then fewer than 8 zeros.
+spec fn ends_with_padding(rest: [Bool], bits: [Bool]) -> Bool {
+  rest.size < bits.size + 8 and rest == bits + zeros(rest.size - bits.size)
 }
 
 // How many bits a section takes, beyond those of an empty one.

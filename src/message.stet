@@ -9,6 +9,7 @@
 //   order 4     the most steps by which any count was shifted
 //   a section   of dense cells
 //   a section   of ordinary dots
+//   a section   of zone bounds, unless this message has none
 //   0 to 7 bits zeros, up to a whole byte
 //   24 bits     a CRC-24 of the above, whose register starts as the plan's fingerprint
 //
@@ -20,11 +21,13 @@
 //   order 4     a base, which is taken off each count
 //   each dot    its position, and then its count. The first position is a rank, as wide as the
 //               plan's last. Each of the others is a gap: how many floor cells were skipped
+//
+// A zone's bound is written as a dot on the zone's first cell, whose count is the bound plus one.
 
 part format
 
 import crc
-import ./bits { Number, Reader, Unreadable, Width, Writer, field, is_padded }
+import ./bits { Number, Reader, Unreadable, Width, Writer, field, is_padded, zeros }
 import ./numbers { Order, code }
 import ./plan { Plan }
 
@@ -40,16 +43,23 @@ const crc24 = crc.HighCrc.of(0x86_4cfb, 8 * check_bytes)
 // number.
 pub data Header { serial: u8, index: Number, last_index: Number, tag: u16, max_shift: Number }
 
-// A dot, as it's sent.
+// A dot or a zone's bound, as it's sent.
 pub data Entry { rank: u32, count: Number }
 
 // How a section's numbers are coded.
 pub data Coding { gap_order: Order, count_order: Order, base: Number }
 
+pub data Codings { dense: Coding, ordinary: Coding, bounds: Coding }
+
 // Entries in rising order of rank, none with a count below the coding's base.
 pub data Section { entries: [Entry], coding: Coding }
 
-pub data Message { header: Header, dense: List<Entry>, ordinary: List<Entry> }
+pub data Message {
+  header: Header,
+  dense: List<Entry>,
+  ordinary: List<Entry>,
+  bounds: List<Entry> = [],
+}
 
 // Returns a section of these entries, with the coding that suits them.
 pub fn Section.of(entries: [Entry]) -> Section {
@@ -73,11 +83,11 @@ fn checksum(plan: Plan, body: [u8]) -> [u8; check_bytes] {
   [high, middle, low]
 }
 
-// Returns the size in bits of a message whose sections are both empty.
-pub fn empty_size(last_index: Number, max_shift: Number) -> Int {
+// Returns the size in bits of a message apart from what its entries add.
+pub fn empty_size(last_index: Number, max_shift: Number, has_bounds: Bool = false) -> Int {
   numbering = numbers.size_of(last_index, 0) + numbers.width_of(last_index)
   tag = if last_index > 0 { tag_bits } else { 0 }
-  sections = 2 * numbers.size_of(0, 0)
+  sections = (if has_bounds { 3 } else { 2 }) * numbers.size_of(0, 0)
   serial_bits
     + numbering
     + tag
@@ -125,28 +135,41 @@ pub fn Section.part(self, start: Int, end: Int) -> Section {
   Section { entries: @entries[start..end], coding: @coding }
 }
 
-pub fn write(plan: Plan, header: Header, dense: Section, ordinary: Section) -> List<u8> {
-  spec sent = Message { header, dense: dense.entries, ordinary: ordinary.entries }
+pub fn write(
+  plan: Plan,
+  header: Header,
+  dense: Section,
+  ordinary: Section,
+  bounds: Section,
+) -> List<u8> {
+  spec sent = Message {
+    header,
+    dense: dense.entries,
+    ordinary: ordinary.entries,
+    bounds: bounds.entries,
+  }
 
   claim if header.is_valid() and sent.is_possible(plan) { read(plan, result) == sent }
   claim 8 * result.size
-    < empty_size(header.last_index, header.max_shift)
+    < empty_size(header.last_index, header.max_shift, bounds.entries.size > 0)
       + added_size(plan, dense.entries, dense.coding)
       + added_size(plan, ordinary.entries, ordinary.coding)
+      + added_size(plan, bounds.entries, bounds.coding)
       + 8
 
   var writer = Writer.new()
   write_header(edit writer, header)
   write_section(edit writer, plan, dense)
   write_section(edit writer, plan, ordinary)
+  if not bounds.entries.is_empty() { write_section(edit writer, plan, bounds) }
 
   var bytes = writer.finish()
   spec body = bytes
   bytes.extend(checksum(plan, bytes))
   prove bytes[..bytes.size - check_bytes] == body
-  spec codings = (dense.coding, ordinary.coding)
+  spec codings = Codings { dense: dense.coding, ordinary: ordinary.coding, bounds: bounds.coding }
   prove if header.is_valid() and sent.is_possible(plan) {
-    is_written_as(plan, sent, codings.0, codings.1, bytes)
+    is_written_as(plan, sent, codings, bytes)
   }
 
   bytes
@@ -195,8 +218,8 @@ pub fn read(plan: Plan, bytes: [u8]) -> Message fails Unreadable {
   claim terminates
   claim if succeeds { result.is_possible(plan) }
   claim every sent: Message {
-    every codings: (Coding, Coding) {
-      if is_written_as(plan, sent, codings.0, codings.1, bytes) { succeeds and result == sent }
+    every codings: Codings {
+      if is_written_as(plan, sent, codings, bytes) { succeeds and result == sent }
     }
   }
 
@@ -208,14 +231,15 @@ pub fn read(plan: Plan, bytes: [u8]) -> Message fails Unreadable {
   header = read_header(edit reader)
   dense = read_section(edit reader, plan)
   ordinary = read_section(edit reader, plan)
-  reader.finish()
-  Message { header, dense, ordinary }
+  bounds = read_bounds(edit reader, plan)
+  Message { header, dense, ordinary, bounds }
 }
 
 pub spec fn Message.is_possible(self, plan: Plan) -> Bool {
   @header.index <= @header.last_index
     and are_possible(plan, @dense)
     and are_possible(plan, @ordinary)
+    and are_possible(plan, @bounds)
 }
 
 // Whether the entry is on the plan's floor, and stands for somebody.
@@ -262,6 +286,28 @@ fn read_section(edit reader: Reader, plan: Plan) -> List<Entry> {
   if size == 0 { return [] }
   coding = read_coding(edit reader)
   read_entries(edit reader, plan, size, coding)
+}
+
+// Reads the rest of a message: any zone bounds, and the padding.
+fn read_bounds(edit reader: Reader, plan: Plan) -> List<Entry> {
+  spec before = (old reader).rest()
+
+  claim if succeeds { are_possible(plan, result) }
+  claim every entries: List<Entry> {
+    every coding: Coding {
+      if are_possible(plan, entries)
+          and can_code(entries, coding)
+          and ends_with_padding(before, bounds_bits(plan, entries, coding)) {
+        succeeds and result == entries
+      }
+    }
+  }
+
+  if reader.is_finished() { return [] }
+  bounds = read_section(edit reader, plan)
+  if bounds.is_empty() { fail Unreadable {} }
+  reader.finish()
+  bounds
 }
 
 fn read_coding(edit reader: Reader) -> Coding {

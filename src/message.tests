@@ -4,9 +4,15 @@ fn hall() -> Plan { Plan.parse("aaaa#aaa\naaaaaaaa") }
 
 const only_header = Header { serial: 7, index: 0, last_index: 0, tag: 0, max_shift: 3 }
 
-fn sample() -> List<u8> {
+fn sample(bounds: [Entry] = []) -> List<u8> {
   ordinary = [Entry { rank: 2, count: 20 }, Entry { rank: 9, count: 23 }]
-  write(hall(), only_header, Section.of([Entry { rank: 5, count: 9 }]), Section.of(ordinary))
+  write(
+    hall(),
+    only_header,
+    Section.of([Entry { rank: 5, count: 9 }]),
+    Section.of(ordinary),
+    Section.of(bounds),
+  )
 }
 
 fn sealed(body: [u8]) -> List<u8> { concat([body, checksum(hall(), body)]) }
@@ -23,6 +29,9 @@ test "the format, worked by hand" {
   dense = "01 00000 00000 11001 0101 1"
   ordinary = "0010 00010 00000 010100 0010 1 0110 0011"
   expect sample() == sealed(packed(header + dense + ordinary))
+
+  bounds = "01 00000 00000 10011 0000 1"
+  expect sample([Entry { rank: 0, count: 3 }]) == sealed(packed(header + dense + ordinary + bounds))
 }
 
 test "the checksum is OpenPGP's CRC-24, apart from its first value" {
@@ -34,7 +43,13 @@ fn entries_from(counts: [Number; 15]) -> List<Entry> {
   List.filled_by(15, i => Entry { rank: u32(i), count: counts[i] }).filter(entry => entry.count > 0)
 }
 
-test "a message reads back" (any_header: Header, a: [Number; 15], b: [Number; 15]) {
+test "a message reads back" (
+  any_header: Header,
+  a: [Number; 15],
+  b: [Number; 15],
+  c: [Number; 15],
+  has_bounds: Bool,
+) {
   header = Header {
     ..any_header,
     index: min(any_header.index, any_header.last_index),
@@ -42,12 +57,13 @@ test "a message reads back" (any_header: Header, a: [Number; 15], b: [Number; 15
   }
 
   (dense, ordinary) = (entries_from(a), entries_from(b))
-  bytes = write(hall(), header, Section.of(dense), Section.of(ordinary))
-  expect read(hall(), bytes) == Message { header, dense, ordinary }
+  bounds = entries_from(c).filter(_ => has_bounds)
+  bytes = write(hall(), header, Section.of(dense), Section.of(ordinary), Section.of(bounds))
+  expect read(hall(), bytes) == Message { header, dense, ordinary, bounds }
 }
 
 test "a message with a flipped bit, or of the wrong length, is refused" {
-  bytes = sample()
+  bytes = each(sample(), sample([Entry { rank: 0, count: 3 }]))
   for bit in 0..8 * bytes.size {
     var damaged = copy bytes
     damaged[bit / 8] ^= u8(1) << (bit % 8)
@@ -65,11 +81,15 @@ test "a message for another plan is refused" {
 test "nonsense is refused even with the right checksum" {
   expect read(hall(), sealed(packed("00000000 1 10000 1 01 00000 00000 10001 1110 1"))) succeeds
   for digits in [
-    "00000000 1 10000 1 01 00000 00000 10001 1111 1",    // The rank is past the last floor cell.
-    "00000000 1 10000 1 01 00000 00000 10000 1110 1",    // The count is 0.
-    "00000000 1 10000 1 01 00000 00000 10001 1110 1 1",  // The padding isn't zeros.
-    "00000000 1 10000 1 0011 00000 00000 10001 0000 1",  // There are fewer dots than it says.
-    "00000000 0010 11 0000000000000000 10000 1 1",       // It's message 3, and the last is 2.
+    "00000000 1 10000 1 01 00000 00000 10001 1111 1",      // The rank is past the last floor cell.
+    "00000000 1 10000 1 01 00000 00000 10000 1110 1",      // The count is 0.
+    "00000000 1 10000 1 01 00000 00000 10001 1110 1 1",    // The padding isn't zeros.
+    "00000000 1 10000 1 0011 00000 00000 10001 0000 1",    // There are fewer dots than it says.
+    "00000000 0010 11 0000000000000000 10000 1 1",         // It's message 3, and the last is 2.
+    "00000000 1 10000 1 1 01 00000 00000 10001 1111 1",    // A bound is past the last floor cell.
+    "00000000 1 10000 1 1 01 00000 00000 10000 0000 1",    // A bound is -1.
+    "00000000 1 10000 1 1 01 00000 00000 10001 0000 1 1",  // Something follows the bounds.
+    "00000000 1 10000 1 1 00000000",                       // There's a whole byte of padding.
   ] {
     expect read(hall(), sealed(packed(digits))) fails Unreadable {}
   }
@@ -82,8 +102,17 @@ test "the sizes add up to what's written" (header: Header, counts: [Number; 15],
   dense_end = section.fill(hall(), 0, edit spare)
   end = section.fill(hall(), dense_end, edit spare)
 
-  bytes = write(hall(), header, section.part(0, dense_end), section.part(dense_end, end))
-  size = empty_size(header.last_index, header.max_shift) + room - spare
+  // The first share is sent as dense cells, and then as bounds.
+  (first, second, nothing) =
+    (section.part(0, dense_end), section.part(dense_end, end), Section.of([]))
+  as_bounds = each(false, true) and dense_end > 0
+  bytes = if as_bounds {
+    write(hall(), header, nothing, second, first)
+  } else {
+    write(hall(), header, first, second, nothing)
+  }
+
+  size = empty_size(header.last_index, header.max_shift, as_bounds) + room - spare
   expect spare >= 0 and bytes.size == size.ceil_div(8)
 }
 
@@ -96,7 +125,7 @@ test "34 bytes hold any dot, for up to 2^20 floor cells and fewer than 2^24 peop
 }
 
 test "a forged message is refused, or gives dots on the floor" (flips: List<u8>) {
-  var body = sample()
+  var body = each(sample(), sample([Entry { rank: 0, count: 3 }]))
   body.truncate(body.size - check_bytes)
   for flip in flips.first_items(3) { body[flip / 8 % body.size] ^= u8(1) << (flip % 8) }
 

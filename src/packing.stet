@@ -139,7 +139,13 @@ pub fn Summary.write(self, plan: Plan, serial: u8, packing: Packing) -> List<Lis
     header = Header { serial, index, last_index: cuts.size - 1, tag, max_shift: @max_shift }
     dense_part = dense.part(from.dense, to.dense)
     messages.push(
-      message.write(plan, header, dense_part, ordinary.part(from.ordinary, to.ordinary))
+      message.write(
+        plan,
+        header,
+        dense_part,
+        ordinary.part(from.ordinary, to.ordinary),
+        Section.of([]),
+      )
     )
     spec parts += [
       Message {

@@ -80,7 +80,7 @@ test "a mix is refused even if its headers agree" {
   ours = three_messages()
   header = message.read(halls(), ours[2]).header
   other = message.Section.of([Entry { rank: 13, count: 6 }])
-  forged = message.write(halls(), header, message.Section.of([]), other)
+  forged = message.write(halls(), header, message.Section.of([]), other, message.Section.of([]))
   expect decode(halls(), [ours[0], ours[1], forged]) fails :mixed_pictures
 }
 
