@@ -20,6 +20,7 @@ pub type Encoded = encoding.Encoded
 pub type EncodeError = encoding.EncodeError
 
 pub type Picture = picture.Picture
+pub type BoundedPicture = picture.BoundedPicture
 pub type Dot = picture.Dot
 pub type Part = picture.Part
 pub type DecodeError = picture.DecodeError
@@ -76,6 +77,18 @@ pub fn decode(plan: Plan, messages: [List<u8>]) -> Picture fails DecodeError {
   claim if succeeds { picture.is_one_picture(plan, messages) }
 
   picture.decode(plan, messages)
+}
+
+// Does the same, for a steward who also wants to know how far the people of each zone were shifted.
+pub fn decode_with_bounds(plan: Plan, messages: [List<u8>]) -> BoundedPicture fails DecodeError {
+  claim never panics
+  claim terminates
+
+  // It accepts just what `decode` does, and gives the same picture.
+  claim succeeds == (decode(plan, messages) succeeds)
+  claim if succeeds { decode(plan, messages) == result.picture }
+
+  picture.decode_with_bounds(plan, messages)
 }
 
 // Reads one message alone: to see which picture it's of, or to show its dots while others are late.

@@ -10,31 +10,32 @@ pub spec fn Summary.fits_in(self, plan: Plan, packing: Packing, message_bytes: I
     and @shares_fit(
       plan,
       packing.cuts,
-      packing.dense,
-      packing.ordinary,
-      8 * message_bytes - message.empty_size(packing.cuts.size - 1, @max_shift),
+      packing.codings,
+      8 * message_bytes - @empty_size(packing.cuts.size - 1),
     )
 }
 
+pub spec fn Summary.is_possible(self, plan: Plan) -> Bool {
+  are_possible(plan, @dense) and are_possible(plan, @ordinary) and are_possible(plan, @bounds)
+}
+
 pub spec fn Summary.ends_at(self, cuts: [Cut]) -> Bool {
-  cuts.last() is some(last) and last.dense == @dense.size and last.ordinary == @ordinary.size
+  cuts.last() is some(last)
+    and last.dense == @dense.size
+    and last.ordinary == @ordinary.size
+    and last.bounds == @bounds.size
 }
 
 // Whether each message's share starts where the last one's ends, and takes at most `room` bits.
-spec fn Summary.shares_fit(
-  self,
-  plan: Plan,
-  cuts: [Cut],
-  dense: Coding,
-  ordinary: Coding,
-  room: Int,
-) -> Bool {
+spec fn Summary.shares_fit(self, plan: Plan, cuts: [Cut], codings: Codings, room: Int) -> Bool {
   every index, to in cuts {
     from = start_of(cuts, index)
     0 <= from.dense <= to.dense <= @dense.size
       and 0 <= from.ordinary <= to.ordinary <= @ordinary.size
-      and added_size(plan, @dense[from.dense..to.dense], dense)
-          + added_size(plan, @ordinary[from.ordinary..to.ordinary], ordinary)
+      and 0 <= from.bounds <= to.bounds <= @bounds.size
+      and added_size(plan, @dense[from.dense..to.dense], codings.dense)
+          + added_size(plan, @ordinary[from.ordinary..to.ordinary], codings.ordinary)
+          + added_size(plan, @bounds[from.bounds..to.bounds], codings.bounds)
         <= room
   }
 }
@@ -55,6 +56,7 @@ pub spec fn Summary.is_split_into(self, serial: u8, parts: [Message]) -> Bool {
     and (parts.size == 1 or parts[0].header.tag == @tag())
     and parts.flat_map(part => part.dense) == @dense
     and parts.flat_map(part => part.ordinary) == @ordinary
+    and parts.flat_map(part => part.bounds) == @bounds
 }
 
 // Whether the parts have every index in turn, and headers that agree on all else.

@@ -240,7 +240,7 @@ fn exceed_budget(plan: Plan, dense: [Entry], edit gathering: Gathering, missed: 
   }
 
   summary = summary_of(dense, gathering.draft)
-  one_each = max(summary.dense.size + summary.ordinary.size, 1)
+  one_each = max(summary.entry_count(), 1)
   var best = if summary.fit(plan, missed.message_bytes, one_each) is :fits(packing) {
     fully_merged = Packed { summary, packing, draft: proof_only(gathering.draft) }
 

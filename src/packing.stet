@@ -4,7 +4,7 @@ part delivery
 
 import splitmix
 import ./bits { Number }
-import ./message { Coding, Entry, Header, Message, Section, added_size, are_possible }
+import ./message { Codings, Entry, Header, Message, Section, added_size, are_possible }
 import ./plan { Plan }
 import ./rules { are_same_set }
 
@@ -12,22 +12,28 @@ import ./rules { are_same_set }
 pub const ample_bytes = 80
 
 // All that a picture says. Each list is in rising order of rank.
-pub data Summary { dense: List<Entry>, ordinary: List<Entry>, max_shift: Number }
+pub data Summary {
+  dense: List<Entry>,
+  ordinary: List<Entry>,
+  max_shift: Number,
+  bounds: List<Entry> = [],
+}
 
 // Where a message's share of each of those lists ends.
-pub data Cut { dense: Int = 0, ordinary: Int = 0 }
+pub data Cut { dense: Int = 0, ordinary: Int = 0, bounds: Int = 0 }
 
 // How a summary is cut into messages, how each of its lists is coded, and how much of the last
 // message that leaves.
-pub data Packing { cuts: List<Cut>, dense: Coding, ordinary: Coding, spare_bits: Int }
+pub data Packing { cuts: List<Cut>, codings: Codings, spare_bits: Int }
 
 // If the summary overflows, this has an estimate of how many ordinary dots there's room for.
 pub type Fit = fits(Packing) | overflows(Int)
 
+pub fn Summary.entry_count(self) -> Int { @dense.size + @ordinary.size + @bounds.size }
+
 // Finds how to cut the summary into at most `max_messages`, of `message_bytes` or less each.
 pub fn Summary.fit(self, plan: Plan, message_bytes: Size, max_messages: Number) -> Fit {
-  spec is_ample =
-    message_bytes >= ample_bytes and @dense.size + @ordinary.size <= max_messages <= 1 << 50
+  spec is_ample = message_bytes >= ample_bytes and @entry_count() <= max_messages <= 1 << 50
 
   require max_messages >= 1
   claim if is_ample { result is :fits(_) }
@@ -35,41 +41,41 @@ pub fn Summary.fit(self, plan: Plan, message_bytes: Size, max_messages: Number) 
     packing.cuts.size <= max_messages and @fits_in(plan, packing, message_bytes)
   }
 
-  (dense, ordinary) = (Section.of(@dense), Section.of(@ordinary))
-  whole = Cut { dense: @dense.size, ordinary: @ordinary.size }
+  (dense, ordinary, bounds) = (Section.of(@dense), Section.of(@ordinary), Section.of(@bounds))
+  codings = Codings { dense: dense.coding, ordinary: ordinary.coding, bounds: bounds.coding }
+  whole = Cut { dense: @dense.size, ordinary: @ordinary.size, bounds: @bounds.size }
 
   // A header grows with the width of the last message's index, so each width is tried in turn.
   var limit = 1, most_placed = 0
   loop {
     invariant 1 <= limit <= max_messages
 
-    room = 8 * message_bytes - message.empty_size(limit - 1, @max_shift)
+    room = 8 * message_bytes - @empty_size(limit - 1)
     prove if is_ample { room >= message.max_dot_size }
     var cuts = List<Cut>(), cut = Cut {}
     while cuts.size < limit and room >= 0 {
       invariant cut == start_of(cuts, cuts.size)
-      invariant @shares_fit(plan, cuts, dense.coding, ordinary.coding, room)
-      invariant cuts.size <= cut.dense + cut.ordinary and (cuts.size == 0 or cut != whole)
+      invariant @shares_fit(plan, cuts, codings, room)
+      invariant cuts.size <= cut.dense + cut.ordinary + cut.bounds
+        and (cuts.size == 0 or cut != whole)
 
       proof message.next_dot_fits(plan, @dense, dense.coding, cut.dense)
       proof message.next_dot_fits(plan, @ordinary, ordinary.coding, cut.ordinary)
+      proof message.next_dot_fits(plan, @bounds, bounds.coding, cut.bounds)
+
+      // The ordinary dots are placed last, since the estimate is of the room that's left for them.
       var spare = room
       next = Cut {
         dense: dense.fill(plan, cut.dense, edit spare),
+        bounds: bounds.fill(plan, cut.bounds, edit spare),
         ordinary: ordinary.fill(plan, cut.ordinary, edit spare),
       }
 
       if next == cut and next != whole { break }
       cuts.push(next)
       if next == whole {
-        prove message.empty_size(cuts.size - 1, @max_shift)
-          <= message.empty_size(limit - 1, @max_shift)
-        return :fits(Packing {
-          cuts,
-          dense: dense.coding,
-          ordinary: ordinary.coding,
-          spare_bits: spare,
-        })
+        prove @empty_size(cuts.size - 1) <= @empty_size(limit - 1)
+        return :fits(Packing { cuts, codings, spare_bits: spare })
       }
 
       cut = next
@@ -86,6 +92,10 @@ pub fn Summary.fit(self, plan: Plan, message_bytes: Size, max_messages: Number) 
   }
 }
 
+fn Summary.empty_size(self, last_index: Number) -> Int {
+  message.empty_size(last_index, @max_shift, has_bounds: @bounds.size > 0)
+}
+
 // Returns how many dots of average size would fit where the section's first `placed` did.
 fn estimate_room(section: Section, placed: Int) -> Int {
   var placed_bits = 0, all_bits = 0
@@ -99,8 +109,7 @@ fn estimate_room(section: Section, placed: Int) -> Int {
 }
 
 pub fn Summary.write(self, plan: Plan, serial: u8, packing: Packing) -> List<List<u8>> {
-  spec is_sendable =
-    are_possible(plan, @dense) and are_possible(plan, @ordinary) and @ends_at(packing.cuts)
+  spec is_sendable = @is_possible(plan) and @ends_at(packing.cuts)
 
   claim result.size == packing.cuts.size
   claim if is_sendable { @is_sent_as(plan, serial, result) }
@@ -111,8 +120,9 @@ pub fn Summary.write(self, plan: Plan, serial: u8, packing: Packing) -> List<Lis
   }
 
   cuts = packing.cuts
-  dense = Section { entries: @dense, coding: packing.dense }
-  ordinary = Section { entries: @ordinary, coding: packing.ordinary }
+  dense = Section { entries: @dense, coding: packing.codings.dense }
+  ordinary = Section { entries: @ordinary, coding: packing.codings.ordinary }
+  bounds = Section { entries: @bounds, coding: packing.codings.bounds }
   tag = if cuts.size > 1 { @tag() } else { 0 }
   spec var parts = List<Message>()
   var messages = List<List<u8>>(), from = Cut {}
@@ -125,6 +135,7 @@ pub fn Summary.write(self, plan: Plan, serial: u8, packing: Packing) -> List<Lis
     }
 
     invariant 0 <= from.dense <= @dense.size and 0 <= from.ordinary <= @ordinary.size
+    invariant 0 <= from.bounds <= @bounds.size
     invariant parts.size == index and every i, part in parts {
       part.header
         == Header { serial, index: i, last_index: cuts.size - 1, tag, max_shift: @max_shift }
@@ -132,6 +143,7 @@ pub fn Summary.write(self, plan: Plan, serial: u8, packing: Packing) -> List<Lis
 
     invariant parts.flat_map(part => part.dense) == @dense[..from.dense]
     invariant parts.flat_map(part => part.ordinary) == @ordinary[..from.ordinary]
+    invariant parts.flat_map(part => part.bounds) == @bounds[..from.bounds]
     invariant if is_sendable {
       every i, part in parts { message.read(plan, messages[i]) == part }
     }
@@ -144,7 +156,7 @@ pub fn Summary.write(self, plan: Plan, serial: u8, packing: Packing) -> List<Lis
         header,
         dense_part,
         ordinary.part(from.ordinary, to.ordinary),
-        Section.of([]),
+        bounds.part(from.bounds, to.bounds),
       )
     )
     spec parts += [
@@ -152,6 +164,7 @@ pub fn Summary.write(self, plan: Plan, serial: u8, packing: Packing) -> List<Lis
         header,
         dense: dense_part.entries,
         ordinary: @ordinary[from.ordinary..to.ordinary],
+        bounds: @bounds[from.bounds..to.bounds],
       },
     ]
     from = to
@@ -166,8 +179,10 @@ pub fn Summary.write(self, plan: Plan, serial: u8, packing: Packing) -> List<Lis
 }
 
 pub fn Summary.tag(self) -> u16 {
-  hash = hash_entries(splitmix.mix(u64(@max_shift)), @dense)
-  u16.wrap(hash_entries(hash, @ordinary))
+  hash = hash_entries(hash_entries(splitmix.mix(u64(@max_shift)), @dense), @ordinary)
+
+  // Even an empty list changes the hash, and pictures with no bounds have to keep their old tags.
+  u16.wrap(if @bounds.is_empty() { hash } else { hash_entries(hash, @bounds) })
 }
 
 fn hash_entries(seed: u64, entries: [Entry]) -> u64 {

@@ -1,7 +1,7 @@
 fn corridor() -> Plan { Plan.parse("a".repeat(300)) }
 
-// Each cell of the corridor has a dense count, an ordinary one, or neither.
-type Cell = empty | dense(u16) | ordinary(u32)
+// Each cell of the corridor has a dense count, an ordinary one, a bound, or nothing.
+type Cell = empty | dense(u16) | ordinary(u32) | bound(u16)
 type Cells = List<Cell> where it.size <= 300
 
 fn summary_of(cells: [Cell]) -> Summary {
@@ -11,6 +11,7 @@ fn summary_of(cells: [Cell]) -> Summary {
       :empty => {}
       :dense(count) => summary.dense.push(Entry { rank: u32(i), count: Int(count) + 1 })
       :ordinary(count) => summary.ordinary.push(Entry { rank: u32(i), count: Int(count) + 1 })
+      :bound(steps) => summary.bounds.push(Entry { rank: u32(i), count: Int(steps) + 1 })
     }
   }
 
@@ -26,6 +27,7 @@ fn expect_exact_packing(summary: Summary, message_bytes: Size) {
   received = messages.map(bytes => message.read(plan, bytes))
   expect received.flat_map(part => part.dense) == summary.dense
   expect received.flat_map(part => part.ordinary) == summary.ordinary
+  expect received.flat_map(part => part.bounds) == summary.bounds
 
   expect summary.fit(plan, message_bytes, packing.cuts.size) == :fits(packing)
   if packing.cuts.size > 1 {

@@ -3,6 +3,7 @@
 part showing
 
 import ./bits { Unreadable }
+import ./bounds { bound_in }
 import ./message { Entry, Header, Message }
 import ./packing { Summary, carry, is_whole }
 import ./plan { Plan, Zone }
@@ -19,6 +20,12 @@ pub type Picture {
 }
   claim every dot in @dots { dot.count > 0 }
   claim @dots.sum(dot => dot.count) <= Int.max_value()
+
+// A picture, with a bound on the shift in each zone. The bounds aren't a field of Picture, since a
+// new field would break the programs whose patterns list all of its fields.
+pub type BoundedPicture { pub readonly picture: Picture, bounds: Map<Zone, Int> }
+
+BoundedPicture is Equal
 
 // What one message says. Its dots are right, but unless `message_count` is 1 they aren't everybody.
 pub data Part { serial: u8, index: Int, message_count: Int, max_shift: Int, dots: List<Dot> }
@@ -43,6 +50,14 @@ pub fn Picture.total_in(self, zone: Zone) -> Int {
   @dots.sum(dot => if dot.zone == zone { dot.count } else { 0 })
 }
 
+// For a zone that the sender named, returns the longest walk that anybody there has to their dot.
+// For any other, it's the picture's `max_shift`.
+pub fn BoundedPicture.max_shift_in(self, zone: Zone) -> Int {
+  claim never panics
+
+  @bounds.get(zone) else @picture.max_shift
+}
+
 pub fn decode_part(plan: Plan, bytes: [u8]) -> Part fails DecodeError {
   claim if succeeds {
     every dot in result.dots { is_on_floor(plan, dot) }
@@ -65,15 +80,22 @@ pub fn decode_part(plan: Plan, bytes: [u8]) -> Part fails DecodeError {
 }
 
 pub fn decode(plan: Plan, messages: [List<u8>]) -> Picture fails DecodeError {
+  decode_with_bounds(plan, messages).picture
+}
+
+pub fn decode_with_bounds(plan: Plan, messages: [List<u8>]) -> BoundedPicture fails DecodeError {
   claim if succeeds {
-    every dot in result.dots { is_on_floor(plan, dot) }
+    every dot in result.picture.dots { is_on_floor(plan, dot) }
   }
 
   claim if succeeds { is_one_picture(plan, messages) }
   claim every sent: Summary {
     every serial: u8 {
       if sent.is_sent_as(plan, serial, messages) and sent.total() <= Int.max_value() {
-        succeeds and result.serial == serial and shows(plan, result, sent)
+        succeeds
+          and result.picture.serial == serial
+          and shows(plan, result.picture, sent)
+          and shows_bounds(plan, result, sent)
       }
     }
   }
@@ -94,7 +116,10 @@ pub fn decode(plan: Plan, messages: [List<u8>]) -> Picture fails DecodeError {
     total = total.checked_add(dot.count) else fail :unreadable(0)
   }
 
-  Picture { serial: first.serial, max_shift: first.max_shift, dots }
+  BoundedPicture {
+    picture: Picture { serial: first.serial, max_shift: first.max_shift, dots },
+    bounds: bounds.by_zone(plan, summary.bounds),
+  }
 }
 
 // Returns the one whole set of parts that the messages are, or fails.
@@ -170,11 +195,13 @@ fn joined(parts: [Message]) -> Summary {
   proved require parts.size > 0
   claim result.dense == parts.flat_map(part => part.dense)
   claim result.ordinary == parts.flat_map(part => part.ordinary)
+  claim result.bounds == parts.flat_map(part => part.bounds)
 
   var summary = Summary { dense: [], ordinary: [], max_shift: parts[0].header.max_shift }
   for part in parts {
     summary.dense.extend(part.dense)
     summary.ordinary.extend(part.ordinary)
+    summary.bounds.extend(part.bounds)
   }
 
   summary

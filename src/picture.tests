@@ -89,3 +89,34 @@ test "forged counts can't overflow a total" {
   messages = sent(Summary { dense: [], ordinary: huge, max_shift: 0 }, 0, 100)
   expect decode(halls(), messages) fails :unreadable(0)
 }
+
+// Returns the messages of a picture in which zone b has a bound of its own.
+fn with_bound(steps: Int) -> List<List<u8>> {
+  sent(Summary { ..summary_with(5), bounds: [Entry { rank: 4, count: steps + 1 }] }, 4, 16)
+}
+
+test "a zone has its own bound if one was sent, and otherwise the overall one" {
+  steps = each(0, 1)
+  seen = decode_with_bounds(halls(), with_bound(steps).reversed())
+  expect seen.picture == decode(halls(), three_messages())
+  expect (seen.max_shift_in('a'), seen.max_shift_in('b'), seen.max_shift_in('z')) == (2, steps, 2)
+  expect decode_with_bounds(halls(), three_messages()).max_shift_in('b') == 2
+}
+
+test "a bound that's lost, damaged or from another picture is refused" {
+  (ours, theirs) = (with_bound(0), with_bound(1))
+  at = ours.find_where(bytes => not message.read(halls(), bytes).bounds.is_empty()) else never
+  others = ours.filter(bytes => bytes != ours[at])
+  expect decode_with_bounds(halls(), others) fails DecodeError.missing(at)
+  expect decode_with_bounds(halls(), others + [theirs[at]]) fails :mixed_pictures
+
+  var damaged = copy ours
+  damaged[at][ours[at].size - 4] ^= 0x80
+  expect decode_with_bounds(halls(), damaged) fails DecodeError.unreadable(at)
+}
+
+test "two pictures of one message each are refused, even if only a bound differs" {
+  bounded = Summary { ..summary_with(5), bounds: [Entry { rank: 4, count: 1 }] }
+  both = sent(summary_with(5), 4, 100) + sent(bounded, 4, 100)
+  expect decode_with_bounds(halls(), both) fails :mixed_pictures
+}

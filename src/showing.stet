@@ -22,6 +22,12 @@ pub spec fn shows(plan: Plan, picture: Picture, summary: Summary) -> Bool {
     and are_dots_of(plan, summary.dense, summary.ordinary, picture.dots)
 }
 
+pub spec fn shows_bounds(plan: Plan, seen: BoundedPicture, summary: Summary) -> Bool {
+  every zone: Zone {
+    seen.max_shift_in(zone) == (bound_in(plan, summary.bounds, zone) else summary.max_shift)
+  }
+}
+
 // Whether the part has the message's header, and a dot for each of its entries and no others.
 pub spec fn shows_part(plan: Plan, part: Part, sent: Message) -> Bool {
   part.serial == sent.header.serial

@@ -22,6 +22,12 @@ test "a small hall gives the same 16 bytes and 8 dots" {
     == [(9, 3, 1), (3, 1, 0), (1, 3, 0), (4, 6, 0), (8, 1, 1), (4, 6, 1), (3, 3, 2), (1, 7, 2)]
 }
 
+test "in a message from before there were limits, each zone has the overall bound" {
+  message = codec.from_hex("00c50032a8e10c42bb68ed9138a19e62") else panic("it's hex")
+  seen = dotcoder.decode_with_bounds(hall(), [message])
+  expect (seen.picture.dots.size, seen.max_shift_in('a'), seen.max_shift_in('b')) == (8, 1, 1)
+}
+
 test "the yard gives the same message" {
   budget = Budget { message_bytes: 140 }
   sent = dotcoder.encode(yard.plan('a'), yard.counts(), yard.threshold, budget, 0)
