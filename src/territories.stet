@@ -107,7 +107,7 @@ inline fn spread(
   }
 }
 
-inline fn for_each_neighbor(exits: u8, cell: Int, width: Int, visit: fn(Int)) {
+pub inline fn for_each_neighbor(exits: u8, cell: Int, width: Int, visit: fn(Int)) {
   if exits & north_exit != 0 { visit(cell - width) }
   if exits & west_exit != 0 { visit(cell - 1) }
   if exits & east_exit != 0 { visit(cell + 1) }
