@@ -9,12 +9,13 @@ import ./territories { Territories, are_sites }
 data Mass { people: F64 = 0.0, x: F64 = 0.0, y: F64 = 0.0 }
 
 // Returns the sites in rising order, each moved to the occupied cell nearest its territory's center
-// of mass, if that shortens its people's walks. Around a barrier it may not. This spoils the
-// territories, which have to be flooded again.
+// of mass, if that shortens its people's walks. Around a barrier it may not. The sites that are
+// anchors stay. This spoils the territories, which have to be flooded again.
 pub fn centered(
   plan: Plan,
   counts: [u32],
   sites: [u32],
+  anchors: [u32],
   edit territories: Territories,
 ) -> List<u32> {
   proved require are_sites(counts, sites)
@@ -23,6 +24,11 @@ pub fn centered(
   territories.flood(plan, sites)
   before = walking(counts, sites.size, territories)
   var moved = middle_cells(plan, counts, sites, territories)
+  for anchor in anchors {
+    dot = territories.owners[anchor]
+    moved[dot] = sites[dot]
+  }
+
   territories.measure_from(plan, moved)
   after = walking(counts, sites.size, territories)
 

@@ -1,15 +1,19 @@
 import random
 import ./model { Floor, unreachable }
 
-fn centered_on(plan: Plan, counts: [u32], sites: [u32]) -> List<u32> {
+fn centered_on(plan: Plan, counts: [u32], sites: [u32], anchors: [u32] = []) -> List<u32> {
   var territories = Territories.new(plan)
-  centered(plan, counts, sites, edit territories)
+  centered(plan, counts, sites, anchors, edit territories)
 }
 
 test "a dot moves to the middle of its people, but never onto a cell with none" {
   plan = Plan.parse("aaaaa")
   expect centered_on(plan, [1, 1, 1, 1, 1], [0]) == [2]
   expect centered_on(plan, [1, 1, 0, 1, 2], [0]) == [3]
+}
+
+test "an anchor stays, while other dots move" {
+  expect centered_on(Plan.parse("aaa#aaa"), [1, 1, 1, 0, 1, 1, 1], [0, 4], anchors: [4]) == [1, 4]
 }
 
 test "a dot stays if the middle is the wrong side of a wall" {

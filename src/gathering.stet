@@ -61,6 +61,9 @@ pub type Gathering {
   // Each cell's count, or 0 if the cell is dense.
   pub readonly counts: [u32],
 
+  // Cells that have a dot in every draft.
+  anchors: [u32],
+
   pub readonly draft: Draft,
 
   // The drafts to go back to, and how many of the first rounds were all coarse. The drafts before
@@ -77,20 +80,27 @@ pub type Gathering {
   // Coarse rounds are few, so however many others there are, the drafts take little memory.
   claim @earlier.size <= @coarse_rounds + 2
 
-// Starts with a dot on each of these cells. Every cell with a count has to be able to reach one.
-pub fn Gathering.new(plan: Plan, counts: [u32], take sites: List<u32>) -> Gathering {
+// Starts with a dot on each of these cells. Every cell with a count has to be able to reach one,
+// and the anchors have to be among them.
+pub fn Gathering.new(
+  plan: Plan,
+  counts: [u32],
+  take sites: List<u32>,
+  anchors: [u32] = [],
+) -> Gathering {
   proved require are_sites(counts, sites)
   claim identical(result.plan, plan) and result.counts == counts
 
   var territories = Territories.new(plan)
   draft = survey(plan, counts, sites, edit territories)
-  Gathering { plan, counts, draft, earlier: [], coarse_rounds: 0, territories }
+  Gathering { plan, counts, anchors, draft, earlier: [], coarse_rounds: 0, territories }
 }
 
 // Runs a round that heads for `target` dots. Returns false if there was nothing left to merge.
 pub fn Gathering.merge_toward(edit self, target: Size) -> Bool {
   size = @draft.sites.size
   var merger = Merger.new(@draft.entries.map(entry => entry.count))
+  for anchor in @anchors { merger.pin(@territories.owners[anchor]) }
   @territories.for_each_link(@plan, link => merger.add(link))
   merger.merge(max(size - max(target, size / max_shrink), 1))
 
@@ -103,7 +113,7 @@ pub fn Gathering.merge_toward(edit self, target: Size) -> Bool {
 
   // Centering triples a round's searches, so it's skipped while most dots are still to be merged.
   if sites.size <= max(target, 1) or sites.size > size / max_shrink {
-    sites = centering.centered(@plan, @counts, sites, edit @territories)
+    sites = centering.centered(@plan, @counts, sites, @anchors, edit @territories)
   }
 
   next = survey(@plan, @counts, sites, edit @territories)

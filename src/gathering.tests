@@ -1,8 +1,8 @@
 import random
 
-fn gathered(plan: Plan, counts: [u32], target: Size) -> Draft {
+fn gathered(plan: Plan, counts: [u32], target: Size, anchors: [u32] = []) -> Draft {
   cells = List.filled_by(counts.size, cell => u32(cell))
-  var gathering = Gathering.new(plan, counts, cells.filter(cell => counts[cell] > 0))
+  var gathering = Gathering.new(plan, counts, cells.filter(cell => counts[cell] > 0), anchors)
   while gathering.draft.sites.size > target and gathering.merge_toward(target) {}
   gathering.draft
 }
@@ -25,6 +25,18 @@ test "a dot that's near as the crow flies loses to one that's near on foot" {
 test "merging stops at one dot for each room that has anybody" {
   draft = gathered(Plan.parse("aa#aabb#a"), [1, 2, 0, 3, 1, 1, 4, 0, 0], 0)
   expect dots_of(draft) == [(1, 3), (3, 4), (6, 5)]
+}
+
+test "merging stops at the anchors, and one dot for each room that has none" {
+  draft = gathered(Plan.parse("aaaaa#aaa"), [1, 9, 2, 9, 1, 0, 1, 2, 1], 0, anchors: [4, 0])
+  expect dots_of(draft) == [(0, 12), (4, 10), (7, 4)]
+}
+
+test "anchors are among the dots, however many are asked for" {
+  plan = Plan.parse("{"a".repeat(40)}\n".repeat(40))
+  (target, anchors) = (each(3, 7, 100, 900), [u32(0), 1, 777])
+  draft = gathered(plan, List.filled(1600, u32(2)), target, anchors)
+  expect draft.sites.size == target and anchors.all(anchor => draft.sites.has(anchor))
 }
 
 test "a large crowd comes down to just the number of dots that's asked for" {

@@ -27,15 +27,24 @@ pub fn Merger.new(weights: [Int]) -> Merger {
   Merger { dots, bands: [] }
 }
 
+// Keeps a dot from being merged away, by making it heavier than any other. Call it before `add`.
+pub fn Merger.pin(edit self, dot: Int) { @dots[dot].weight = F32.infinity() }
+
 pub fn Merger.add(edit self, link: Link) {
+  // Both dots are pinned, so neither can join the other.
+  if not @cost_of(link).is_finite() { return }
+
   band = @band_of(link)
   if band >= @bands.size { @bands.grow_to(band + 1, []) }
   @bands[band].push(link)
 }
 
 fn Merger.band_of(self, link: Link) -> Int {
-  cost = min(@dots[link.a].weight, @dots[link.b].weight) * link.steps
-  Int((cost.bits() - F32(1).bits()) >> band_shift)
+  Int((@cost_of(link).bits() - F32(1).bits()) >> band_shift)
+}
+
+fn Merger.cost_of(self, link: Link) -> F32 {
+  min(@dots[link.a].weight, @dots[link.b].weight) * link.steps
 }
 
 // Makes this many merges, or as many as the links allow. The Merger can't merge again afterward.

@@ -33,6 +33,14 @@ test "dots with no link between them stay apart" {
   expect [0, 1, 2].map(dot => merger.has(dot)) == [false, true, true]
 }
 
+test "a pinned dot takes in heavier ones, and never joins another" {
+  var merger = Merger.new([1, 50, 1, 1])
+  for dot in [0, 2, 3] { merger.pin(dot) }
+  for link in in_line([1, 2, 1]) { merger.add(link) }
+  merger.merge(99)
+  expect List.filled_by(4, i => merger.follow(u32(i)).0) == [0, 0, 2, 3]
+}
+
 test "the largest weights and walks are merged" {
   expect homes([1 << 61, 1 << 60], in_line([1 << 31]), 1) == [0, 0]
 }
