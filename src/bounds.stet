@@ -6,6 +6,36 @@
 import ./message { Entry, are_possible }
 import ./plan { Plan, Zone }
 
+// Returns an entry for each named zone, with the longest walk that anybody there has. One that's
+// the overall bound is left out. So unmerged cells need no entries, and can be sent in the same
+// messages however many zones are named.
+pub fn measure(
+  plan: Plan,
+  counts: [u32],
+  steps: [u32],
+  named_ranks: [u32],
+  max_shift: u32,
+) -> List<Entry> {
+  claim are_possible(plan, result)
+
+  if named_ranks.is_empty() { return [] }
+
+  var longest = Map<Zone?, u32>()
+  for cell, count in counts {
+    if count == 0 or steps[cell] == 0 { continue }
+    edit walk = longest.get_or_insert(plan.zones[cell], 0)
+    walk = max(walk, steps[cell])
+  }
+
+  var entries = List<Entry>()
+  for rank in named_ranks {
+    bound = longest.get(zone_of(plan, rank)) else 0
+    if bound < max_shift { entries.push(Entry { rank, count: bound + 1 }) }
+  }
+
+  entries
+}
+
 // Returns the bound of each zone that has an entry.
 pub fn by_zone(plan: Plan, entries: [Entry]) -> Map<Zone, Int> {
   proved require are_possible(plan, entries)
@@ -15,11 +45,16 @@ pub fn by_zone(plan: Plan, entries: [Entry]) -> Map<Zone, Int> {
   for at, entry in entries {
     invariant every zone: Zone { bounds.get(zone) == bound_in(plan, entries[..at], zone) }
 
-    zone = plan.zones[plan.cell_of_rank(entry.rank)] else panic("a rank is a floor cell's")
-    bounds[zone] = entry.count - 1
+    bounds[zone_of(plan, entry.rank)] = entry.count - 1
   }
 
   bounds
+}
+
+fn zone_of(plan: Plan, rank: u32) -> Zone {
+  require rank < plan.floor_size
+
+  plan.zones[plan.cell_of_rank(rank)] else panic("a rank is a floor cell's")
 }
 
 pub spec fn bound_in(plan: Plan, entries: [Entry], zone: Zone) -> Int? {

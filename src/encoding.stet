@@ -289,5 +289,5 @@ fn merge_less(
 }
 
 fn summary_of(dense: [Entry], draft: Draft) -> Summary {
-  Summary { dense, ordinary: draft.entries, max_shift: draft.max_shift }
+  Summary { dense, ordinary: draft.entries, max_shift: draft.max_shift, bounds: draft.bounds }
 }

@@ -5,6 +5,7 @@
 // sent.
 
 import ./bits { Number }
+import ./bounds
 import ./centering
 import ./merging { Merger }
 import ./message { Entry }
@@ -21,6 +22,7 @@ pub data Draft {
   sites: List<u32>,
   entries: List<Entry>,
   max_shift: Number,
+  bounds: List<Entry>,
 
   // For each cell that has people, the position of their dot.
   homes: ProofOnly<List<u32>>,
@@ -64,6 +66,9 @@ pub type Gathering {
   // Cells that have a dot in every draft.
   anchors: [u32],
 
+  // A rank in each zone that's to have a bound of its own, in rising order.
+  named_ranks: [u32],
+
   pub readonly draft: Draft,
 
   // The drafts to go back to, and how many of the first rounds were all coarse. The drafts before
@@ -87,13 +92,23 @@ pub fn Gathering.new(
   counts: [u32],
   take sites: List<u32>,
   anchors: [u32] = [],
+  named_ranks: [u32] = [],
 ) -> Gathering {
   proved require are_sites(counts, sites)
   claim identical(result.plan, plan) and result.counts == counts
 
   var territories = Territories.new(plan)
-  draft = survey(plan, counts, sites, edit territories)
-  Gathering { plan, counts, anchors, draft, earlier: [], coarse_rounds: 0, territories }
+  draft = survey(plan, counts, named_ranks, sites, edit territories)
+  Gathering {
+    plan,
+    counts,
+    anchors,
+    named_ranks,
+    draft,
+    earlier: [],
+    coarse_rounds: 0,
+    territories,
+  }
 }
 
 // Runs a round that heads for `target` dots. Returns false if there was nothing left to merge.
@@ -116,7 +131,7 @@ pub fn Gathering.merge_toward(edit self, target: Size) -> Bool {
     sites = centering.centered(@plan, @counts, sites, @anchors, edit @territories)
   }
 
-  next = survey(@plan, @counts, sites, edit @territories)
+  next = survey(@plan, @counts, @named_ranks, sites, edit @territories)
   if @coarse_rounds == @earlier.size and is_coarse(@draft, target) { @coarse_rounds += 1 }
   @earlier.truncate(@coarse_rounds + 1)
   @earlier.push(replace(edit @draft, next))
@@ -154,6 +169,7 @@ fn Gathering.go_back_to(edit self, size: Size) {
 fn survey(
   plan: Plan,
   counts: [u32],
+  named_ranks: [u32],
   take sites: List<u32>,
   edit territories: Territories,
 ) -> Draft {
@@ -186,5 +202,6 @@ fn survey(
     more_steps_do_too(plan, cell, sites[homes[cell]], territories.steps[cell], max_shift)
   }
 
-  Draft { sites, entries, max_shift, homes: proof_only(homes) }
+  zone_bounds = bounds.measure(plan, counts, territories.steps, named_ranks, max_shift)
+  Draft { sites, entries, max_shift, bounds: zone_bounds, homes: proof_only(homes) }
 }

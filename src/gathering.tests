@@ -39,6 +39,20 @@ test "anchors are among the dots, however many are asked for" {
   expect draft.sites.size == target and anchors.all(anchor => draft.sites.has(anchor))
 }
 
+test "a named zone gets its longest walk as its bound, unless that's the overall one" {
+  // The last cell of zone b is far from its dot, but has nobody. Zone c is empty, and e isn't
+  // named.
+  plan = Plan.parse("aaaa#bbbbccdee")
+  counts: List<u32> = [9, 0, 0, 1, 0, 9, 1, 0, 0, 0, 0, 1, 9, 1]
+  var gathering = Gathering.new(plan, counts, [0, 3, 5, 6, 11, 12, 13], named_ranks: [0, 4, 8, 10])
+  expect gathering.draft.bounds.is_empty()
+
+  while gathering.merge_toward(0) {}
+  expect gathering.draft.max_shift == 3
+  expect bounds.by_zone(plan, gathering.draft.bounds)
+    == Map.of_pairs([(u32('b'), 1), (u32('c'), 0), (u32('d'), 0)])
+}
+
 test "a large crowd comes down to just the number of dots that's asked for" {
   plan = Plan.parse("{"a".repeat(40)}\n".repeat(40))
   target = each(1, 7, 100)
