@@ -3,6 +3,7 @@
 pub module
 
 import ./src/encoding
+import ./src/limits { CheckedLimits }
 import ./src/picture
 import ./src/plan
 import ./src/rules
@@ -18,6 +19,10 @@ pub type Side = plan.Side
 pub type Budget = encoding.Budget
 pub type Encoded = encoding.Encoded
 pub type EncodeError = encoding.EncodeError
+
+pub type Limits = limits.Limits
+pub type ZoneLimit = limits.ZoneLimit
+pub type LimitError = limits.LimitError
 
 pub type Picture = picture.Picture
 pub type BoundedPicture = picture.BoundedPicture
@@ -62,6 +67,19 @@ pub fn encode(
   claim if succeeds { rules.are_counts_of(plan, counts) }
 
   encoding.encode(plan, counts, danger_threshold, budget, serial)
+}
+
+// Does the same, but shifts nobody farther than their limit, even if that takes extra messages.
+// Each zone that's named gets a bound of its own, which `decode_with_bounds` gives.
+pub fn encode_with_limits(
+  plan: Plan,
+  counts: [u32],
+  danger_threshold: u32,
+  budget: Budget,
+  serial: u8,
+  limits: Limits,
+) -> Encoded fails EncodeError | LimitError {
+  encoding.encode(plan, counts, danger_threshold, budget, serial, CheckedLimits(plan, limits))
 }
 
 // Rebuilds a picture from all of its messages, which may be in any order and may repeat.

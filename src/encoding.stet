@@ -2,7 +2,10 @@
 
 part faithful
 
+import ./anchors
+import ./bounds
 import ./gathering { Draft, Gathering }
+import ./limits { CheckedLimits, no_limits }
 import ./message { Entry, are_possible }
 import ./packing { Packing, Summary, ample_bytes, any_order_will_do }
 import ./picture { Dot, Picture, cell_of, shows, stands_for, total_of }
@@ -55,6 +58,7 @@ spec fn Packed.is_valid(
     and @summary.dense == dense
     and @summary.ordinary == @draft.entries
     and @summary.max_shift == @draft.max_shift
+    and @summary.bounds == @draft.bounds
 }
 
 pub fn encode(
@@ -63,6 +67,7 @@ pub fn encode(
   danger_threshold: u32,
   budget: Budget,
   serial: u8,
+  limits: CheckedLimits = no_limits(),
 ) -> Encoded fails EncodeError {
   claim if are_counts_of(plan, counts) and budget.message_bytes >= ample_bytes { succeeds }
   claim if succeeds { are_counts_of(plan, counts) }
@@ -85,15 +90,12 @@ pub fn encode(
     }
   }
 
-  Crowd { dense, ordinary, ordinary_cells } = split(plan, counts, danger_threshold)
-  var gathering = Gathering.new(plan, ordinary, ordinary_cells)
-
-  // Each message has a dot, so more messages than cells would be no use.
-  usable = Budget { ..budget, messages: min(budget.messages, max_cells) }
-  fitted = merge_to_fit(plan, dense, edit gathering, usable)
-    else exceed_budget(plan, dense, edit gathering, usable)
-  allowed = Budget { ..usable, messages: max(usable.messages, fitted.packing.cuts.size) }
-  packed = add_detail(plan, dense, edit gathering, allowed, fitted)
+  // Anchors make for more walking in all, so they're only used if a limit is broken without them.
+  var packed = summarize(plan, counts, danger_threshold, budget, limits, is_anchored: false)
+  if not is_allowed(plan, limits, packed.summary) {
+    packed = summarize(plan, counts, danger_threshold, budget, limits, is_anchored: true)
+    if not is_allowed(plan, limits, packed.summary) { panic("anchors keep every limit") }
+  }
 
   proof summary_can_be_sent(plan, counts, danger_threshold, packed.summary, packed.draft)
   messages = packed.summary.write(plan, serial, packed.packing)
@@ -114,6 +116,44 @@ pub fn encode(
     extra_messages: max(packed.packing.cuts.size - budget.messages, 0),
     max_shift: packed.summary.max_shift,
   }
+}
+
+fn is_allowed(plan: Plan, limits: CheckedLimits, summary: Summary) -> Bool {
+  proved require are_possible(plan, summary.bounds)
+
+  limits.allow(summary.max_shift, bounds.by_zone(plan, summary.bounds))
+}
+
+// Merges the crowd until it fits the budget, or as few extra messages as can be found.
+fn summarize(
+  plan: Plan,
+  counts: [u32],
+  danger_threshold: u32,
+  budget: Budget,
+  limits: CheckedLimits,
+  is_anchored: Bool,
+) -> Packed fails EncodeError {
+  claim if are_counts_of(plan, counts) and budget.message_bytes >= ample_bytes { succeeds }
+  claim if succeeds {
+    is_summary_of(plan, counts, danger_threshold, result.summary, result.draft)
+      and result.summary.fits_in(plan, result.packing, budget.message_bytes)
+  }
+
+  Crowd { dense, ordinary, ordinary_cells } = split(plan, counts, danger_threshold)
+  fixed: List<u32> = if is_anchored {
+    anchors.choose(plan, ordinary, zone => limits.limit_in(zone))
+  } else {
+    []
+  }
+
+  var gathering = Gathering.new(plan, ordinary, ordinary_cells, fixed, limits.named_ranks)
+
+  // Unmerged, each message has a dot, so more messages than cells would be no use.
+  usable = Budget { ..budget, messages: min(budget.messages, max_cells) }
+  fitted = merge_to_fit(plan, dense, edit gathering, usable)
+    else exceed_budget(plan, dense, edit gathering, usable)
+  allowed = Budget { ..usable, messages: max(usable.messages, fitted.packing.cuts.size) }
+  add_detail(plan, dense, edit gathering, allowed, fitted)
 }
 
 fn split(plan: Plan, counts: [u32], danger_threshold: u32) -> Crowd fails EncodeError {

@@ -25,6 +25,7 @@ spec fn is_summary_of(
     and draft.is_fair(plan, ordinary_counts(counts, threshold))
     and summary.ordinary == draft.entries
     and summary.max_shift == draft.max_shift
+    and summary.bounds == draft.bounds
 }
 
 // The people of the cells before `end` that pass the test.

@@ -37,14 +37,14 @@ pub type CheckedLimits {
 
 pub fn no_limits() -> CheckedLimits { CheckedLimits {} }
 
-pub fn Limits.checked(self, plan: Plan) -> CheckedLimits fails LimitError {
-  claim succeeds == @suit(plan)
-  claim if succeeds { result.asked == self }
+pub fn CheckedLimits.new(plan: Plan, asked: Limits) -> CheckedLimits fails LimitError {
+  claim succeeds == are_valid(plan, asked)
+  claim if succeeds { result.asked == asked }
 
-  if @site is some(steps) and steps < 0 { fail :negative_site_limit }
+  if asked.site is some(steps) and steps < 0 { fail :negative_site_limit }
 
   var by_zone = Map<Zone, Int>()
-  for limit in @zones {
+  for limit in asked.zones {
     if limit.steps < 0 { fail :negative_zone_limit(limit.zone) }
     if by_zone.has(limit.zone) { fail :zone_named_twice(limit.zone) }
     by_zone[limit.zone] = limit.steps
@@ -58,19 +58,19 @@ pub fn Limits.checked(self, plan: Plan) -> CheckedLimits fails LimitError {
     }
   }
 
-  for limit in @zones {
+  for limit in asked.zones {
     if not found.has(limit.zone) { fail :zone_not_in_plan(limit.zone) }
   }
 
-  CheckedLimits { asked: self, named_ranks, by_zone }
+  CheckedLimits { asked, named_ranks, by_zone }
 }
 
 // Whether no limit is negative, and each named zone is in the plan and is named once.
-pub spec fn Limits.suit(self, plan: Plan) -> Bool {
-  (@site else 0) >= 0 and every j, limit in @zones {
+pub spec fn are_valid(plan: Plan, asked: Limits) -> Bool {
+  (asked.site else 0) >= 0 and every j, limit in asked.zones {
     limit.steps >= 0
       and plan.zones.has(some(limit.zone))
-      and every i in 0..j { @zones[i].zone != limit.zone }
+      and every i in 0..j { asked.zones[i].zone != limit.zone }
   }
 }
 
@@ -81,10 +81,10 @@ pub fn CheckedLimits.limit_in(self, zone: Zone) -> Int? {
 }
 
 // Whether a picture with this overall bound, and these bounds for single zones, keeps every limit.
-pub fn Limits.allow(self, max_shift: Int, bounds: Map<Zone, Int>) -> Bool {
-  if @site is some(most) and (max_shift > most or bounds.any((_, steps) => steps > most)) {
+pub fn CheckedLimits.allow(self, max_shift: Int, bounds: Map<Zone, Int>) -> Bool {
+  if @asked.site is some(most) and (max_shift > most or bounds.any((_, steps) => steps > most)) {
     return false
   }
 
-  @zones.all(limit => (bounds.get(limit.zone) else max_shift) <= limit.steps)
+  @asked.zones.all(limit => (bounds.get(limit.zone) else max_shift) <= limit.steps)
 }
