@@ -1,7 +1,7 @@
 // Checks a decoded picture against rules 1 to 4, quickly enough for the largest floors. It works
 // from the zones and fences that a plan was made of, and shares no code with the encoder.
 
-import dotcoder { Dot, Fence, Picture, Plan, Zone }
+import dotcoder { BoundedPicture, Dot, Fence, Limits, Picture, Plan, Zone }
 
 pub data Layout { width: Int, zones: List<Zone?>, fences: List<Fence> }
 
@@ -12,6 +12,8 @@ pub type Fault =
   | cut_off
   | wrong_count
   | wrong_shift
+  | over_limit
+  | wrong_zone_bound
 
 pub fn Layout.plan(self) -> Plan { Plan.new(@width, @zones.size / @width, @zones, @fences) }
 
@@ -65,6 +67,35 @@ fn check_dots(layout: Layout, counts: [u32], threshold: u32, dots: [Dot], max_sh
   if arrivals != ordinary.map(dot => dot.count) { fail :wrong_count }
   if longest != max_shift { fail :wrong_shift }
   walked
+}
+
+// Fails if anybody walks farther than a limit allows, or a zone's bound isn't what it should be.
+// The picture has to have passed `check`.
+pub fn check_limits(
+  layout: Layout,
+  counts: [u32],
+  threshold: u32,
+  limits: Limits,
+  seen: BoundedPicture,
+) fails Fault {
+  ordinary = seen.picture.dots.filter(dot => not dot.is_dense)
+  routes = nearest_sites(layout, ordinary.map(dot => dot.y * layout.width + dot.x))
+  var longest = Map<Zone, Int>()
+  for cell, count in counts {
+    zone = layout.zones[cell] else continue
+    steps = if 0 < count <= threshold { routes[cell]?.steps else fail :cut_off } else { 0 }
+    longest[zone] = max(longest.get(zone) else 0, steps)
+  }
+
+  named = Map.of(limits.zones, limit => (limit.zone, limit.steps))
+  for zone, walk in longest {
+    if [limits.site, named.get(zone)].any(limit => limit is some(most) and walk > most) {
+      fail :over_limit
+    }
+
+    expected = if named.has(zone) { walk } else { seen.picture.max_shift }
+    if seen.max_shift_in(zone) != expected { fail :wrong_zone_bound }
+  }
 }
 
 data Route { site: Int, steps: Int }

@@ -1,3 +1,5 @@
+import dotcoder { Budget, ZoneLimit }
+
 fn corridor(fences: [Fence] = []) -> Layout {
   Layout { width: 4, zones: List.filled(4, some(Zone(0))), fences }
 }
@@ -38,6 +40,29 @@ test "a wrong count, zone or shift bound is noticed" {
 
 test "a picture of another crowd has the wrong total" {
   plan = corridor().plan()
-  sent = dotcoder.encode(plan, [2, 9, 0, 2], 5, dotcoder.Budget { message_bytes: 32 }, 0)
+  sent = dotcoder.encode(plan, [2, 9, 0, 2], 5, Budget { message_bytes: 32 }, 0)
   expect check(corridor(), counts, 5, dotcoder.decode(plan, sent.messages)) fails :wrong_total
+}
+
+test "a broken limit, or a bound that isn't the zone's own, is noticed" {
+  // Zone 0 has to be merged, and zone 1 is one cell.
+  layout = Layout {
+    width: 200,
+    zones: List.filled(199, some(Zone(0))) + [some(Zone(1))],
+    fences: [],
+  }
+
+  (plan, crowd) = (layout.plan(), List.filled(200, u32(1)))
+  sent = dotcoder.encode(plan, crowd, 5, Budget { message_bytes: 16 }, 0)
+  seen = dotcoder.decode_with_bounds(plan, sent.messages)
+  expect check_limits(layout, crowd, 5, Limits { site: sent.max_shift }, seen) succeeds
+
+  tight = each(
+    Limits { site: sent.max_shift - 1 },
+    Limits { zones: [ZoneLimit { zone: 0, steps: sent.max_shift - 1 }] },
+  )
+  expect check_limits(layout, crowd, 5, tight, seen) fails :over_limit
+
+  named = Limits { zones: [ZoneLimit { zone: 1, steps: 999 }] }
+  expect check_limits(layout, crowd, 5, named, seen) fails :wrong_zone_bound
 }

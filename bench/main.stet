@@ -1,6 +1,6 @@
 // Times floors of 1.2 million cells, and fails if a picture breaks one of rules 1 to 5.
 
-import dotcoder { Budget, Fence, Zone }
+import dotcoder { Budget, Fence, Limits, Zone, ZoneLimit }
 import random
 import ../demo/shrine
 import ./audit { Layout }
@@ -22,12 +22,23 @@ fn main() {
   run("shrine, nearly lossless", layout, site.counts, 9, Budget { ..short, messages: 1400 })
   run("shrine, many dense", layout, site.counts, shrine.danger_threshold, short)
 
+  queue = Limits { zones: [ZoneLimit { zone: 'q', steps: 3 }] }
+  run("shrine, limit on queue", layout, site.counts, 9, short, queue)
+  run("shrine, site limit", layout, site.counts, 9, short, Limits { ..queue, site: 40 })
+
   run_full("open", (_, _) => 0, 9)
   run_full("open, all dense", (_, _) => 0, 0)
   run_full("one winding lane", (x, y) => if is_lane(x, y) { 0 } else { none }, 9)
   run_full("19,000 rooms", (x, y) => if x % 8 == 7 or y % 8 == 7 { none } else { 0 }, 9)
   run_full("300 zones", (x, y) => u32(x / 64 + 100 * (y / 64)), 9)
   run_full("a maze of fences", (_, _) => 0, 3, random_fences())
+
+  run_full("open, limit 1", (_, _) => 0, 9, limits: Limits { site: 1 })
+  run_full("open, limit 100", (_, _) => 0, 9, limits: Limits { site: 100 })
+  named = List.filled_by(width * height / 16, i => ZoneLimit { zone: u32(i), steps: i % 3 })
+  run_full("75,000 named zones", (x, y) => u32(x / 4 + width / 4 * (y / 4)), 9, limits: Limits {
+    zones: named,
+  })
 
   // Merging hardly shortens this one, so it takes the most rounds.
   pens = Layout { width, zones: List.filled(zones.size, some(Zone(0))), fences: pen_fences() }
@@ -64,26 +75,48 @@ fn pen_fences() -> List<Fence> {
 }
 
 // Runs a floor that has somebody on every cell.
-fn run_full(name: Str, zone_at: fn(Int, Int) -> Zone?, threshold: u32, fences: [Fence] = []) {
+fn run_full(
+  name: Str,
+  zone_at: fn(Int, Int) -> Zone?,
+  threshold: u32,
+  fences: [Fence] = [],
+  limits: Limits = Limits {},
+) {
   var rng = random.new(1)
   zones = List.filled_by(width * height, cell => zone_at(cell % width, cell / width))
   counts = zones.map(zone => if zone is none { u32(0) } else { u32(1 + rng.below(4)) })
-  run(name, Layout { width, zones, fences }, counts, threshold, Budget { message_bytes: 140 })
+  run(
+    name,
+    Layout { width, zones, fences },
+    counts,
+    threshold,
+    Budget { message_bytes: 140 },
+    limits,
+  )
 }
 
-fn run(name: Str, layout: Layout, counts: [u32], threshold: u32, budget: Budget) {
+fn run(
+  name: Str,
+  layout: Layout,
+  counts: [u32],
+  threshold: u32,
+  budget: Budget,
+  limits: Limits = Limits {},
+) {
   plan = layout.plan()
   start = Clock.monotonic()
-  encoded = dotcoder.encode(plan, counts, threshold, budget, 0)
+  encoded = dotcoder.encode_with_limits(plan, counts, threshold, budget, 0, limits)
   sent = Clock.monotonic()
-  picture = dotcoder.decode(plan, encoded.messages)
+  seen = dotcoder.decode_with_bounds(plan, encoded.messages)
   received = Clock.monotonic()
+  picture = seen.picture
 
   times = "encode {(sent - start).ms()} ms, decode {(received - sent).ms()} ms"
   size = "{encoded.messages.sum(message => message.size)} bytes in {encoded.messages.size}"
   Console.print("{name.pad_end(24)} {times}, {picture.dots.size} dots, {size}")
 
   walked = audit.check(layout, counts, threshold, picture)
+  audit.check_limits(layout, counts, threshold, limits, seen)
   mean = (F64(walked) / F64(counts.sum(count => Int(count)))).to_fixed(2)
   Console.print("{"".pad_end(24)} shift {mean} on average, {picture.max_shift} at most")
 
@@ -93,7 +126,8 @@ fn run(name: Str, layout: Layout, counts: [u32], threshold: u32, budget: Budget)
 
   if encoded.extra_messages > 0 {
     larger = Budget { ..budget, messages: encoded.messages.size - 1 }
-    if dotcoder.encode(plan, counts, threshold, larger, 0).messages != encoded.messages {
+    if dotcoder.encode_with_limits(plan, counts, threshold, larger, 0, limits).messages
+        != encoded.messages {
       fail Wrong.needless_extra
     }
   }

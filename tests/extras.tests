@@ -1,7 +1,7 @@
 // Checks the second half of rule 5: an extra message is only sent if merging isn't enough. A
 // needless one comes down to a few bits, so these floors are small and their messages are short.
 
-import dotcoder { Budget, Encoded }
+import dotcoder { Budget, Encoded, Limits, Plan, Zone, ZoneLimit }
 import random
 import ../src/message { Entry }
 import ../src/model { Floor, Tile, unreachable }
@@ -106,5 +106,34 @@ test "a crowd is only refused if the messages can't hold its cells as they were 
     if case.unmerged().fit(case.floor.plan(), case.message_bytes, 1000) is :fits(_) {
       expect case.encoded(1 + rng.below(4)) succeeds
     }
+  }
+}
+
+test "limits cause no refusal if the messages can hold the cells as they were counted" (seed: Int) {
+  var rng = random.new(seed)
+  for _ in 0..20 {
+    // Each cell's zone is named, so there are as many bounds as there can be.
+    width = 4 + rng.below(12)
+    zones = List.filled_by(width, x => some(Zone(x / (1 + rng.below(3)))))
+    plan = Plan.new(width, 1, zones)
+    counts = List.filled_by(width, _ => u32(rng.below(10)))
+    named =
+      Set.of(zones.filter_map(zone => zone)).map(zone => ZoneLimit { zone, steps: rng.below(3) })
+    budget = Budget { message_bytes: 9 + rng.below(5), messages: 1 + rng.below(4) }
+
+    unmerged = dotcoder.encode(
+      plan,
+      counts,
+      threshold,
+      Budget { ..budget, messages: 1000 },
+      0,
+    ) catch _ {
+      continue
+    }
+
+    if unmerged.max_shift > 0 { continue }
+    expect dotcoder.encode_with_limits(plan, counts, threshold, budget, 0, Limits {
+      zones: named,
+    }) succeeds
   }
 }

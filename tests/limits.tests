@@ -124,3 +124,24 @@ test "a negative limit, an unknown zone and a zone that's named twice each have 
     zones: on_gate(3).zones + on_gate(3).zones,
   }) fails LimitError.zone_named_twice('g')
 }
+
+test "the rest of the yard only gets the space that the gate's limit leaves" {
+  // With one cell of people outside the gate, there's nothing to merge there.
+  (plan, counts) = (yard.plan('g'), yard.counts())
+  lone = yard.cells((x, y) => if x < 20 and y < 20 { counts[y * yard.width + x] } else { u32(0) })
+  budget = Budget { message_bytes: each(34, 60, 140) }
+  limits = on_gate(each(0, 1, 2))
+  alone = dotcoder.encode_with_limits(plan, lone, 6, budget, 0, limits)
+  whole = dotcoder.encode_with_limits(plan, counts, 6, budget, 0, limits)
+
+  // The rest needs one dot, and the gate needs a bound, which may take a message between them.
+  expect whole.messages.size <= alone.messages.size + 1
+}
+
+test "the space that a limit leaves is spent on detail, within the budget and over it" {
+  budget = Budget { message_bytes: 140, messages: each(1, 3, 8) }
+  limits = each(on_gate(0), on_gate(3), Limits { site: 4 })
+  encoded = dotcoder.encode_with_limits(yard.plan('g'), yard.counts(), 6, budget, 0, limits)
+  expect encoded.messages.size >= budget.messages
+  expect encoded.messages.all(message => message.size >= 140 * 3 / 4)
+}

@@ -1,7 +1,7 @@
 // Checks the rules in NOTES.md on floors that are too large, and crowds that are too many, for the
 // model in rules.tests to follow each person.
 
-import dotcoder { Budget, DecodeError, Fence, Side, Zone }
+import dotcoder { Budget, DecodeError, Fence, Limits, Side, Zone, ZoneLimit }
 import random
 import ../bench/audit { Layout }
 
@@ -76,6 +76,58 @@ test "the rules hold for large floors, many zones, and any threshold and counts"
 
   lost = encoded.messages[rng.below(encoded.messages.size)]
   expect dotcoder.decode(plan, arrived.filter(message => message != lost)) fails :missing(_)
+}
+
+fn random_limits(layout: Layout, edit rng: random.Rng) -> Limits {
+  site = if rng.chance(0.5) { none } else { some(rng.below(1 << rng.below(8))) }
+  var zones = List<ZoneLimit>()
+  for zone in Set.of(layout.zones.filter_map(zone => zone)) {
+    steps = if rng.chance(0.1) { Int.max_value() } else { rng.below(1 << rng.below(7)) }
+    if rng.chance(0.5) { zones.push(ZoneLimit { zone, steps }) }
+  }
+
+  rng.shuffle(edit zones)
+  Limits { site, zones }
+}
+
+test "the rules hold with any limits, and each named zone's bound is exact" (
+  seed: Int,
+  serial: u8,
+) {
+  var rng = random.new(seed)
+  layout = random_layout(edit rng)
+  threshold = if rng.chance(0.5) { u32(rng.below(12)) } else { random_count(edit rng) }
+  (counts, limits) = (random_counts(layout, threshold, edit rng), random_limits(layout, edit rng))
+  budget = Budget { message_bytes: 40 + rng.below(100), messages: 1 + rng.below(1 << rng.below(5)) }
+
+  plan = layout.plan()
+  encoded = dotcoder.encode_with_limits(plan, counts, threshold, budget, serial, limits)
+  expect encoded.messages.all(message => message.size <= budget.message_bytes)
+  expect encoded.extra_messages == max(encoded.messages.size - budget.messages, 0)
+
+  var arrived = encoded.messages + encoded.messages.first_items(rng.below(3))
+  rng.shuffle(edit arrived)
+  seen = dotcoder.decode_with_bounds(plan, arrived)
+  expect (seen.picture.serial, seen.picture.max_shift) == (serial, encoded.max_shift)
+  expect audit.check(layout, counts, threshold, seen.picture) succeeds
+  expect audit.check_limits(layout, counts, threshold, limits, seen) succeeds
+
+  parts = encoded.messages.map(message => dotcoder.decode_part(plan, message))
+  expect parts.flat_map(part => part.dots).sorted_by(dot => not dot.is_dense) == seen.picture.dots
+
+  lost = encoded.messages[rng.below(encoded.messages.size)]
+  others = arrived.filter(message => message != lost)
+  expect dotcoder.decode_with_bounds(plan, others) fails :missing(_)
+}
+
+test "a site limit that's only just kept changes no byte" (seed: Int) {
+  var rng = random.new(seed)
+  layout = random_layout(edit rng)
+  (plan, counts) = (layout.plan(), random_counts(layout, 6, edit rng))
+  budget = Budget { message_bytes: 34 + rng.below(100), messages: 1 + rng.below(3) }
+  unlimited = dotcoder.encode(plan, counts, 6, budget, 0)
+  limits = Limits { site: unlimited.max_shift }
+  expect dotcoder.encode_with_limits(plan, counts, 6, budget, 0, limits) == unlimited
 }
 
 // Returns the messages of a new crowd on this floor. They're short, so there are often several.
