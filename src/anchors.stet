@@ -6,13 +6,17 @@
 import ./plan { Plan, Zone }
 import ./territories { for_each_neighbor }
 
-// About this many cells are tried for each anchor, which keeps the time in step with the floor's
-// size, whatever the limits.
+// Trying every cell for each anchor would take too long under a wide limit. So each sample has
+// this many at most, and the next is from a radius that's `closer` times smaller.
 const trials = 32
+const closer = 3
 
 const too_far = u32.max_value()
 
 data Reached { cell: u32, steps: u32 }
+
+// How many stranded cells an anchor would serve, and how many steps their people would take in all.
+data Score { served: Int = 0, walking: F64 = 0.0 }
 
 type Cover {
   plan: read Plan,
@@ -59,28 +63,40 @@ pub fn choose(plan: Plan, counts: [u32], limit_in: fn(Zone) -> Int?) -> List<u32
 // Whether the cell has people, and no anchor within their limit.
 fn Cover.is_stranded(self, cell: Int) -> Bool { @counts[cell] > 0 and @nearest[cell] == too_far }
 
-// Tries occupied cells within the limit of this one. The best serves the most stranded cells, and a
-// tie goes to the one that their people walk least to.
+// Tries a sample of the occupied cells within the limit of this one, and then looks ever more
+// closely around the best so far.
 fn Cover.best_anchor_for(edit self, cell: Int, limit: Int) -> u32 {
-  @search(cell, limit)
-  candidates = @reached.map(each => each.cell).filter(each => @counts[each] > 0)
-  var best = u32(cell), best_score = (0, 0.0)
-  for skipped in 0..candidates.size by candidates.size.ceil_div(trials) {
-    candidate = candidates[candidates.size - 1 - skipped]
-    @search(candidate, limit)
-    var served = 0, walking = 0.0
-    for each in @reached {
-      if not @is_stranded(each.cell) { continue }
-      served += 1
-      walking += F64(@counts[each.cell]) * F64(each.steps)
+  var best = u32(cell), best_score = Score {}, radius = limit
+  loop {
+    @search(best, radius)
+    radius = @reached[@reached.size - 1].steps / closer
+    candidates = @reached.map(each => each.cell).filter(each => @counts[each] > 0)
+    for skipped in 0..candidates.size by candidates.size.ceil_div(trials) {
+      candidate = candidates[candidates.size - 1 - skipped]
+      score = @score(candidate, cell, limit) else continue
+      if score.beats(best_score) { (best, best_score) = (candidate, score) }
     }
 
-    if served > best_score.0 or (served == best_score.0 and walking < best_score.1) {
-      (best, best_score) = (candidate, (served, walking))
-    }
+    if candidates.size <= trials { return best }
+  }
+}
+
+// Returns what an anchor on the candidate would do, or none if it would leave this cell stranded.
+fn Cover.score(edit self, candidate: u32, cell: Int, limit: Int) -> Score? {
+  @search(candidate, limit)
+  var score = Score {}, serves_cell = false
+  for each in @reached {
+    if not @is_stranded(each.cell) { continue }
+    if each.cell == cell { serves_cell = true }
+    score.served += 1
+    score.walking += F64(@counts[each.cell]) * F64(each.steps)
   }
 
-  best
+  if serves_cell { score } else { none }
+}
+
+fn Score.beats(self, other: Score) -> Bool {
+  @served > other.served or (@served == other.served and @walking < other.walking)
 }
 
 // Finds the cells within the limit that are nearer to `start` than to any anchor.

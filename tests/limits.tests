@@ -145,3 +145,11 @@ test "the space that a limit leaves is spent on detail, within the budget and ov
   expect encoded.messages.size >= budget.messages
   expect encoded.messages.all(message => message.size >= 140 * 3 / 4)
 }
+
+test "a limit that one dot for each room can keep doesn't make a larger budget overflow" {
+  // 32 rooms of 15 by 15. With a few more dots than rooms, merging alone leaves some off center.
+  plan = Plan.new(yard.width, 60, yard.cells((x, y) => some(Zone(x / 15 + 8 * (y / 15)))))
+  budget = Budget { message_bytes: 34, messages: each(4..9) }
+  encoded = dotcoder.encode_with_limits(plan, yard.counts(), 6, budget, 0, Limits { site: 14 })
+  expect encoded.extra_messages == 0 and encoded.max_shift <= 14
+}
