@@ -79,6 +79,40 @@ pub fn encode_with_limits(
   serial: u8,
   limits: Limits,
 ) -> Encoded fails EncodeError | LimitError {
+  // If all the messages arrive, they decode to a picture that keeps all that `encode`'s does.
+  // Nobody walks farther than their zone's bound, and no bound is above a limit that applies.
+  claim if succeeds {
+    every arrived: List<List<u8>> {
+      if rules.are_same_set(arrived, result.messages) {
+        decode_with_bounds(plan, arrived) returns seen
+          and seen.picture.serial == serial
+          and seen.picture.max_shift == result.max_shift
+          and rules.is_faithful(plan, counts, danger_threshold, seen.picture)
+          and rules.keeps_zone_bounds(plan, counts, danger_threshold, seen)
+          and rules.keeps_limits(limits, seen)
+      }
+    }
+  }
+
+  claim if succeeds {
+    every bytes in result.messages { bytes.size <= budget.message_bytes }
+  }
+
+  claim if succeeds {
+    result.extra_messages == max(result.messages.size - budget.messages, 0)
+  }
+
+  // Bad counts and bad limits are refused, and nothing else is if a message has 80 bytes.
+  claim if rules.are_counts_of(plan, counts)
+      and rules.are_limits_of(plan, limits)
+      and budget.message_bytes >= 80 {
+    succeeds
+  }
+
+  claim if succeeds {
+    rules.are_counts_of(plan, counts) and rules.are_limits_of(plan, limits)
+  }
+
   encoding.encode(plan, counts, danger_threshold, budget, serial, CheckedLimits(plan, limits))
 }
 

@@ -17,11 +17,25 @@ pub fn measure(
   max_shift: u32,
 ) -> List<Entry> {
   claim are_possible(plan, result)
+  claim every cell, count in counts {
+    if count > 0
+        and plan.zones.get(cell) is some(some(zone))
+        and bound_in(plan, result, zone) is some(bound) {
+      cell < steps.size and steps[cell] <= bound
+    }
+  }
 
   if named_ranks.is_empty() { return [] }
 
   var longest = Map<Zone?, u32>()
   for cell, count in counts {
+    invariant every done in 0..cell {
+      counts[done] == 0
+        or (done < steps.size
+          and (steps[done] == 0
+            or (done < plan.zones.size and steps[done] <= (longest.get(plan.zones[done]) else 0))))
+    }
+
     if count == 0 or steps[cell] == 0 { continue }
     edit walk = longest.get_or_insert(plan.zones[cell], 0)
     walk = max(walk, steps[cell])
@@ -29,6 +43,11 @@ pub fn measure(
 
   var entries = List<Entry>()
   for rank in named_ranks {
+    invariant every entry in entries {
+      entry.rank < plan.floor_size
+        and entry.count == 1 + (longest.get(plan.zones[plan.cell_of_rank(entry.rank)]) else 0)
+    }
+
     bound = longest.get(zone_of(plan, rank)) else 0
     if bound < max_shift { entries.push(Entry { rank, count: bound + 1 }) }
   }

@@ -3,16 +3,18 @@
 part faithful
 
 import ./anchors
-import ./bounds
+import ./bounds { bound_in }
 import ./gathering { Draft, Gathering }
 import ./limits { CheckedLimits, no_limits }
 import ./message { Entry, are_possible }
 import ./packing { Packing, Summary, ample_bytes, any_order_will_do }
-import ./picture { Dot, Picture, cell_of, shows, stands_for, total_of }
+import ./picture {
+  BoundedPicture, Dot, Picture, cell_of, shows, shows_bounds, stands_for, total_of,
+}
 import ./plan { Plan, Zone, max_cells, ranks_rise }
 import ./rules {
-  Homes, are_counts_of, are_homes, are_same_set, dense_cells, is_faithful, keeps_dense_cells,
-  keeps_people_near, ordinary_counts, people_in,
+  Homes, are_counts_of, are_homes, are_same_set, are_within_bounds, dense_cells, is_faithful,
+  keeps_dense_cells, keeps_limits, keeps_people_near, keeps_zone_bounds, ordinary_counts, people_in,
 }
 import ./territories { are_sites }
 
@@ -82,10 +84,12 @@ pub fn encode(
   claim if succeeds {
     every arrived: List<List<u8>> {
       if are_same_set(arrived, result.messages) {
-        picture.decode(plan, arrived) returns seen
-          and seen.serial == serial
-          and seen.max_shift == result.max_shift
-          and is_faithful(plan, counts, danger_threshold, seen)
+        picture.decode_with_bounds(plan, arrived) returns seen
+          and seen.picture.serial == serial
+          and seen.picture.max_shift == result.max_shift
+          and is_faithful(plan, counts, danger_threshold, seen.picture)
+          and keeps_zone_bounds(plan, counts, danger_threshold, seen)
+          and keeps_limits(limits.asked, seen)
       }
     }
   }
@@ -105,10 +109,15 @@ pub fn encode(
     any_order_will_do(plan, packed.summary, serial, messages, arrived)
   }
 
-  prove every seen: Picture {
-    if shows(plan, seen, packed.summary) { is_faithful(plan, counts, danger_threshold, seen) }
+  prove every seen: BoundedPicture {
+    if shows(plan, seen.picture, packed.summary) and shows_bounds(plan, seen, packed.summary) {
+      is_faithful(plan, counts, danger_threshold, seen.picture)
+        and keeps_zone_bounds(plan, counts, danger_threshold, seen)
+        and keeps_limits(limits.asked, seen)
+    }
   } by {
-    picture_is_faithful(plan, counts, danger_threshold, packed.summary, packed.draft, seen)
+    picture_is_faithful(plan, counts, danger_threshold, packed.summary, packed.draft, seen.picture)
+    zone_bounds_hold(plan, counts, danger_threshold, packed.summary, packed.draft, seen)
   }
 
   Encoded {
@@ -120,6 +129,13 @@ pub fn encode(
 
 fn is_allowed(plan: Plan, limits: CheckedLimits, summary: Summary) -> Bool {
   proved require are_possible(plan, summary.bounds)
+  claim if result {
+    every seen: BoundedPicture {
+      if seen.picture.max_shift == summary.max_shift and shows_bounds(plan, seen, summary) {
+        keeps_limits(limits.asked, seen)
+      }
+    }
+  }
 
   limits.allow(summary.max_shift, bounds.by_zone(plan, summary.bounds))
 }
@@ -136,6 +152,7 @@ fn summarize(
   claim if are_counts_of(plan, counts) and budget.message_bytes >= ample_bytes { succeeds }
   claim if succeeds {
     is_summary_of(plan, counts, danger_threshold, result.summary, result.draft)
+      and are_possible(plan, result.summary.bounds)
       and result.summary.fits_in(plan, result.packing, budget.message_bytes)
   }
 

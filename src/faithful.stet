@@ -109,7 +109,7 @@ proof fn summary_can_be_sent(
   draft: Draft,
 ) {
   require is_summary_of(plan, counts, threshold, summary, draft)
-  claim are_possible(plan, summary.dense) and are_possible(plan, summary.ordinary)
+  claim summary.is_possible(plan)
   claim summary.total() <= Int.max_value()
 
   ordinary = ordinary_counts(counts, threshold)
@@ -196,4 +196,30 @@ proof fn picture_is_faithful(
         0
       })
   }
+}
+
+proof fn zone_bounds_hold(
+  plan: Plan,
+  counts: [u32],
+  threshold: u32,
+  summary: Summary,
+  draft: Draft,
+  seen: BoundedPicture,
+) {
+  require is_summary_of(plan, counts, threshold, summary, draft)
+  require shows(plan, seen.picture, summary), shows_bounds(plan, seen, summary)
+  claim keeps_zone_bounds(plan, counts, threshold, seen)
+
+  ordinary = ordinary_counts(counts, threshold)
+  (dense, others) =
+    (seen.picture.dots[..summary.dense.size], seen.picture.dots[summary.dense.size..])
+  prove seen.picture.dots == dense + others
+  prove every i, dot in others { cell_of(plan, dot) == draft.sites[i] } by {
+    dot_is_on(plan, summary.ordinary[i], false, dot, draft.sites[i])
+  }
+
+  prove seen.picture.dots.filter(dot => not dot.is_dense) == others
+  homes = Homes { of_cell: draft.homes }
+  prove are_homes(plan, ordinary, others, seen.picture.max_shift, homes.of_cell)
+  prove are_within_bounds(plan, ordinary, others, seen, homes.of_cell)
 }

@@ -5,10 +5,10 @@
 // sent.
 
 import ./bits { Number }
-import ./bounds
+import ./bounds { bound_in }
 import ./centering
 import ./merging { Merger }
-import ./message { Entry }
+import ./message { Entry, are_possible }
 import ./plan { Plan, more_steps_do_too }
 import ./rules { people_in }
 import ./territories { Territories, are_sites }
@@ -28,7 +28,8 @@ pub data Draft {
   homes: ProofOnly<List<u32>>,
 }
 
-// Whether the draft's dots have just these people, and nobody is more than its shift from theirs.
+// Whether the draft's dots have just these people, and nobody is farther from theirs than its
+// shift, or than their zone's bound.
 pub spec fn Draft.is_fair(self, plan: Plan, counts: [u32]) -> Bool {
   opaque
 
@@ -40,6 +41,26 @@ pub spec fn Draft.is_fair(self, plan: Plan, counts: [u32]) -> Bool {
         and entry.count == people_in(dot, counts, @homes, counts.size)
     })
     and can_walk_home(plan, counts, @sites, @homes, @max_shift)
+    and are_possible(plan, @bounds)
+    and keeps_bounds(plan, counts, @sites, @homes, @bounds)
+}
+
+pub spec fn keeps_bounds(
+  plan: Plan,
+  counts: [u32],
+  sites: [u32],
+  homes: [u32],
+  entries: [Entry],
+) -> Bool {
+  every cell, count in counts {
+    if count > 0
+        and plan.zones.get(cell) is some(some(zone))
+        and bound_in(plan, entries, zone) is some(steps) {
+      cell < homes.size
+        and homes[cell] < sites.size
+        and plan.has_walk(cell, sites[homes[cell]], steps)
+    }
+  }
 }
 
 pub spec fn can_walk_home(
@@ -203,5 +224,18 @@ fn survey(
   }
 
   zone_bounds = bounds.measure(plan, counts, territories.steps, named_ranks, max_shift)
+  prove every cell, count in counts {
+    if count > 0
+        and plan.zones.get(cell) is some(some(zone))
+        and bound_in(plan, zone_bounds, zone) is some(steps) {
+      plan.has_walk(cell, sites[homes[cell]], steps)
+    }
+  } by {
+    if plan.zones.get(cell) is some(some(zone))
+        and bound_in(plan, zone_bounds, zone) is some(steps) {
+      more_steps_do_too(plan, cell, sites[homes[cell]], territories.steps[cell], steps)
+    }
+  }
+
   Draft { sites, entries, max_shift, bounds: zone_bounds, homes: proof_only(homes) }
 }

@@ -1,6 +1,7 @@
 // The sender's limits on how far anybody may be shifted.
 
 import ./plan { Plan, Zone }
+import ./rules { are_limits_of }
 
 pub data ZoneLimit { zone: Zone, steps: Int }
 
@@ -38,13 +39,21 @@ pub type CheckedLimits {
 pub fn no_limits() -> CheckedLimits { CheckedLimits {} }
 
 pub fn CheckedLimits.new(plan: Plan, asked: Limits) -> CheckedLimits fails LimitError {
-  claim succeeds == are_valid(plan, asked)
+  claim succeeds == are_limits_of(plan, asked)
   claim if succeeds { result.asked == asked }
 
   if asked.site is some(steps) and steps < 0 { fail :negative_site_limit }
 
   var by_zone = Map<Zone, Int>()
-  for limit in asked.zones {
+  for at, limit in asked.zones {
+    invariant every zone: Zone {
+      by_zone.has(zone) == any i in 0..at { asked.zones[i].zone == zone }
+    }
+
+    invariant every j in 0..at {
+      asked.zones[j].steps >= 0 and every i in 0..j { asked.zones[i].zone != asked.zones[j].zone }
+    }
+
     if limit.steps < 0 { fail :negative_zone_limit(limit.zone) }
     if by_zone.has(limit.zone) { fail :zone_named_twice(limit.zone) }
     by_zone[limit.zone] = limit.steps
@@ -52,6 +61,10 @@ pub fn CheckedLimits.new(plan: Plan, asked: Limits) -> CheckedLimits fails Limit
 
   var found = Set<Zone>(), named_ranks = List<u32>()
   for cell, ground in plan.zones {
+    invariant every zone: Zone {
+      found.has(zone) == (by_zone.has(zone) and plan.zones[..cell].has(some(zone)))
+    }
+
     if ground is some(zone) and by_zone.has(zone) and not found.has(zone) {
       found.add(zone)
       named_ranks.push(plan.ranks[cell])
@@ -63,15 +76,6 @@ pub fn CheckedLimits.new(plan: Plan, asked: Limits) -> CheckedLimits fails Limit
   }
 
   CheckedLimits { asked, named_ranks, by_zone }
-}
-
-// Whether no limit is negative, and each named zone is in the plan and is named once.
-pub spec fn are_valid(plan: Plan, asked: Limits) -> Bool {
-  (asked.site else 0) >= 0 and every j, limit in asked.zones {
-    limit.steps >= 0
-      and plan.zones.has(some(limit.zone))
-      and every i in 0..j { asked.zones[i].zone != limit.zone }
-  }
 }
 
 // Returns the limit that holds in a zone, or none if it has no limit.

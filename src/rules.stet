@@ -1,13 +1,23 @@
 // Rules 1 to 4 of NOTES.md, in terms of what was counted and what a steward is shown. `encode`
 // claims them, and faithful.stet has the proof.
 
-import ./picture { Dot, Picture, cell_of, total_of }
+import ./limits { Limits }
+import ./picture { BoundedPicture, Dot, Picture, cell_of, total_of }
 import ./plan { Plan, Zone }
 
 // Whether there's a count for each cell, and nobody is in a wall.
 pub spec fn are_counts_of(plan: Plan, counts: [u32]) -> Bool {
   counts.size == plan.zones.size
     and every cell, count in counts { count == 0 or plan.zones[cell] is not none }
+}
+
+// Whether no limit is negative, and each named zone is in the plan and is named once.
+pub spec fn are_limits_of(plan: Plan, limits: Limits) -> Bool {
+  (limits.site else 0) >= 0 and every j, limit in limits.zones {
+    limit.steps >= 0
+      and plan.zones.has(some(limit.zone))
+      and every i in 0..j { limits.zones[i].zone != limit.zone }
+  }
 }
 
 // Whether two lists have the same messages, in any order and with any repeats.
@@ -63,6 +73,47 @@ pub spec fn keeps_people_near(
       homes.of_cell,
     )
   }
+}
+
+// Rule 4, zone by zone. They can do so in no more steps than their own zone's bound, either.
+pub spec fn keeps_zone_bounds(
+  plan: Plan,
+  counts: [u32],
+  threshold: u32,
+  seen: BoundedPicture,
+) -> Bool {
+  ordinary = ordinary_counts(counts, threshold)
+  dots = seen.picture.dots.filter(dot => not dot.is_dense)
+  any homes: Homes {
+    are_homes(plan, ordinary, dots, seen.picture.max_shift, homes.of_cell)
+      and are_within_bounds(plan, ordinary, dots, seen, homes.of_cell)
+  }
+}
+
+pub spec fn are_within_bounds(
+  plan: Plan,
+  counts: [u32],
+  dots: [Dot],
+  seen: BoundedPicture,
+  homes: [u32],
+) -> Bool {
+  every cell, count in counts {
+    count == 0
+      or (cell < homes.size
+        and homes[cell] < dots.size
+        and plan.zones.get(cell) is some(some(zone))
+        and plan.has_walk(cell, cell_of(plan, dots[homes[cell]]), seen.max_shift_in(zone)))
+  }
+}
+
+// Rule 4, for limits. No bound is above the site's limit, and no named zone's is above its own.
+pub spec fn keeps_limits(limits: Limits, seen: BoundedPicture) -> Bool {
+  (every limit in limits.zones { seen.max_shift_in(limit.zone) <= limit.steps })
+    and if limits.site is some(most) {
+      seen.picture.max_shift <= most and every zone: Zone { seen.max_shift_in(zone) <= most }
+    } else {
+      true
+    }
 }
 
 // For each cell that has people, the position of their dot.
