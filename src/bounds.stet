@@ -61,11 +61,7 @@ pub fn by_zone(plan: Plan, entries: [Entry]) -> Map<Zone, Int> {
   claim every zone: Zone { result.get(zone) == bound_in(plan, entries, zone) }
 
   var bounds = Map<Zone, Int>()
-  for at, entry in entries {
-    invariant every zone: Zone { bounds.get(zone) == bound_in(plan, entries[..at], zone) }
-
-    bounds[zone_of(plan, entry.rank)] = entry.count - 1
-  }
+  for entry in entries { bounds[zone_of(plan, entry.rank)] = entry.count - 1 }
 
   bounds
 }

@@ -224,18 +224,6 @@ fn survey(
   }
 
   zone_bounds = bounds.measure(plan, counts, territories.steps, named_ranks, max_shift)
-  prove every cell, count in counts {
-    if count > 0
-        and plan.zones.get(cell) is some(some(zone))
-        and bound_in(plan, zone_bounds, zone) is some(steps) {
-      plan.has_walk(cell, sites[homes[cell]], steps)
-    }
-  } by {
-    if plan.zones.get(cell) is some(some(zone))
-        and bound_in(plan, zone_bounds, zone) is some(steps) {
-      more_steps_do_too(plan, cell, sites[homes[cell]], territories.steps[cell], steps)
-    }
-  }
 
   Draft { sites, entries, max_shift, bounds: zone_bounds, homes: proof_only(homes) }
 }

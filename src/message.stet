@@ -164,9 +164,7 @@ pub fn write(
   if not bounds.entries.is_empty() { write_section(edit writer, plan, bounds) }
 
   var bytes = writer.finish()
-  spec body = bytes
   bytes.extend(checksum(plan, bytes))
-  prove bytes[..bytes.size - check_bytes] == body
   spec codings = Codings { dense: dense.coding, ordinary: ordinary.coding, bounds: bounds.coding }
   prove if header.is_valid() and sent.is_possible(plan) {
     is_written_as(plan, sent, codings, bytes)

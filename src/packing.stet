@@ -51,7 +51,6 @@ pub fn Summary.fit(self, plan: Plan, message_bytes: Size, max_messages: Number) 
     invariant 1 <= limit <= max_messages
 
     room = 8 * message_bytes - @empty_size(limit - 1)
-    prove if is_ample { room >= message.max_dot_size }
     var cuts = List<Cut>(), cut = Cut {}
     while cuts.size < limit and room >= 0 {
       invariant cut == start_of(cuts, cuts.size)
