@@ -94,12 +94,7 @@ pub fn encode(
     }
   }
 
-  // Anchors make for more walking in all, so they're only used if a limit is broken without them.
-  var packed = summarize(plan, counts, danger_threshold, budget, limits, is_anchored: false)
-  if not is_allowed(plan, limits, packed.summary) {
-    packed = summarize(plan, counts, danger_threshold, budget, limits, is_anchored: true)
-    if not is_allowed(plan, limits, packed.summary) { panic("anchors keep every limit") }
-  }
+  packed = summarize_within_limits(plan, counts, danger_threshold, budget, limits)
 
   proof summary_can_be_sent(plan, counts, danger_threshold, packed.summary, packed.draft)
   messages = packed.summary.write(plan, serial, packed.packing)
@@ -125,6 +120,38 @@ pub fn encode(
     extra_messages: max(packed.packing.cuts.size - budget.messages, 0),
     max_shift: packed.summary.max_shift,
   }
+}
+
+fn summarize_within_limits(
+  plan: Plan,
+  counts: [u32],
+  danger_threshold: u32,
+  budget: Budget,
+  limits: CheckedLimits,
+) -> Packed fails EncodeError {
+  // Anchors aren't placed for the least walking, so they're only used if a limit needs them.
+  free = summarize(plan, counts, danger_threshold, budget, limits, is_anchored: false)
+  if is_allowed(plan, limits, free.summary) { return free }
+
+  anchored = summarize(plan, counts, danger_threshold, budget, limits, is_anchored: true)
+  if not is_allowed(plan, limits, anchored.summary) { panic("anchors keep every limit") }
+  if budget.messages == 1 or anchored.packing.cuts.size <= budget.messages { return anchored }
+
+  // Fewer dots can have a shorter longest walk. So a budget of one may need no anchors, and a
+  // larger budget mustn't then take more messages than it does.
+  single = Budget { ..budget, messages: 1 }
+  coarse = summarize(
+    plan,
+    counts,
+    danger_threshold,
+    single,
+    limits,
+    is_anchored: false,
+  ) catch :message_too_short {
+    return anchored
+  }
+
+  if is_allowed(plan, limits, coarse.summary) { coarse } else { anchored }
 }
 
 fn is_allowed(plan: Plan, limits: CheckedLimits, summary: Summary) -> Bool {

@@ -153,3 +153,12 @@ test "a limit that one dot for each room can keep doesn't make a larger budget o
   encoded = dotcoder.encode_with_limits(plan, yard.counts(), 6, budget, 0, Limits { site: 14 })
   expect encoded.extra_messages == 0 and encoded.max_shift <= 14
 }
+
+test "a limit that's kept on a budget of one doesn't make a larger budget overflow" {
+  // Three messages have room for more dots, but somebody is then too far from theirs.
+  plan = Plan.parse("aaa#aaaa\n#aaaaaa#\naaaaaaaa")
+  counts: List<u32> = [5, 5, 3, 0, 2, 2, 0, 6, 0, 6, 5, 5, 5, 5, 2, 0, 0, 3, 5, 5, 4, 3, 2, 4]
+  budget = Budget { message_bytes: 12, messages: each(1..5) }
+  encoded = dotcoder.encode_with_limits(plan, counts, 6, budget, 0, Limits { site: 2 })
+  expect encoded.extra_messages == 0 and encoded.max_shift <= 2
+}

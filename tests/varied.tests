@@ -105,6 +105,13 @@ test "the rules hold with any limits, and each named zone's bound is exact" (
   expect encoded.messages.all(message => message.size <= budget.message_bytes)
   expect encoded.extra_messages == max(encoded.messages.size - budget.messages, 0)
 
+  if encoded.extra_messages > 0 {
+    enough = Budget { ..budget, messages: encoded.messages.size + rng.below(2) }
+    expect dotcoder.encode_with_limits(
+      plan, counts, threshold, enough, serial, limits,
+    ).extra_messages == 0
+  }
+
   var arrived = encoded.messages + encoded.messages.first_items(rng.below(3))
   rng.shuffle(edit arrived)
   seen = dotcoder.decode_with_bounds(plan, arrived)
