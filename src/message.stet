@@ -63,7 +63,9 @@ pub data Message {
 
 // Returns a section of these entries, with the coding that suits them.
 pub fn Section.of(entries: [Entry]) -> Section {
-  base = entries.min_by(entry => entry.count)?.count else 0
+  // Most pictures have no bounds, and on a small floor the search for orders would be noticed.
+  base = entries.min_by(entry => entry.count)?.count
+    else return Section { entries, coding: Coding { gap_order: 0, count_order: 0, base: 0 } }
   var gaps = numbers.Histogram {}, counts = numbers.Histogram {}
   for i, entry in entries {
     if i > 0 { gaps.add(gap_before(entries, i)) }
