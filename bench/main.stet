@@ -1,4 +1,5 @@
-// Times floors of 1.2 million cells, and fails if a picture breaks one of rules 1 to 5.
+// Times floors of 1.2 million cells, and fails if a picture breaks one of rules 1 to 5. With the
+// argument "limits", it runs the floors that have limits on the shift.
 
 import dotcoder { Budget, Fence, Limits, Zone, ZoneLimit }
 import random
@@ -16,15 +17,15 @@ fn main() {
   zones = List.filled_by(width * height, cell => site.plan.zone_at(cell % width, cell / width))
   layout = Layout { width, zones, fences: site.fences }
   short = Budget { message_bytes: 140 }
+  if Env.args() is [mode] and mode == "limits" {
+    return run_with_limits(layout, site.counts, short)
+  }
+
   run("shrine", layout, site.counts, 9, short)
   run("shrine, 32 bytes", layout, site.counts, 9, Budget { message_bytes: 32 })
   run("shrine, 100 messages", layout, site.counts, 9, Budget { ..short, messages: 100 })
   run("shrine, nearly lossless", layout, site.counts, 9, Budget { ..short, messages: 1400 })
   run("shrine, many dense", layout, site.counts, shrine.danger_threshold, short)
-
-  queue = Limits { zones: [ZoneLimit { zone: 'q', steps: 3 }] }
-  run("shrine, limit on queue", layout, site.counts, 9, short, queue)
-  run("shrine, site limit", layout, site.counts, 9, short, Limits { ..queue, site: 40 })
 
   run_full("open", (_, _) => 0, 9)
   run_full("open, all dense", (_, _) => 0, 0)
@@ -33,16 +34,22 @@ fn main() {
   run_full("300 zones", (x, y) => u32(x / 64 + 100 * (y / 64)), 9)
   run_full("a maze of fences", (_, _) => 0, 3, random_fences())
 
+  // Merging hardly shortens this one, so it takes the most rounds.
+  pens = Layout { width, zones: List.filled(zones.size, some(Zone(0))), fences: pen_fences() }
+  run("600,000 pens", pens, List.filled(zones.size, u32(1)), 9, short)
+}
+
+fn run_with_limits(shrine_layout: Layout, counts: [u32], short: Budget) {
+  queue = Limits { zones: [ZoneLimit { zone: 'q', steps: 3 }] }
+  run("shrine, limit on queue", shrine_layout, counts, 9, short, queue)
+  run("shrine, site limit", shrine_layout, counts, 9, short, Limits { ..queue, site: 40 })
+
   run_full("open, limit 1", (_, _) => 0, 9, limits: Limits { site: 1 })
   run_full("open, limit 100", (_, _) => 0, 9, limits: Limits { site: 100 })
   named = List.filled_by(width * height / 16, i => ZoneLimit { zone: u32(i), steps: i % 3 })
   run_full("75,000 named zones", (x, y) => u32(x / 4 + width / 4 * (y / 4)), 9, limits: Limits {
     zones: named,
   })
-
-  // Merging hardly shortens this one, so it takes the most rounds.
-  pens = Layout { width, zones: List.filled(zones.size, some(Zone(0))), fences: pen_fences() }
-  run("600,000 pens", pens, List.filled(zones.size, u32(1)), 9, short)
 }
 
 fn is_lane(x: Int, y: Int) -> Bool {
