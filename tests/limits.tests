@@ -162,3 +162,14 @@ test "a limit that's kept on a budget of one doesn't make a larger budget overfl
   encoded = dotcoder.encode_with_limits(plan, counts, 6, budget, 0, Limits { site: 2 })
   expect encoded.extra_messages == 0 and encoded.max_shift <= 2
 }
+
+test "the README's example of limits" {
+  plan = Plan.parse("qqqq{"y".repeat(36)}\n".repeat(20))
+  counts = List.filled_by(800, cell => u32(1 + cell % 3))
+  limits = Limits { site: 20, zones: [ZoneLimit { zone: 'q', steps: 2 }] }
+  encoded = dotcoder.encode_with_limits(plan, counts, 6, Budget { message_bytes: 60 }, 0, limits)
+  expect (encoded.messages.size, encoded.extra_messages) == (1, 0)
+
+  seen = dotcoder.decode_with_bounds(plan, encoded.messages)
+  expect (seen.picture.total_in('q'), seen.max_shift_in('q'), seen.max_shift_in('y')) == (159, 2, 8)
+}
