@@ -62,12 +62,13 @@ pub fn Summary.fit(self, plan: Plan, message_bytes: Size, max_messages: Number) 
       proof message.next_dot_fits(plan, @ordinary, ordinary.coding, cut.ordinary)
       proof message.next_dot_fits(plan, @bounds, bounds.coding, cut.bounds)
 
-      // The ordinary dots are placed last, since the estimate is of the room that's left for them.
-      var spare = room
-      next = Cut {
-        dense: dense.fill(plan, cut.dense, edit spare),
-        bounds: bounds.fill(plan, cut.bounds, edit spare),
-        ordinary: ordinary.fill(plan, cut.ordinary, edit spare),
+      // Bounds wait for the dense cells, and ordinary dots for the bounds. If they could jump the
+      // queue, more room in one message could lead to more messages.
+      var spare = room, next = cut
+      next.dense = dense.fill(plan, cut.dense, edit spare)
+      if next.dense == whole.dense { next.bounds = bounds.fill(plan, cut.bounds, edit spare) }
+      if next.bounds == whole.bounds {
+        next.ordinary = ordinary.fill(plan, cut.ordinary, edit spare)
       }
 
       if next == cut and next != whole { break }

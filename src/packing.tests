@@ -39,6 +39,46 @@ test "every dot is sent once, in messages that fit" (cells: Cells, slack: u8) {
   expect_exact_packing(summary_of(cells), 28 + slack % 32)
 }
 
+test "a dot that's cheaper than the first bound doesn't upset the number of messages" {
+  cells: List<Cell> = [
+    :dense(0),
+    :bound(16),
+    :bound(0),
+    :dense(16),
+    :bound(0),
+    :dense(16),
+    :bound(16),
+    :bound(0),
+    :empty,
+    :bound(16),
+    :bound(0),
+    :bound(16),
+    :bound(0),
+    :bound(16),
+    :dense(0),
+    :bound(16),
+    :bound(16),
+    :dense(16),
+    :dense(0),
+    :dense(16),
+    :bound(8),
+    :bound(0),
+    :dense(256),
+    :dense(0),
+    :dense(16),
+    :dense(16),
+    :bound(8),
+    :bound(8),
+    :bound(16),
+    :bound(0),
+    :ordinary(0),
+    :dense(0),
+    :dense(0),
+  ]
+
+  expect_exact_packing(summary_of(cells), 30)
+}
+
 test "the header has room to number any count of messages" {
   for size in 0..120 {
     expect_exact_packing(summary_of(List.filled_by(size, i => Cell.dense(u16(i * 37 % 500)))), 16)
