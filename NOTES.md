@@ -25,7 +25,7 @@ None.
 - A named zone's bound is the longest walk that anybody there has, so 0 if it's empty. Any other zone's is the overall bound, even if the plan has no such zone.
 - If every cell's own count fits the budget, nothing is merged. Otherwise about a quarter of a message is left unused at most, unless a picture with one more dot didn't fit. One dot can make a large difference, since counts are sent as their excess over the smallest.
 - A crowd isn't refused as `:message_too_short` if its cells could be sent unmerged, in any number of messages, whatever the limits.
-- Every budget that's exceeded gives the same messages as a budget of one. A budget of that many messages, or more, is never exceeded.
+- Every budget that's exceeded gives the same messages as a budget of one. A budget of that many messages, or more, is never exceeded. Under a limit, that can rarely mean sending the picture for a budget of one, and leaving part of a larger budget unused.
 - Zone bounds take airtime too, so naming a zone can cost detail or a message, however large its limit.
 - The same plan, counts, limits and settings always give the same messages.
 - A plan has at most 2^30 cells, so that a cell's index fits in 32 bits and no total can overflow.
