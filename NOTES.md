@@ -1,7 +1,8 @@
 # Notes
 
 ## Open questions
-None.
+- **Should a total-only zone ever be more than one dot?** The ticket asks for one dot that holds all its people, but that can't always be had under rules 2 to 4, which are taken to outrank it. So a marked zone's dense cells are still sent as they are, each occupied piece that barriers cut off has its own dot, and a limit that one dot would break gets the dots that it needs. That includes the site's limit. `total_in` gives the zone's total in every case.
+- **What if a message is too short for a marked zone's dot?** The crowd is refused as `:message_too_short`, even if smaller dots could have been sent. That only happens below the message sizes that the README promises. The alternative is to ignore the mark.
 
 ## Rules that must always hold
 1. Nobody is lost or invented: each zone's decoded count is exactly its original count.
@@ -23,9 +24,13 @@ None.
 - A negative limit, a zone that's named twice and a zone that isn't in the plan are each refused with their own error.
 - With no limits, or with only a site limit that the picture keeps anyway, the messages are the same bytes as before there were limits.
 - A named zone's bound is the longest walk that anybody there has, so 0 if it's empty. Any other zone's is the overall bound, even if the plan has no such zone.
-- If every cell's own count fits the budget, nothing is merged. Otherwise about a quarter of a message is left unused at most, unless a picture with one more dot didn't fit. One dot can make a large difference, since counts are sent as their excess over the smallest.
-- A crowd isn't refused as `:message_too_short` if its cells could be sent unmerged, in any number of messages, whatever the limits.
+- A zone that's marked as total-only has one ordinary dot for each occupied piece, placed as any merged dot is. A piece gets other dots only if that one would break a limit. None of them depends on the budget, and spare airtime goes to the unmarked zones.
+- A mark gives a zone no bound of its own, and its people's walks count toward the overall bound.
+- The order of marks and their repeats don't matter. A marked zone that isn't in the plan is refused, and if there are several, the error gives the lowest.
+- With no zone marked, the messages are the same bytes as before there were marks. Marks need nothing new of a receiver.
+- If every unmarked cell's own count fits the budget beside the marked zones' dots, none of them is merged. Otherwise about a quarter of a message is left unused at most, unless a picture with one more dot didn't fit. One dot can make a large difference, since counts are sent as their excess over the smallest.
+- With no zone marked, a crowd isn't refused as `:message_too_short` if its cells could be sent unmerged, in any number of messages, whatever the limits.
 - Every budget that's exceeded gives the same messages as a budget of one. A budget of that many messages, or more, is never exceeded. Under a limit, that can rarely mean sending the picture for a budget of one, and leaving part of a larger budget unused.
 - Zone bounds take airtime too, so naming a zone can cost detail or a message, however large its limit.
-- The same plan, counts, limits and settings always give the same messages.
+- The same plan, counts, limits, marks and settings always give the same messages.
 - A plan has at most 2^30 cells, so that a cell's index fits in 32 bits and no total can overflow.
