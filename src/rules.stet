@@ -20,6 +20,11 @@ pub spec fn are_limits_of(plan: Plan, limits: Limits) -> Bool {
   }
 }
 
+// Whether each marked zone is in the plan.
+pub spec fn are_marks_of(plan: Plan, marks: [Zone]) -> Bool {
+  every zone in marks { plan.zones.has(some(zone)) }
+}
+
 // Whether two lists have the same messages, in any order and with any repeats.
 pub spec fn are_same_set(a: [List<u8>], b: [List<u8>]) -> Bool {
   (every bytes in a { b.has(bytes) }) and every bytes in b { a.has(bytes) }
