@@ -1,5 +1,5 @@
-fn placed(drawing: Str, counts: [u32], marks: [Zone]) -> List<u32> {
-  Totals.new(Plan.parse(drawing), counts, Set.of(marks)).sites.sorted()
+fn placed(drawing: Str, counts: [u32], marks: [Zone], limit: Int? = none) -> List<u32> {
+  Totals.new(Plan.parse(drawing), counts, Set.of(marks), _ => limit).sites.sorted()
 }
 
 test "a marked zone gets one dot, in the middle of its people, and an empty one gets none" {
@@ -17,4 +17,16 @@ test "the dots are centered, however many rounds it took to merge them" {
     placed("{"a".repeat(length)}{"b".repeat(length)}", List.filled(2 * length, u32(1)), ['a', 'b'])
   expect sites.size == 2
   for site in sites { expect (2 * (site % length) - (length - 1)).abs() <= 1 }
+}
+
+test "a limit only moves a dot that would break it, and only adds the dots that it needs" {
+  counts: List<u32> = [1, 1, 1, 9, 1]
+  expect placed("aaaaa", counts, ['a'], limit: each(3, 4, Int.max_value())) == [3]
+  expect placed("aaaaa", counts, ['a'], limit: 2) == [2]
+  expect placed("aaaaa", counts, ['a'], limit: 1).size == 2
+  expect placed("aaaaa", counts, ['a'], limit: 0) == [0, 1, 2, 3, 4]
+}
+
+test "a limit that splits one room leaves the others whole, and unmarked zones alone" {
+  expect placed("aaa#aaaaaabb", [1, 1, 1, 0, 1, 1, 1, 1, 1, 1, 1, 1], ['a'], limit: 1) == [1, 5, 8]
 }
