@@ -21,6 +21,7 @@ data Score { served: Int = 0, walking: F64 = 0.0 }
 type Cover {
   plan: read Plan,
   counts: [u32],
+  anchors: List<u32> = [],
 
   // For each cell, the steps to the nearest anchor, or `too_far` if that's over its limit.
   nearest: List<u32>,
@@ -32,8 +33,14 @@ type Cover {
   is_reached: List<Bool>,
 }
 
-// Returns the anchors, in no particular order. A zone that has no limit gets none.
-pub fn choose(plan: Plan, counts: [u32], limit_in: fn(Zone) -> Int?) -> List<u32> {
+// Returns the anchors, in no particular order. Each of `room_dots` stands for a whole room, and is
+// its only anchor, or is moved to where it can be. Any other room that has no limit gets none.
+pub fn choose(
+  plan: Plan,
+  counts: [u32],
+  limit_in: fn(Zone) -> Int?,
+  room_dots: [u32] = [],
+) -> List<u32> {
   var cover = Cover {
     plan,
     counts,
@@ -41,7 +48,11 @@ pub fn choose(plan: Plan, counts: [u32], limit_in: fn(Zone) -> Int?) -> List<u32
     is_reached: List.filled(counts.size, false),
   }
 
-  var anchors = List<u32>()
+  for dot in room_dots {
+    limit = limit_in(plan.zones[dot] else panic("nobody is in a wall")) else Int.max_value()
+    if cover.lone_anchor_near(dot, limit) is some(anchor) { cover.add(anchor, limit) }
+  }
+
   for first, zone in plan.zones {
     if not cover.is_stranded(first) { continue }
     limit = limit_in(zone else panic("nobody is in a wall")) else continue
@@ -51,13 +62,37 @@ pub fn choose(plan: Plan, counts: [u32], limit_in: fn(Zone) -> Int?) -> List<u32
     for cell in reverse cover.reached.map(each => each.cell) {
       if not cover.is_stranded(cell) { continue }
       anchor = cover.best_anchor_for(cell, limit)
-      cover.search(anchor, limit)
-      for each in cover.reached { cover.nearest[each.cell] = each.steps }
-      anchors.push(anchor)
+      cover.add(anchor, limit)
     }
   }
 
-  anchors
+  cover.anchors
+}
+
+fn Cover.add(edit self, anchor: u32, limit: Int) {
+  @search(anchor, limit)
+  for each in @reached { @nearest[each.cell] = each.steps }
+  @anchors.push(anchor)
+}
+
+// Returns the occupied cell nearest this one that has the whole room's people within the limit, or
+// none if there's no such cell. The room mustn't have an anchor yet.
+fn Cover.lone_anchor_near(edit self, cell: u32, limit: Int) -> u32? {
+  @search(cell, @counts.size)
+  var candidates = @reached.map(each => each.cell).filter(each => @counts[each] > 0)
+  while candidates.first() is some(candidate) {
+    @search(candidate, @counts.size)
+    Reached { cell: farthest, steps } =
+      @reached.last_where(each => @counts[each.cell] > 0) else panic("a candidate has people")
+    if steps <= limit { return candidate }
+
+    // Whoever is too far from this candidate rules out many others, so few have to be tried.
+    @search(farthest, limit)
+    near = Set.of(@reached.map(each => each.cell))
+    candidates.retain(each => near.has(each))
+  }
+
+  none
 }
 
 // Whether the cell has people, and no anchor within their limit.

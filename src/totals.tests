@@ -1,3 +1,6 @@
+import random
+import ./model { unreachable }
+
 fn placed(drawing: Str, counts: [u32], marks: [Zone], limit: Int? = none) -> List<u32> {
   Totals.new(Plan.parse(drawing), counts, Set.of(marks), _ => limit).sites.sorted()
 }
@@ -29,4 +32,24 @@ test "a limit only moves a dot that would break it, and only adds the dots that 
 
 test "a limit that splits one room leaves the others whole, and unmarked zones alone" {
   expect placed("aaa#aaaaaabb", [1, 1, 1, 0, 1, 1, 1, 1, 1, 1, 1, 1], ['a'], limit: 1) == [1, 5, 8]
+}
+
+test "a room keeps one dot if any cell will do, and it's moved no farther than need be" (
+  seed: Int,
+) {
+  var rng = random.new(seed)
+  floor = model.random_floor(edit rng)
+  counts = floor.tiles.map(tile => if tile.ground == :wall { u32(0) } else { u32(rng.below(3)) })
+  (plan, marked, limit) = (floor.plan(), Set.of([Zone(0), Zone(1)]), rng.below(10))
+  occupied = List.filled_by(counts.size, cell => cell).filter(cell => counts[cell] > 0)
+  walks = List.filled_by(counts.size, cell => floor.walks_from(cell))
+
+  sites = Totals.new(plan, counts, marked, _ => limit).sites
+  expect occupied.all(cell => sites.any(site => walks[site][cell] <= limit))
+  for dot in Totals.new(plan, counts, marked, _ => none).sites {
+    room = occupied.filter(cell => walks[dot][cell] < unreachable)
+    will_do = room.filter(site => room.all(cell => walks[site][cell] <= limit))
+    shortest_move = will_do.map(site => walks[dot][site]).min() else continue
+    expect sites.filter(site => room.has(site)).map(site => walks[dot][site]) == [shortest_move]
+  }
 }
