@@ -4,6 +4,7 @@ pub module
 
 import ./src/encoding
 import ./src/limits { CheckedLimits }
+import ./src/marks
 import ./src/picture
 import ./src/plan
 import ./src/rules
@@ -23,6 +24,8 @@ pub type EncodeError = encoding.EncodeError
 pub type Limits = limits.Limits
 pub type ZoneLimit = limits.ZoneLimit
 pub type LimitError = limits.LimitError
+
+pub type MarkError = marks.MarkError
 
 pub type Picture = picture.Picture
 pub type BoundedPicture = picture.BoundedPicture
@@ -114,6 +117,52 @@ pub fn encode_with_limits(
   }
 
   encoding.encode(plan, counts, danger_threshold, budget, serial, CheckedLimits(plan, limits))
+}
+
+// Does the same, but sends each zone in `total_only` as one dot, and spends the airtime that's
+// saved on the others. Its dense cells are still sent as they are, and it only gets more dots where
+// a barrier or a limit rules out one.
+pub fn encode_with_marks(
+  plan: Plan,
+  counts: [u32],
+  danger_threshold: u32,
+  budget: Budget,
+  serial: u8,
+  total_only: [Zone],
+  limits: Limits = Limits {},
+) -> Encoded fails EncodeError | LimitError | MarkError {
+  // Whatever is marked, the picture keeps all that `encode_with_limits`'s does.
+  claim if succeeds {
+    every arrived: List<List<u8>> {
+      if rules.are_same_set(arrived, result.messages) {
+        decode_with_bounds(plan, arrived) returns seen
+          and seen.picture.serial == serial
+          and seen.picture.max_shift == result.max_shift
+          and rules.is_faithful(plan, counts, danger_threshold, seen.picture)
+          and rules.keeps_zone_bounds(plan, counts, danger_threshold, seen)
+          and rules.keeps_limits(limits, seen)
+      }
+    }
+  }
+
+  claim if succeeds {
+    every bytes in result.messages { bytes.size <= budget.message_bytes }
+  }
+
+  claim if succeeds {
+    result.extra_messages == max(result.messages.size - budget.messages, 0)
+  }
+
+  // Bad counts, limits and marks are refused, and nothing else is if a message has 80 bytes.
+  spec is_good = rules.are_counts_of(plan, counts)
+    and rules.are_limits_of(plan, limits)
+    and rules.are_marks_of(plan, total_only)
+  claim if is_good and budget.message_bytes >= 80 { succeeds }
+  claim if succeeds { is_good }
+
+  checked_limits = CheckedLimits(plan, limits)
+  marked = marks.checked(plan, total_only)
+  encoding.encode(plan, counts, danger_threshold, budget, serial, checked_limits, marked)
 }
 
 // Rebuilds a picture from all of its messages, which may be in any order and may repeat.

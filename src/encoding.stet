@@ -17,6 +17,7 @@ import ./rules {
   keeps_dense_cells, keeps_limits, keeps_people_near, keeps_zone_bounds, ordinary_counts, people_in,
 }
 import ./territories { are_sites }
+import ./totals { Totals, no_totals }
 
 // A round that nearly fits still merges at least 1 dot in this many. Otherwise a large budget could
 // be approached a dot at a time.
@@ -70,6 +71,7 @@ pub fn encode(
   budget: Budget,
   serial: u8,
   limits: CheckedLimits = no_limits(),
+  marked: Set<Zone> = Set(),
 ) -> Encoded fails EncodeError {
   claim if are_counts_of(plan, counts) and budget.message_bytes >= ample_bytes { succeeds }
   claim if succeeds { are_counts_of(plan, counts) }
@@ -94,7 +96,8 @@ pub fn encode(
     }
   }
 
-  packed = summarize_within_limits(plan, counts, danger_threshold, budget, limits)
+  totals = totals_of(plan, counts, danger_threshold, limits, marked)
+  packed = summarize_within_limits(plan, counts, danger_threshold, budget, limits, totals)
 
   proof summary_can_be_sent(plan, counts, danger_threshold, packed.summary, packed.draft)
   messages = packed.summary.write(plan, serial, packed.packing)
@@ -122,18 +125,33 @@ pub fn encode(
   }
 }
 
+fn totals_of(
+  plan: Plan,
+  counts: [u32],
+  danger_threshold: u32,
+  limits: CheckedLimits,
+  marked: Set<Zone>,
+) -> Totals fails EncodeError {
+  claim if are_counts_of(plan, counts) { succeeds }
+
+  if marked.is_empty() { return no_totals() }
+  crowd = split(plan, counts, danger_threshold)
+  Totals.new(plan, crowd.ordinary, marked, zone => limits.limit_in(zone))
+}
+
 fn summarize_within_limits(
   plan: Plan,
   counts: [u32],
   danger_threshold: u32,
   budget: Budget,
   limits: CheckedLimits,
+  totals: Totals,
 ) -> Packed fails EncodeError {
   // Anchors aren't placed for the least walking, so they're only used if a limit needs them.
-  free = summarize(plan, counts, danger_threshold, budget, limits, is_anchored: false)
+  free = summarize(plan, counts, danger_threshold, budget, limits, totals, is_anchored: false)
   if is_allowed(plan, limits, free.summary) { return free }
 
-  anchored = summarize(plan, counts, danger_threshold, budget, limits, is_anchored: true)
+  anchored = summarize(plan, counts, danger_threshold, budget, limits, totals, is_anchored: true)
   if not is_allowed(plan, limits, anchored.summary) { panic("anchors keep every limit") }
   if budget.messages == 1 or anchored.packing.cuts.size <= budget.messages { return anchored }
 
@@ -146,6 +164,7 @@ fn summarize_within_limits(
     danger_threshold,
     single,
     limits,
+    totals,
     is_anchored: false,
   ) catch :message_too_short {
     return anchored
@@ -174,6 +193,7 @@ fn summarize(
   danger_threshold: u32,
   budget: Budget,
   limits: CheckedLimits,
+  totals: Totals,
   is_anchored: Bool,
 ) -> Packed fails EncodeError {
   claim if are_counts_of(plan, counts) and budget.message_bytes >= ample_bytes { succeeds }
@@ -184,13 +204,19 @@ fn summarize(
   }
 
   Crowd { dense, ordinary, ordinary_cells } = split(plan, counts, danger_threshold)
-  fixed: List<u32> = if is_anchored {
-    anchors.choose(plan, ordinary, zone => limits.limit_in(zone))
-  } else {
-    []
+
+  // The marked zones start with their final dots, which already keep their limits.
+  sites = totals.thinned(plan, ordinary_cells)
+  var fixed = copy totals.sites
+  if is_anchored {
+    fixed += anchors.choose(plan, ordinary, zone => if totals.is_marked(zone) {
+      none
+    } else {
+      limits.limit_in(zone)
+    })
   }
 
-  var gathering = Gathering.new(plan, ordinary, ordinary_cells, fixed, limits.named_ranks)
+  var gathering = Gathering.new(plan, ordinary, sites, fixed, limits.named_ranks)
 
   // Unmerged, each message has a dot, so more messages than cells would be no use.
   usable = Budget { ..budget, messages: min(budget.messages, max_cells) }

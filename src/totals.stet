@@ -39,6 +39,16 @@ pub fn Totals.new(
   Totals { marked, sites: anchors.choose(plan, counts, limit_in, room_dots: merged) }
 }
 
+pub fn Totals.is_marked(self, zone: Zone) -> Bool { @marked.has(zone) }
+
+// Leaves out the cells of marked zones, apart from those where their dots stand.
+pub fn Totals.thinned(self, plan: Plan, take cells: List<u32>) -> List<u32> {
+  if @sites.is_empty() { return cells }
+
+  sites = Set.of(@sites)
+  cells.filter(cell => not (plan.zones[cell] is some(zone) and @is_marked(zone)) or sites.has(cell))
+}
+
 fn one_for_each_room(plan: Plan, counts: [u32], take occupied: List<u32>) -> List<u32> {
   proved require are_sites(counts, occupied)
 

@@ -2,7 +2,7 @@
 // were limits.
 
 import codec
-import dotcoder { Budget, Encoded, Fence, Part, Picture, Plan }
+import dotcoder { Budget, EncodeError, Encoded, Fence, LimitError, Limits, Part, Picture, Plan }
 import ./yard
 
 fn hall() -> Plan {
@@ -20,6 +20,11 @@ test "a small hall gives the same 16 bytes and 8 dots" {
   expect in_hex(sent) == ["00c50032a8e10c42bb68ed9138a19e62"]
   expect dotcoder.decode(hall(), sent.messages).dots.map(dot => (dot.count, dot.x, dot.y))
     == [(9, 3, 1), (3, 1, 0), (1, 3, 0), (4, 6, 0), (8, 1, 1), (4, 6, 1), (3, 3, 2), (1, 7, 2)]
+}
+
+test "an empty list of marks gives the same 16 bytes" {
+  sent = dotcoder.encode_with_marks(hall(), hall_counts, 6, Budget { message_bytes: 16 }, 0, [])
+  expect in_hex(sent) == ["00c50032a8e10c42bb68ed9138a19e62"]
 }
 
 test "in a message from before there were limits, each zone has the overall bound" {
@@ -79,4 +84,29 @@ fn round_trip(plan: Plan, budget: Budget) -> Text {
 test "a program that names every case and field still compiles" {
   expect round_trip(hall(), Budget { message_bytes: 16 }) == "8 dots in 1"
   expect round_trip(hall(), Budget { message_bytes: 3 }) == "too short"
+}
+
+// So does this, for the call that takes limits.
+fn refusal(plan: Plan, limits: Limits) -> Text {
+  _ = dotcoder.encode_with_limits(
+    plan,
+    hall_counts,
+    6,
+    Budget { message_bytes: 16 },
+    0,
+    limits,
+  ) catch e {
+    return match e {
+      EncodeError(_) => "counts or size"
+      LimitError(:negative_site_limit | :negative_zone_limit(_)) => "negative"
+      LimitError(:zone_named_twice(_) | :zone_not_in_plan(_)) => "wrong zone"
+    }
+  }
+
+  "none"
+}
+
+test "a program that names every failure of a call with limits still compiles" {
+  Limits { site, zones } = Limits { site: -1 }
+  expect refusal(hall(), Limits { site, zones }) == "negative"
 }

@@ -1,0 +1,147 @@
+// Worked cases of zones that are marked as total-only.
+
+import dotcoder { BoundedPicture, Budget, Encoded, Fence, Limits, MarkError, Plan, Zone, ZoneLimit }
+import ./yard
+
+fn sent_from_yard(marks: [Zone], messages: Int = 1, limits: Limits = Limits {}) -> Encoded {
+  budget = Budget { message_bytes: 140, messages }
+  dotcoder.encode_with_marks(
+    yard.plan('g'),
+    yard.counts(),
+    yard.threshold,
+    budget,
+    0,
+    marks,
+    limits,
+  )
+}
+
+fn seen_in_yard(encoded: Encoded) -> BoundedPicture {
+  dotcoder.decode_with_bounds(yard.plan('g'), encoded.messages)
+}
+
+fn seen_on(plan: Plan, counts: [u32], marks: [Zone], limits: Limits = Limits {}) -> BoundedPicture {
+  budget = Budget { message_bytes: 140 }
+  sent = dotcoder.encode_with_marks(plan, counts, 6, budget, 0, marks, limits)
+  dotcoder.decode_with_bounds(plan, sent.messages)
+}
+
+fn counts_in(seen: BoundedPicture, zone: Zone) -> List<Int> {
+  seen.picture.dots.filter(dot => dot.zone == zone).map(dot => dot.count)
+}
+
+// Returns each dot's count, x and y.
+fn dots_of(seen: BoundedPicture) -> List<(Int, Int, Int)> {
+  seen.picture.dots.map(dot => (dot.count, dot.x, dot.y))
+}
+
+fn is_gate_unmerged(seen: BoundedPicture) -> Bool {
+  counts = yard.counts()
+  gate = seen.picture.dots.filter(dot => dot.zone == 'g')
+  gate.map(dot => (dot.x, dot.y)) == List.filled_by(400, i => (i % 20, i / 20))
+    and gate.all(dot => dot.count == counts[dot.y * yard.width + dot.x])
+}
+
+fn on(zone: Zone, steps: Int) -> Limits { Limits { zones: [ZoneLimit { zone, steps }] } }
+
+fn row() -> Plan { Plan.parse("aaaaabbb") }
+
+const row_counts: List<u32> = [1, 1, 5, 1, 1, 2, 0, 3]
+
+test "a marked zone is one dot, and its airtime goes to the gate" {
+  encoded = sent_from_yard(['a'])
+  expect (encoded.messages.size, encoded.extra_messages) == (1, 0)
+
+  seen = seen_in_yard(encoded)
+  expect counts_in(seen, 'a') == [16_205]
+  expect counts_in(seen, 'g').size >= 60 and counts_in(seen, 'g').sum() == 951
+}
+
+test "a marked zone stays one dot when the other cells all fit unmerged" {
+  encoded = sent_from_yard(['a'], messages: each(3, 1000))
+  expect encoded.extra_messages == 0
+
+  seen = seen_in_yard(encoded)
+  expect counts_in(seen, 'a') == [16_205] and is_gate_unmerged(seen)
+}
+
+test "a marked zone gets none of the space in an extra message" {
+  encoded = sent_from_yard(['a'], limits: on('g', 0))
+  expect encoded.messages.size <= 3 and encoded.extra_messages == encoded.messages.size - 1
+
+  seen = seen_in_yard(encoded)
+  expect counts_in(seen, 'a') == [16_205] and is_gate_unmerged(seen)
+  expect seen.max_shift_in('g') == 0
+}
+
+test "with every zone marked the budget is left unused, in any order and with any repeats" {
+  encoded = sent_from_yard(['a', 'g'], messages: 4)
+  expect encoded.messages.size == 1
+  expect seen_in_yard(encoded).picture.dots.map(dot => (dot.zone, dot.count))
+    == [(Zone('g'), 951), (Zone('a'), 16_205)]
+  expect sent_from_yard(['g', 'a', 'g'], messages: 4) == encoded
+}
+
+test "a mark gives its zone no bound of its own" {
+  seen = seen_on(row(), row_counts, ['a'])
+  expect dots_of(seen) == [(9, 2, 0), (2, 5, 0), (3, 7, 0)]
+  expect (seen.picture.max_shift, seen.max_shift_in('a'), seen.max_shift_in('b')) == (2, 2, 2)
+
+  // Here the overall bound comes from the other zone.
+  expect seen_on(row(), [1, 1, 5, 1, 1, 0, 0, 3], ['a', 'b']).max_shift_in('b') == 2
+}
+
+test "an empty marked zone has no dot" {
+  seen = seen_on(row(), [0, 0, 0, 0, 0, 2, 0, 3], ['a'])
+  expect dots_of(seen) == [(2, 5, 0), (3, 7, 0)] and seen.picture.max_shift == 0
+}
+
+test "a marked zone that isn't in the plan is refused" {
+  expect seen_on(row(), row_counts, ['z']) fails MarkError.marked_zone_not_in_plan('z')
+}
+
+test "a marked zone's dense cells are still sent as they are" {
+  seen = seen_on(row(), [1, 2, 9, 1, 7, 2, 0, 3], ['a'])
+  expect dots_of(seen) == [(9, 2, 0), (7, 4, 0), (4, 1, 0), (2, 5, 0), (3, 7, 0)]
+  expect seen.picture.dots.map(dot => dot.is_dense) == [true, true, false, false, false]
+  expect dots_of(seen_on(row(), [0, 0, 9, 0, 0, 0, 0, 0], ['a'])) == [(9, 2, 0)]
+}
+
+test "nobody in a marked zone crosses a wall, a fence or another zone" {
+  plan = each(
+    Plan.parse("aa#aa"),
+    Plan.parse("aabaa"),
+    Plan.parse("aaaaa", [Fence { x: 2, y: 0, side: :east }]),
+  )
+
+  expect dots_of(seen_on(plan, [1, 2, 0, 4, 1], ['a'])) == [(3, 1, 0), (5, 3, 0)]
+}
+
+test "a limit outranks a mark, and a larger budget still adds no dot there" {
+  limits = each(on('a', 30), Limits { site: 30 })
+  seen = seen_in_yard(sent_from_yard(['a'], limits: limits))
+  expect seen.max_shift_in('a') <= 30 and seen.picture.total_in('a') == 16_205
+  expect 1 < counts_in(seen, 'a').size <= 10
+
+  roomy = seen_in_yard(sent_from_yard(['a'], messages: 50, limits: limits))
+  expect counts_in(roomy, 'a') == counts_in(seen, 'a') and is_gate_unmerged(roomy)
+}
+
+test "a limit that a marked zone's dot keeps doesn't move it, even if another zone needs anchors" {
+  free = seen_in_yard(sent_from_yard(['a']))
+  seen = seen_in_yard(sent_from_yard(['a'], limits: Limits {
+    ..on('g', 1),
+    site: free.picture.max_shift,
+  }))
+
+  expect seen.picture.dots.filter(dot => dot.zone == 'a')
+    == free.picture.dots.filter(dot => dot.zone == 'a')
+  expect seen.max_shift_in('g') <= 1
+}
+
+test "a message that can't hold a marked zone's dot is too short" {
+  (plan, budget) = (Plan.parse("bbbbaa"), Budget { message_bytes: 11 })
+  counts: List<u32> = [27, 35, 10, 6, 18, 4]
+  expect dotcoder.encode_with_marks(plan, counts, 31, budget, 0, []) succeeds
+  expect dotcoder.encode_with_marks(plan, counts, 31, budget, 0, ['b']) fails :message_too_short
+}
