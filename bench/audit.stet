@@ -14,6 +14,7 @@ pub type Fault =
   | wrong_shift
   | over_limit
   | wrong_zone_bound
+  | needless_dot
 
 pub fn Layout.plan(self) -> Plan { Plan.new(@width, @zones.size / @width, @zones, @fences) }
 
@@ -98,6 +99,24 @@ pub fn check_limits(
   }
 }
 
+// Fails if two ordinary dots of a marked zone can reach each other, unless a limit applies there.
+pub fn check_marks(layout: Layout, marks: [Zone], limits: Limits, dots: [Dot]) fails Fault {
+  if limits.site is not none { return }
+
+  unlimited = Set.of(marks).difference(Set.of(limits.zones.map(limit => limit.zone)))
+  totals = dots.filter(dot => not dot.is_dense and unlimited.has(dot.zone))
+  routes = nearest_sites(layout, totals.map(dot => dot.y * layout.width + dot.x))
+
+  // If they can, then somewhere a step leads from one dot's cells to another's.
+  fences = Set.of(layout.fences)
+  for cell, route in routes {
+    site = route?.site else continue
+    if steps_from(layout, fences, cell).any(next => routes[next]?.site != site) {
+      fail :needless_dot
+    }
+  }
+}
+
 data Route { site: Int, steps: Int }
 
 // Finds each cell's nearest site on foot. Each ring of cells is kept in order of site, so a tie
@@ -109,15 +128,8 @@ fn nearest_sites(layout: Layout, sites: [Int]) -> List<Route?> {
   while not ring.is_empty() {
     for cell in replace(edit ring, []) {
       route = routes[cell] else panic("a ring's cells have been reached")
-      (x, y) = (cell % layout.width, cell / layout.width)
-      for (next, is_beside, fence) in [
-        (cell + 1, x + 1 < layout.width, Fence { x, y, side: :east }),
-        (cell - 1, x > 0, Fence { x: x - 1, y, side: :east }),
-        (cell + layout.width, cell + layout.width < routes.size, Fence { x, y, side: :south }),
-        (cell - layout.width, y > 0, Fence { x, y: y - 1, side: :south }),
-      ] {
-        if not is_beside or routes[next] is not none { continue }
-        if layout.zones[next] != layout.zones[cell] or fences.has(fence) { continue }
+      for next in steps_from(layout, fences, cell) {
+        if routes[next] is not none { continue }
         routes[next] = Route { ..route, steps: route.steps + 1 }
         ring.push(next)
       }
@@ -125,4 +137,22 @@ fn nearest_sites(layout: Layout, sites: [Int]) -> List<Route?> {
   }
 
   routes
+}
+
+// Returns the cells that are one step from this one.
+fn steps_from(layout: Layout, fences: Set<Fence>, cell: Int) -> List<Int> {
+  (x, y) = (cell % layout.width, cell / layout.width)
+  var steps = List<Int>()
+  for (next, is_beside, fence) in [
+    (cell + 1, x + 1 < layout.width, Fence { x, y, side: :east }),
+    (cell - 1, x > 0, Fence { x: x - 1, y, side: :east }),
+    (cell + layout.width, cell + layout.width < layout.zones.size, Fence { x, y, side: :south }),
+    (cell - layout.width, y > 0, Fence { x, y: y - 1, side: :south }),
+  ] {
+    if is_beside and layout.zones[next] == layout.zones[cell] and not fences.has(fence) {
+      steps.push(next)
+    }
+  }
+
+  steps
 }

@@ -66,3 +66,11 @@ test "a broken limit, or a bound that isn't the zone's own, is noticed" {
   named = Limits { zones: [ZoneLimit { zone: 1, steps: 999 }] }
   expect check_limits(layout, crowd, 5, named, seen) fails :wrong_zone_bound
 }
+
+test "a second dot in one room of a marked zone is noticed" {
+  dots = [dense, Dot { ..merged, count: 2 }, Dot { ..merged, x: 3, count: 1 }]
+  expect check_marks(corridor(), [0], Limits {}, dots) fails :needless_dot
+  expect check_marks(corridor(), [0], Limits {}, [dense, merged]) succeeds
+  expect check_marks(corridor(), [], Limits {}, dots) succeeds
+  expect check_marks(corridor([Fence { x: 2, y: 0, side: :east }]), [0], Limits {}, dots) succeeds
+}

@@ -137,6 +137,64 @@ test "a site limit that's only just kept changes no byte" (seed: Int) {
   expect dotcoder.encode_with_limits(plan, counts, 6, budget, 0, limits) == unlimited
 }
 
+fn random_marks(layout: Layout, edit rng: random.Rng) -> List<Zone> {
+  Set.of(layout.zones.filter_map(zone => zone)).keys().filter(_ => rng.chance(0.5))
+}
+
+test "the rules hold with any marks, and marked zones get no spare airtime" (
+  seed: Int,
+  serial: u8,
+) {
+  var rng = random.new(seed)
+  layout = random_layout(edit rng)
+  threshold = if rng.chance(0.5) { u32(rng.below(12)) } else { random_count(edit rng) }
+  (counts, marks) = (random_counts(layout, threshold, edit rng), random_marks(layout, edit rng))
+  limits = if rng.chance(0.5) { Limits {} } else { random_limits(layout, edit rng) }
+  budget = Budget { message_bytes: 40 + rng.below(100), messages: 1 + rng.below(1 << rng.below(5)) }
+
+  plan = layout.plan()
+  encoded = dotcoder.encode_with_marks(plan, counts, threshold, budget, serial, marks, limits)
+  expect encoded.messages.all(message => message.size <= budget.message_bytes)
+  expect encoded.extra_messages == max(encoded.messages.size - budget.messages, 0)
+
+  seen = dotcoder.decode_with_bounds(plan, encoded.messages)
+  expect audit.check(layout, counts, threshold, seen.picture) succeeds
+  expect audit.check_limits(layout, counts, threshold, limits, seen) succeeds
+  expect audit.check_marks(layout, marks, limits, seen.picture.dots) succeeds
+
+  // With room for everything, the marked zones have the same dots, and no other cell is merged.
+  ample = Budget { ..budget, messages: Int.max_value() }
+  roomy = dotcoder.encode_with_marks(plan, counts, threshold, ample, serial, marks, limits)
+  dots = dotcoder.decode(plan, roomy.messages).dots
+  expect dots.filter(dot => marks.has(dot.zone))
+    == seen.picture.dots.filter(dot => marks.has(dot.zone))
+  expect dots.all(dot => marks.has(dot.zone) or dot.count == counts[dot.y * layout.width + dot.x])
+
+  if roomy.messages.size <= budget.messages {
+    expect encoded == roomy
+  } else if encoded.extra_messages > 0 {
+    enough = Budget { ..budget, messages: encoded.messages.size + rng.below(2) }
+    expect dotcoder.encode_with_marks(
+      plan, counts, threshold, enough, serial, marks, limits,
+    ).extra_messages == 0
+  }
+}
+
+test "no byte depends on the marks' order or repeats, or on an empty list of them" (seed: Int) {
+  var rng = random.new(seed)
+  layout = random_layout(edit rng)
+  (plan, counts) = (layout.plan(), random_counts(layout, 6, edit rng))
+  (marks, limits) = (random_marks(layout, edit rng), random_limits(layout, edit rng))
+  budget = Budget { message_bytes: 34 + rng.below(100), messages: 1 + rng.below(3) }
+
+  var jumbled = marks + marks.first_items(rng.below(3))
+  rng.shuffle(edit jumbled)
+  expect dotcoder.encode_with_marks(plan, counts, 6, budget, 0, jumbled, limits)
+    == dotcoder.encode_with_marks(plan, counts, 6, budget, 0, marks, limits)
+  expect dotcoder.encode_with_marks(plan, counts, 6, budget, 0, [], limits)
+    == dotcoder.encode_with_limits(plan, counts, 6, budget, 0, limits)
+}
+
 // Returns the messages of a new crowd on this floor. They're short, so there are often several.
 fn random_messages(layout: Layout, edit rng: random.Rng) -> List<List<u8>> {
   counts = random_counts(layout, 6, edit rng)
