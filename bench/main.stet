@@ -1,5 +1,5 @@
 // Times floors of 1.2 million cells, and fails if a picture breaks one of rules 1 to 5. With the
-// argument "limits", it runs the floors that have limits on the shift.
+// argument "limits" or "marks", it runs the floors that have limits on the shift, or marked zones.
 
 import dotcoder { Budget, Fence, Limits, Zone, ZoneLimit }
 import random
@@ -20,6 +20,8 @@ fn main() {
   if Env.args() is [mode] and mode == "limits" {
     return run_with_limits(layout, site.counts, short)
   }
+
+  if Env.args() is [mode] and mode == "marks" { return run_with_marks(layout, site.counts, short) }
 
   run("shrine", layout, site.counts, 9, short)
   run("shrine, 32 bytes", layout, site.counts, 9, Budget { message_bytes: 32 })
@@ -50,6 +52,17 @@ fn run_with_limits(shrine_layout: Layout, counts: [u32], short: Budget) {
   run_full("75,000 named zones", (x, y) => u32(x / 4 + width / 4 * (y / 4)), 9, limits: Limits {
     zones: named,
   })
+}
+
+fn run_with_marks(shrine_layout: Layout, counts: [u32], short: Budget) {
+  run("shrine, two marked", shrine_layout, counts, 9, short, marks: ['c', 'f'])
+  queue = Limits { zones: [ZoneLimit { zone: 'q', steps: 3 }] }
+  run("shrine, marks and limit", shrine_layout, counts, 9, short, queue, ['c', 'f'])
+
+  run_full("open, marked", (_, _) => 0, 9, marks: [0])
+  run_full("open, marked, limit 100", (_, _) => 0, 9, limits: Limits { site: 100 }, marks: [0])
+  odd = List.filled_by(width * height / 32, i => u32(2 * i + 1))
+  run_full("37,000 marked zones", (x, y) => u32(x / 4 + width / 4 * (y / 4)), 9, marks: odd)
 }
 
 fn is_lane(x: Int, y: Int) -> Bool {
@@ -88,6 +101,7 @@ fn run_full(
   threshold: u32,
   fences: [Fence] = [],
   limits: Limits = Limits {},
+  marks: [Zone] = [],
 ) {
   var rng = random.new(1)
   zones = List.filled_by(width * height, cell => zone_at(cell % width, cell / width))
@@ -99,6 +113,7 @@ fn run_full(
     threshold,
     Budget { message_bytes: 140 },
     limits,
+    marks,
   )
 }
 
@@ -109,10 +124,11 @@ fn run(
   threshold: u32,
   budget: Budget,
   limits: Limits = Limits {},
+  marks: [Zone] = [],
 ) {
   plan = layout.plan()
   start = Clock.monotonic()
-  encoded = dotcoder.encode_with_limits(plan, counts, threshold, budget, 0, limits)
+  encoded = dotcoder.encode_with_marks(plan, counts, threshold, budget, 0, marks, limits)
   sent = Clock.monotonic()
   seen = dotcoder.decode_with_bounds(plan, encoded.messages)
   received = Clock.monotonic()
@@ -124,6 +140,7 @@ fn run(
 
   walked = audit.check(layout, counts, threshold, picture)
   audit.check_limits(layout, counts, threshold, limits, seen)
+  audit.check_marks(layout, marks, limits, picture.dots)
   mean = (F64(walked) / F64(counts.sum(count => Int(count)))).to_fixed(2)
   Console.print("{"".pad_end(24)} shift {mean} on average, {picture.max_shift} at most")
 
@@ -133,7 +150,7 @@ fn run(
 
   if encoded.extra_messages > 0 {
     larger = Budget { ..budget, messages: encoded.messages.size - 1 }
-    if dotcoder.encode_with_limits(plan, counts, threshold, larger, 0, limits).messages
+    if dotcoder.encode_with_marks(plan, counts, threshold, larger, 0, marks, limits).messages
         != encoded.messages {
       fail Wrong.needless_extra
     }
