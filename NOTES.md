@@ -24,7 +24,7 @@
 - A negative limit, a zone that's named twice and a zone that isn't in the plan are each refused with their own error.
 - With no limits, or with only a site limit that the picture keeps anyway, the messages are the same bytes as before there were limits.
 - A named zone's bound is the longest walk that anybody there has, so 0 if it's empty. Any other zone's is the overall bound, even if the plan has no such zone.
-- A zone that's marked as total-only has one ordinary dot for each occupied piece, placed as any merged dot is. A piece gets other dots only if that one would break a limit. None of them depends on the budget, and spare airtime goes to the unmarked zones.
+- A zone that's marked as total-only has one ordinary dot for each occupied piece, placed as any merged dot is. If that would break a limit, the dot moves to the nearest occupied cell that keeps it. If none does, the piece gets the dots that the limit needs. The search tries 64 cells at most, so in a long ring it can miss one. None of these dots depends on the budget, and spare airtime goes to the unmarked zones.
 - A mark gives a zone no bound of its own, and its people's walks count toward the overall bound.
 - The order of marks and their repeats don't matter. A marked zone that isn't in the plan is refused, and if there are several, the error gives the lowest.
 - With no zone marked, the messages are the same bytes as before there were marks. Marks need nothing new of a receiver.

@@ -63,10 +63,26 @@ fn run_with_marks(shrine_layout: Layout, counts: [u32], short: Budget) {
   run_full("open, marked, limit 100", (_, _) => 0, 9, limits: Limits { site: 100 }, marks: [0])
   odd = List.filled_by(width * height / 32, i => u32(2 * i + 1))
   run_full("37,000 marked zones", (x, y) => u32(x / 4 + width / 4 * (y / 4)), 9, marks: odd)
+
+  // This limit is just under half the way round, so each cell only just fails as the one dot.
+  run_full(
+    "marked loop, limit",
+    (x, y) => if is_loop(x, y) { 0 } else { none },
+    9,
+    limits: Limits { site: 301_390 },
+    marks: [0],
+  )
 }
 
 fn is_lane(x: Int, y: Int) -> Bool {
   x % 2 == 0 or y == if x % 4 == 1 { height - 1 } else { 0 }
+}
+
+// A winding lane whose ends are joined by the bottom row.
+fn is_loop(x: Int, y: Int) -> Bool {
+  if x == width - 1 { return false }
+  if y == height - 2 { return x == 0 or x == width - 2 }
+  x % 2 == 0 or y == height - 1 or y == if x % 4 == 1 { 0 } else { height - 3 }
 }
 
 // Fences a third of all sides, which leaves one large room full of detours, and many small ones.

@@ -11,6 +11,10 @@ import ./territories { for_each_neighbor }
 const trials = 32
 const closer = 3
 
+// In a ring, each cell that's tried as the only anchor rules out few others, and trying them all
+// could take hours. So the search gives up after this many.
+const lone_trials = 64
+
 const too_far = u32.max_value()
 
 data Reached { cell: u32, steps: u32 }
@@ -76,20 +80,22 @@ fn Cover.add(edit self, anchor: u32, limit: Int) {
 }
 
 // Returns the occupied cell nearest this one that has the whole room's people within the limit, or
-// none if there's no such cell. The room mustn't have an anchor yet.
+// none if no such cell is found. The room mustn't have an anchor yet.
 fn Cover.lone_anchor_near(edit self, cell: u32, limit: Int) -> u32? {
   @search(cell, @counts.size)
   var candidates = @reached.map(each => each.cell).filter(each => @counts[each] > 0)
-  while candidates.first() is some(candidate) {
+  for _ in 0..lone_trials {
+    candidate = try candidates.first()
     @search(candidate, @counts.size)
     Reached { cell: farthest, steps } =
       @reached.last_where(each => @counts[each.cell] > 0) else panic("a candidate has people")
     if steps <= limit { return candidate }
 
-    // Whoever is too far from this candidate rules out many others, so few have to be tried.
+    // Whoever is too far from this candidate usually rules out many others.
     @search(farthest, limit)
-    near = Set.of(@reached.map(each => each.cell))
-    candidates.retain(each => near.has(each))
+    for each in @reached { @is_reached[each.cell] = true }
+    candidates.retain(each => @is_reached[each])
+    for each in @reached { @is_reached[each.cell] = false }
   }
 
   none

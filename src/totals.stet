@@ -19,8 +19,8 @@ pub type Totals {
 pub fn no_totals() -> Totals { Totals {} }
 
 // Gives a dot to each room of a marked zone that has some of the ordinary crowd. A room is a piece
-// of a zone that barriers cut off from the rest. It only gets more if no one dot can keep its
-// limit.
+// of a zone that barriers cut off from the rest. It only gets more if no one dot is found that
+// keeps its limit.
 pub fn Totals.new(
   plan: Plan,
   ordinary: [u32],
