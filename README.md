@@ -53,13 +53,14 @@ Zone a has 24. The largest shift is 1.
 | `Plan.new(width, height, zones, fences)` | Makes one from a zone number for each cell, or none for a wall. |
 | `encode(plan, counts, danger_threshold, budget, serial)` | Makes the messages. Give each new picture the next serial number, which wraps after 255. |
 | `encode_with_limits(…, serial, limits)` | Does the same, and shifts nobody farther than their limit. |
+| `encode_with_marks(…, serial, total_only, limits)` | Does the same, and sends each zone in `total_only` as one dot. The limits may be left out. |
 | `decode(plan, messages)` | Rebuilds a picture from all of its messages, in any order and with any repeats. |
 | `decode_with_bounds(plan, messages)` | Gives the same `picture`, and `max_shift_in(zone)` for any zone. |
 | `decode_part(plan, message)` | Reads one message alone. Use its `serial` to group messages, and its dots to show dense cells while others are late. |
 
 - **Distance** is in steps between cells that share a side. A walk goes around walls and fences, and stays in its zone. `max_shift` is the longest walk from anybody's cell to their dot.
 - **Extra messages** are made if the dense cells, and one dot for each occupied piece of a zone, don't fit the budget, or the dots that limits need don't. Dense cells go first. The number of extra messages isn't always the fewest possible: the encoder doesn't search every layout or every budget, so now and then a larger budget gives fewer messages.
-- **Message size:** 34 bytes always hold a header and a dot, for up to a million floor cells and 16 million people, with any limits. Less often works, but may fail with `:message_too_short` as the crowd grows. Pass messages to `decode` at their exact length.
+- **Message size:** 34 bytes always hold a header and a dot, for up to a million floor cells and 16 million people, with any limits and marks. Less often works, but may fail with `:message_too_short` as the crowd grows. Pass messages to `decode` at their exact length.
 - **Damage and a wrong plan** are caught by a 24-bit checksum. That's no defense against forgery.
 
 ## Limiting the shift
@@ -95,27 +96,58 @@ Bounds: queue 2, yard 8
 - **Bad limits** fail with a `LimitError`: `:negative_site_limit`, `:negative_zone_limit`, `:zone_named_twice` or `:zone_not_in_plan`.
 - **Update the radios before you name zones.** A version from before limits refuses a message that has zone bounds, as unreadable. It can read what's sent with only a site limit.
 
+## Sending a zone as its total only
+Mark the zones where a steward only wants to know how many people there are. Their airtime goes to the other zones.
+
+```stet
+import crowd/dotcoder { Budget, Plan }
+
+fn main() {
+  // A gate of 4 by 20 cells, beside a car park of 36 by 20.
+  plan = Plan.parse("gggg{"p".repeat(36)}\n".repeat(20))
+  counts = List.filled_by(800, cell => u32(1 + cell % 3))
+
+  budget = Budget { message_bytes: 60 }
+  sent = dotcoder.encode_with_marks(plan, counts, 6, budget, serial: 0, total_only: ['p'])
+
+  picture = dotcoder.decode(plan, sent.messages)
+  Console.print("The car park has {picture.total_in('p')}.")
+  Console.print("Dots in the car park: {picture.dots.count(dot => dot.zone == 'p')}")
+  Console.print("Dots in the gate: {picture.dots.count(dot => dot.zone == 'g')}")
+}
+```
+```text
+The car park has 1440.
+Dots in the car park: 1
+Dots in the gate: 40
+```
+
+- **A mark never outranks safety.** A marked zone's dense cells are still sent as they are, and each occupied piece that walls, fences or other zones cut off has its own dot. If a limit applies there, even the site's, the dot is moved to keep it, or else the piece gets the dots that the limit needs. So read the total with `total_in`, and not from one dot.
+- **A marked zone gets no bound of its own,** and its people's walks count toward `max_shift`, which is then often large. To give the steward a tighter bound for another zone, name that zone in the limits.
+- **Marks may repeat,** and be in any order. One that isn't in the plan fails with the `MarkError` `:marked_zone_not_in_plan(zone)`.
+- **Radios needn't be updated** for marks, since the format is the same.
+
 ## The demo
 It sends a made-up pilgrimage in one message of 140 bytes, and draws what was counted beside what arrives.
 
     stet build demo/main.stet -o tmp/demo && tmp/demo > tmp/demo.svg
 
 ## How it works, and how fast
-Each occupied cell starts as a dot. In rounds, the merges that add the least walking (people times steps) are made, the dots are centered, and each cell goes to the dot that's nearest on foot. That stops once the dots fit, and if a round leaves over a quarter of a message unused, it's tried again with fewer merges. It's a greedy choice on estimated lengths, so the dots aren't always the best possible, but the counts and `max_shift` are exact. If that picture breaks a limit, it's made again around anchors: cells that have everybody within their limit, and whose dots are never merged away or moved. The format is at the top of src/message.stet.
+Each occupied cell starts as a dot. In rounds, the merges that add the least walking (people times steps) are made, the dots are centered, and each cell goes to the dot that's nearest on foot. That stops once the dots fit, and if a round leaves over a quarter of a message unused, it's tried again with fewer merges. It's a greedy choice on estimated lengths, so the dots aren't always the best possible, but the counts and `max_shift` are exact. If that picture breaks a limit, it's made again around anchors: cells that have everybody within their limit, and whose dots are never merged away or moved. Marked zones are fully merged first, and their dots are then kept as anchors are. The format is at the top of src/message.stet.
 
-On one core, a floor of 1.2 million cells usually takes 0.1 to 2 s to encode, as bench/main.stet shows. It takes about 6 s if it's all tiny pens, and up to 15 s if a message can barely hold a dot. With limits it usually takes 1 to 6 s, and up to 8 s in a maze. An open floor of 30 million cells takes about 20 s and 3 GB, or 95 s with limits. A short picture is decoded in under a millisecond.
+On one core, a floor of 1.2 million cells usually takes 0.1 to 2 s to encode, as bench/main.stet shows. It takes about 6 s if it's all tiny pens, and up to 15 s if a message can barely hold a dot. With limits it usually takes 1 to 6 s, and up to 8 s in a maze. With marks it takes about 1 s, and up to 11 s if a limit splits a marked zone that fills the floor. An open floor of 30 million cells takes about 20 s and 3 GB, or 40 s with marks and 95 s with limits. A short picture is decoded in under a millisecond.
 
 ## What's proved, and what's tested
 The main claims are in dotcoder.stet. src/rules.stet defines their terms, and src/walks.stet says what a walk is.
 
-**Proved, whenever `encode` or `encode_with_limits` returns messages.** If they all arrive, in any order and with any repeats, `decode` accepts them with the same plan, and gives the same serial number and `max_shift`. In that picture:
+**Proved, whenever `encode`, `encode_with_limits` or `encode_with_marks` returns messages.** If they all arrive, in any order and with any repeats, `decode` accepts them with the same plan, and gives the same serial number and `max_shift`. In that picture:
 - Each zone's `total_in` is exactly what was counted there.
 - The dense dots are the cells above the threshold, once each and with their own counts. Any other dot stands on an occupied cell that isn't dense.
 - Everybody else can walk to an ordinary dot in `max_shift` steps or fewer, so that each such dot gets exactly its count. A step never crosses a wall, a fence or a zone's border, as those were given to `Plan.new`.
 - With limits, those same walks are no longer than the bound that `decode_with_bounds` gives for each person's zone.
 - No bound is above a limit that applies to it. This one is checked on every call, before any message is made, and the encoder would panic sooner than break it.
 
-No message is longer than `message_bytes`, and `extra_messages` is exactly how many are over the budget. `encode` refuses a wrong number of counts, or people in a wall. `encode_with_limits` also refuses bad limits. With 80 bytes a message or more, they refuse nothing else. `Plan.new` only refuses a wrong size, or a fence outside the plan.
+No message is longer than `message_bytes`, and `extra_messages` is exactly how many are over the budget. `encode` refuses a wrong number of counts, or people in a wall. `encode_with_limits` also refuses bad limits, and `encode_with_marks` bad limits and marked zones that aren't in the plan. With 80 bytes a message or more, they refuse nothing else. `Plan.new` only refuses a wrong size, or a fence outside the plan.
 
 **Proved, for any bytes that arrive.**
 - `decode`, `decode_with_bounds`, `decode_part`, `total_in` and `max_shift_in` never panic, and the first three always end.
@@ -130,11 +162,12 @@ The proofs suppose that memory doesn't run out.
 - That an extra message is needed. On small floors it's checked against the fully merged pictures and against other budgets (tests/extras.tests). With limits, only the sizes in tests/limits.tests are checked, and that a budget of as many messages as were made is never exceeded.
 - That anchors always keep the limits, so that the check above never panics. That a named zone's bound is no larger than its longest walk, and that any other zone's is `max_shift`.
 - That the messages are the same bytes as before there were limits, if there are none or only a site limit that's kept anyway (tests/unchanged.tests, tests/limits.tests).
+- That a marked zone has one ordinary dot for each occupied piece unless a limit needs more, where those dots stand, and that the other zones get the airtime. That the marks' order and repeats change no byte, and nor does an empty list of them (tests/marks.tests, tests/varied.tests, src/totals.tests).
 - That the budget is put to use, and that encoding takes few rounds (tests/detail.tests, src/encoding.tests). The claims allow any amount of merging.
-- That below 80 bytes a message, a crowd isn't refused if it could be sent unmerged.
+- That below 80 bytes a message, a crowd with no marks isn't refused if it could be sent unmerged.
 - That damage, a wrong plan, or a mix of pictures with the same headers is noticed. That rests on the 24-bit checksum and a 16-bit hash of the picture, which can match by chance.
 - That `max_shift` is no larger than it has to be, and that merges and centering are well chosen. Slow, plain calculations check each.
 - How `Plan.parse` reads a drawing, that a picture's parts add up to its dots, which error a refusal gives, the 34 bytes above, and that the bits are laid out as documented.
 - That encoding and making a plan end, and don't panic. Their indexes and sums are checked at run time.
 
-The proved rules are tested too, by code that shares nothing with the encoder: person by person on floors of up to 9 by 9 (tests/rules.tests), on floors of up to 3,600 cells with any threshold and counts (tests/varied.tests), and on floors of 1.2 million cells (test/large.sh). Limits are tested at the last two sizes (tests/varied.tests, test/large_limits.sh).
+The proved rules are tested too, by code that shares nothing with the encoder: person by person on floors of up to 9 by 9 (tests/rules.tests), on floors of up to 3,600 cells with any threshold and counts (tests/varied.tests), and on floors of 1.2 million cells (test/large.sh). Limits and marks are tested at the last two sizes (tests/varied.tests, test/large_limits.sh, test/large_marks.sh).

@@ -145,3 +145,11 @@ test "a message that can't hold a marked zone's dot is too short" {
   expect dotcoder.encode_with_marks(plan, counts, 31, budget, 0, []) succeeds
   expect dotcoder.encode_with_marks(plan, counts, 31, budget, 0, ['b']) fails :message_too_short
 }
+
+test "the README's example of marks" {
+  plan = Plan.parse("gggg{"p".repeat(36)}\n".repeat(20))
+  counts = List.filled_by(800, cell => u32(1 + cell % 3))
+  encoded = dotcoder.encode_with_marks(plan, counts, 6, Budget { message_bytes: 60 }, 0, ['p'])
+  seen = dotcoder.decode_with_bounds(plan, encoded.messages)
+  expect counts_in(seen, 'p') == [1440] and counts_in(seen, 'g').size == 40
+}
