@@ -27,6 +27,8 @@ pub fn Totals.new(
   marked: Set<Zone>,
   limit_in: fn(Zone) -> Int?,
 ) -> Totals {
+  require ordinary.size == plan.zones.size
+
   var counts = List.filled(ordinary.size, u32(0)), occupied = List<u32>()
   for cell, count in ordinary {
     if count > 0 and plan.zones[cell] is some(zone) and marked.has(zone) {
