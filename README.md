@@ -140,7 +140,7 @@ On one core, a floor of 1.2 million cells usually takes 0.1 to 2 s to encode, as
 ## What's proved, and what's tested
 The main claims are in dotcoder.stet. src/rules.stet defines their terms, and src/walks.stet says what a walk is.
 
-**Proved, whenever `encode`, `encode_with_limits` or `encode_with_marks` returns messages.** If they all arrive, in any order and with any repeats, `decode` accepts them with the same plan, and gives the same serial number and `max_shift`. In that picture:
+**Proved, whenever `encode`, `encode_with_limits` or `encode_with_marks` returns messages.** If they all arrive unchanged, in any order and with any repeats, `decode` accepts them with the same plan, and gives the same serial number and `max_shift`. In that picture:
 - Each zone's `total_in` is exactly what was counted there.
 - The dense dots are the cells above the threshold, once each and with their own counts. Any other dot stands on an occupied cell that isn't dense.
 - Everybody else can walk to an ordinary dot in `max_shift` steps or fewer, so that each such dot gets exactly its count. A step never crosses a wall, a fence or a zone's border, as those were given to `Plan.new`.
@@ -149,7 +149,7 @@ The main claims are in dotcoder.stet. src/rules.stet defines their terms, and sr
 
 No message is longer than `message_bytes`, and `extra_messages` is exactly how many are over the budget. `encode` refuses a wrong number of counts, or people in a wall. `encode_with_limits` also refuses bad limits, and `encode_with_marks` bad limits and marked zones that aren't in the plan. With 80 bytes a message or more, they refuse nothing else. `Plan.new` only refuses a wrong size, or a fence outside the plan.
 
-**Proved, for any bytes that arrive.**
+**Proved, for any bytes that arrive.** A message is *readable* if its checksum matches and its fields fit the format and the plan. That doesn't prove that it's what was sent.
 - `decode`, `decode_with_bounds`, `decode_part`, `total_in` and `max_shift_in` never panic, and the first three always end.
 - `decode_with_bounds` accepts just what `decode` does, and gives the same picture.
 - Each dot has a count above zero, and is on a floor cell of the zone that it names.
@@ -158,15 +158,19 @@ No message is longer than `message_bytes`, and `extra_messages` is exactly how m
 
 The proofs suppose that memory doesn't run out.
 
+**Known not to hold.** REVIEWS.md has an example of each.
+- A damaged message isn't always refused. The checksum misses zero bytes added to a message's end, and on a plan of up to 128 floor cells they can be read as a false zone bound.
+- Under a limit, an extra message isn't always needed. The encoder often uses a quarter to a half more dots than the limit needs, even in a marked zone, and marking a zone can cost a message.
+
 **Only tested.**
-- That an extra message is needed. On small floors it's checked against the fully merged pictures and against other budgets (tests/extras.tests). With limits, only the sizes in tests/limits.tests are checked, and that a budget of as many messages as were made is never exceeded.
+- That an extra message is needed, if there are no limits. On small floors it's checked against the fully merged pictures and against other budgets (tests/extras.tests). With limits, only the sizes in tests/limits.tests are checked, and that a budget of as many messages as were made is never exceeded.
 - That anchors always keep the limits, so that the check above never panics. That a named zone's bound is no larger than its longest walk, and that any other zone's is `max_shift`.
 - That the messages are the same bytes as before there were limits, if there are none or only a site limit that's kept anyway (tests/unchanged.tests, tests/limits.tests).
-- That a marked zone has one ordinary dot for each occupied piece unless a limit needs more, where those dots stand, and that the other zones get the airtime. That the marks' order and repeats change no byte, and nor does an empty list of them (tests/marks.tests, tests/varied.tests, src/totals.tests).
+- That a marked zone has one ordinary dot for each occupied piece unless a limit splits it, where those dots stand, and that the other zones get the airtime. That the marks' order and repeats change no byte, and nor does an empty list of them (tests/marks.tests, tests/varied.tests, src/totals.tests).
 - That the budget is put to use, and that encoding takes few rounds (tests/detail.tests, src/encoding.tests). The claims allow any amount of merging.
 - That below 80 bytes a message, a crowd with no marks isn't refused if it could be sent unmerged.
-- That damage, a wrong plan, or a mix of pictures with the same headers is noticed. That rests on the 24-bit checksum and a 16-bit hash of the picture, which can match by chance.
-- That `max_shift` is no larger than it has to be, and that merges and centering are well chosen. Slow, plain calculations check each.
+- That other damage, a wrong plan, or a mix of pictures with the same headers is noticed. That rests on the 24-bit checksum and a 16-bit hash of the picture, which can match by chance.
+- That somebody really walks as far as `max_shift`, and that merges and centering are well chosen. Slow, plain calculations check each.
 - How `Plan.parse` reads a drawing, that a picture's parts add up to its dots, which error a refusal gives, the 34 bytes above, and that the bits are laid out as documented.
 - That encoding and making a plan end, and don't panic. Their indexes and sums are checked at run time.
 
