@@ -177,6 +177,14 @@ pub fn decode(plan: Plan, messages: [List<u8>]) -> Picture fails DecodeError {
   // It refuses a set with a message that's unreadable, is missing or disagrees with another.
   claim if succeeds { picture.is_one_picture(plan, messages) }
 
+  // A padded message is refused as damaged, with its position unless an earlier one is damaged too.
+  claim if succeeds { every bytes in messages { not rules.has_zeros_added(plan, bytes) } }
+  claim every at, bytes in messages {
+    if rules.has_zeros_added(plan, bytes) and rules.are_readable(plan, messages[..at]) {
+      fails DecodeError.unreadable(at)
+    }
+  }
+
   picture.decode(plan, messages)
 }
 
@@ -200,6 +208,9 @@ pub fn decode_part(plan: Plan, message: [u8]) -> Part fails DecodeError {
   claim if succeeds {
     every dot in result.dots { picture.is_on_floor(plan, dot) }
   }
+
+  // A padded message is refused as damaged.
+  claim if rules.has_zeros_added(plan, message) { fails DecodeError.unreadable(0) }
 
   picture.decode_part(plan, message)
 }

@@ -1,7 +1,8 @@
-// Rules 1 to 4 of NOTES.md, in terms of what was counted and what a steward is shown. `encode`
-// claims them, and faithful.stet has the proof.
+// The rules of NOTES.md, in terms of what was counted and what a steward is shown. dotcoder.stet
+// claims them, and faithful.stet has the proof of rules 1 to 4.
 
 import ./limits { Limits }
+import ./message
 import ./picture { BoundedPicture, Dot, Picture, cell_of, total_of }
 import ./plan { Plan, Zone }
 
@@ -28,6 +29,17 @@ pub spec fn are_marks_of(plan: Plan, marks: [Zone]) -> Bool {
 // Whether two lists have the same messages, in any order and with any repeats.
 pub spec fn are_same_set(a: [List<u8>], b: [List<u8>]) -> Bool {
   (every bytes in a { b.has(bytes) }) and every bytes in b { a.has(bytes) }
+}
+
+pub spec fn are_readable(plan: Plan, messages: [List<u8>]) -> Bool {
+  every bytes in messages { message.read(plan, bytes) succeeds }
+}
+
+// Rule 6. Whether the bytes are a readable message with one or more zero bytes added.
+pub spec fn has_zeros_added(plan: Plan, bytes: [u8]) -> Bool {
+  any size in 0..bytes.size {
+    (every at in size..bytes.size { bytes[at] == 0 }) and message.read(plan, bytes[..size]) succeeds
+  }
 }
 
 pub spec fn is_faithful(plan: Plan, counts: [u32], threshold: u32, picture: Picture) -> Bool {

@@ -1,7 +1,9 @@
 // A radio with frames of a fixed size adds zero bytes to a message.
 
 import codec
-import dotcoder { Budget, DecodeError, Fence, Plan }
+import dotcoder { Budget, DecodeError, Fence, Limits, Plan, Zone, ZoneLimit }
+import random
+import ../src/model { random_floor }
 
 fn hall() -> Plan {
   Plan.parse("aaaa#bbb\naaaa#bbb\naaaaabbb", [Fence { x: 1, y: 0, side: :east }])
@@ -47,4 +49,43 @@ test "a padded message among others is named by its position" {
   second = padded(messages[1], 4)
   expect dotcoder.decode(hall(), [messages[0], second]) fails :unreadable(1)
   expect dotcoder.decode_part(hall(), second) fails :unreadable(0)
+}
+
+test "a picture with a zone bound is read, even where it could be taken for a padded one" {
+  // This zone's number gives the first message a checksum that reads as the second one's bound.
+  plan = Plan.new(8, 1, List.filled(6, some(Zone(7_216_534))) + [2, 2])
+  counts: List<u32> = [5, 4, 4, 3, 5, 1, 1, 3]
+  budget = Budget { message_bytes: 16 }
+  plain = dotcoder.encode_with_marks(plan, counts, 6, budget, 0, [7_216_534]).messages
+  expect in_hex(plain) == ["00ce600c5054ea4008e8"]
+  expect dotcoder.decode_with_bounds(plan, plain).max_shift_in(2) == 3
+  expect dotcoder.decode_with_bounds(plan, [padded(plain[0], 3)]) fails :unreadable(0)
+
+  limits = Limits { zones: [ZoneLimit { zone: 2, steps: 0 }] }
+  bounded = dotcoder.encode_with_marks(plan, counts, 6, budget, 0, [7_216_534], limits).messages
+  expect bounded.size == 1 and bounded[0].size == 13 and bounded[0].starts_with(plain[0])
+  expect dotcoder.decode_with_bounds(plan, bounded).max_shift_in(2) == 0
+  expect dotcoder.decode_with_bounds(plan, [padded(bounded[0], each(1..9))]) fails :unreadable(0)
+}
+
+test "any message is refused with any zero bytes added, wherever it is in the list" (seed: Int) {
+  var rng = random.new(seed)
+  for _ in 0..10 {
+    floor = random_floor(edit rng)
+    plan = floor.plan()
+    counts = floor.tiles.map(tile => if tile.ground == :wall { u32(0) } else { u32(rng.below(9)) })
+    named = plan.zone_at(0, 0).map(zone => ZoneLimit { zone, steps: rng.below(4) })
+    limits = Limits { zones: if named is some(limit) and rng.chance(0.3) { [limit] } else { [] } }
+    budget = Budget { message_bytes: 16 + rng.below(20), messages: 1 + rng.below(3) }
+    serial = u8(rng.below(256))
+    messages = dotcoder.encode_with_limits(plan, counts, 6, budget, serial, limits).messages
+
+    at = rng.below(messages.size)
+    for zeros in [1, 2, 3, 4, 5, 6, 7, 8 + rng.below(200)] {
+      var arrived = copy messages
+      arrived[at] = padded(messages[at], zeros)
+      expect dotcoder.decode_with_bounds(plan, arrived) fails DecodeError.unreadable(at)
+      expect dotcoder.decode_part(plan, arrived[at]) fails :unreadable(0)
+    }
+  }
 }
