@@ -10,7 +10,7 @@
 3. A cell above the danger threshold arrives with its own position and count, and nobody is added to it.
 4. Nobody was shifted farther, on foot, than a limit that applies to them, or than a bound that the receiver is given, for the site or for their zone. A zone's bound is never above its limit.
 5. No message is longer than the radio allows, and extra messages are sent only if merging as far as the barriers and limits allow isn't enough. Their number needn't be the fewest possible, and other budgets needn't be searched.
-6. A steward is never shown a wrong picture as a whole one: messages that are missing, damaged, mixed up or made for another plan are refused, and none can crash the receiver. That covers zone bounds as it does dots.
+6. A steward is never shown a wrong picture as a whole one: messages that are missing, damaged, mixed up or made for another plan are refused, and none can crash the receiver. That covers zone bounds as it does dots. A message with zero bytes added is damaged, and nothing is shown from it, even if it's read alone.
 
 ## Other rules
 - A count that equals the danger threshold isn't dense.
@@ -22,6 +22,7 @@
 - Limits outrank the budget, and dense cells still go first. Over budget, the ordinary crowd gets what its limits need, and then only leftover space.
 - A limit is a whole number of steps, 0 or more, for the site or for a named zone. Where two apply, the smaller holds. A limit on one zone forces no detail on another.
 - A negative limit, a zone that's named twice and a zone that isn't in the plan are each refused with their own error.
+- A message with no zone bounds keeps its format. One with bounds only has a new checksum if it would otherwise be the same bytes as a padded message.
 - With no limits, or with only a site limit that the picture keeps anyway, the messages are the same bytes as before there were limits.
 - A named zone's bound is the longest walk that anybody there has, so 0 if it's empty. Any other zone's is the overall bound, even if the plan has no such zone.
 - A zone that's marked as total-only has one ordinary dot for each occupied piece, placed as any merged dot is. If that would break a limit, the dot moves to the nearest occupied cell that keeps it. If none does, the piece gets the dots that the limit needs. The search tries 64 cells at most, so in a long ring it can miss one. None of these dots depends on the budget, and spare airtime goes to the unmarked zones.

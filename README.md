@@ -60,8 +60,10 @@ Zone a has 24. The largest shift is 1.
 
 - **Distance** is in steps between cells that share a side. A walk goes around walls and fences, and stays in its zone. `max_shift` is the longest walk from anybody's cell to their dot.
 - **Extra messages** are made if the dense cells, and one dot for each occupied piece of a zone, don't fit the budget, or the dots that limits need don't. Dense cells go first. The number of extra messages isn't always the fewest possible: the encoder doesn't search every layout or every budget, so now and then a larger budget gives fewer messages.
-- **Message size:** 34 bytes always hold a header and a dot, for up to a million floor cells and 16 million people, with any limits and marks. Less often works, but may fail with `:message_too_short` as the crowd grows. Pass messages to `decode` at their exact length.
+- **Message size:** 34 bytes always hold a header and a dot, for up to a million floor cells and 16 million people, with any limits and marks. Less often works, but may fail with `:message_too_short` as the crowd grows.
 - **Damage and a wrong plan** are caught by a 24-bit checksum. That's no defense against forgery.
+- **Pass messages to `decode` at their exact length.** One with zero bytes added is refused as damaged. A message can really end in a zero byte, so don't trim zeros either.
+- **Update any radio that pads messages,** since a receiver from before this check may show a false zone bound. The format changed only for a message whose zone bounds made it the same bytes as a padded one, which now has another checksum. That's at most 1 in 16 million, and only on plans of up to 128 floor cells. If you name zones on such a plan, update all senders and receivers, or that message is refused as damaged when just one end is updated.
 
 ## Limiting the shift
 Give a limit in steps for the whole site, for named zones, or both. Where two apply, the smaller holds.
@@ -154,12 +156,12 @@ No message is longer than `message_bytes`, and `extra_messages` is exactly how m
 - `decode_with_bounds` accepts just what `decode` does, and gives the same picture.
 - Each dot has a count above zero, and is on a floor cell of the zone that it names.
 - `decode_part` accepts any readable message, and gives just the header and the dots that it holds.
+- A readable message with any number of zero bytes added is refused by all three. `decode_part` calls it damaged, and so does `decode`, with its position, unless an earlier message is damaged too.
 - `decode` only accepts messages that are all readable, whose headers agree, and that have one content for each index up to the last.
 
 The proofs suppose that memory doesn't run out.
 
-**Known not to hold.** REVIEWS.md has an example of each.
-- A damaged message isn't always refused. The checksum misses zero bytes added to a message's end, and on a plan of up to 128 floor cells they can be read as a false zone bound.
+**Known not to hold.** REVIEWS.md has an example.
 - Under a limit, an extra message isn't always needed. The encoder often uses a quarter to a half more dots than the limit needs, even in a marked zone, and marking a zone can cost a message.
 
 **Only tested.**

@@ -178,11 +178,20 @@ pub fn decode(plan: Plan, messages: [List<u8>]) -> Picture fails DecodeError {
   claim if succeeds { picture.is_one_picture(plan, messages) }
 
   // A padded message is refused as damaged, with its position unless an earlier one is damaged too.
-  claim if succeeds { every bytes in messages { not rules.has_zeros_added(plan, bytes) } }
+  claim if succeeds {
+    every bytes in messages { not rules.has_zeros_added(plan, bytes) }
+  }
+
   claim every at, bytes in messages {
     if rules.has_zeros_added(plan, bytes) and rules.are_readable(plan, messages[..at]) {
       fails DecodeError.unreadable(at)
     }
+  }
+
+  prove every bytes in messages {
+    if rules.has_zeros_added(plan, bytes) { not rules.is_readable(plan, bytes) }
+  } by {
+    rules.padded_is_unreadable(plan, bytes)
   }
 
   picture.decode(plan, messages)
@@ -212,5 +221,6 @@ pub fn decode_part(plan: Plan, message: [u8]) -> Part fails DecodeError {
   // A padded message is refused as damaged.
   claim if rules.has_zeros_added(plan, message) { fails DecodeError.unreadable(0) }
 
+  proof rules.padded_is_unreadable(plan, message)
   picture.decode_part(plan, message)
 }

@@ -112,3 +112,18 @@ pub proof fn next_dot_fits(plan: Plan, entries: [Entry], coding: Coding, start: 
   claim added_size(plan, entries[start..start], coding) == 0
   claim start == entries.size or added_size(plan, entries[start..start + 1], coding) <= max_dot_size
 }
+
+// Whether all the bytes from `start` on are zero.
+pub spec fn are_zeros(bytes: [u8], start: Int) -> Bool {
+  every at, byte in bytes { at < start or byte == 0 }
+}
+
+pub proof fn zeros_are_noticed(plan: Plan, bytes: [u8], size: Int) {
+  require 0 <= size < bytes.size <= 1 << 48, are_zeros(bytes, size)
+  claim if read(plan, bytes[..size]) succeeds { read(plan, bytes) fails _ }
+
+  if size < check_bytes { return }
+  body = bytes[..bytes.size - check_bytes]
+  prove bytes[..size][..size - check_bytes] == body[..size - check_bytes]
+  prove if bytes[body.size..] == checksum(plan, body) { body + checksum(plan, body) == bytes }
+}

@@ -23,6 +23,9 @@
 //               plan's last. Each of the others is a gap: how many floor cells were skipped
 //
 // A zone's bound is written as a dot on the zone's first cell, whose count is the bound plus one.
+//
+// A CRC still matches when zero bytes are added after it, and it may then be read as zone bounds.
+// So if a message would look like a shorter one with zeros added, its last 24 bits are all ones.
 
 part format
 
@@ -81,8 +84,34 @@ fn gap_before(entries: [Entry], i: Int) -> Number { entries[i].rank - entries[i 
 fn rank_width(plan: Plan) -> Width { numbers.width_of(max(Int(plan.floor_size) - 1, 0)) }
 
 fn checksum(plan: Plan, body: [u8]) -> [u8; check_bytes] {
+  // It never makes the body look like a shorter message with zero bytes added.
+  claim every end in 0..body.size {
+    if read_fields(plan, body[..end]) succeeds { not are_zeros(body + result, end + check_bytes) }
+  }
+
   [_, high, middle, low] = crc24.update_raw(plan.fingerprint & 0xff_ffff, body).be_bytes()
-  [high, middle, low]
+  check = [high, middle, low]
+  if looks_padded(plan, body, check) { [0xff; check_bytes] } else { check }
+}
+
+// Whether the body and then the check are a shorter message's fields, any checksum, and zero bytes.
+fn looks_padded(plan: Plan, body: [u8], check: [u8; check_bytes]) -> Bool {
+  claim every end in 0..body.size {
+    if are_zeros(body + check, end + check_bytes) and read_fields(plan, body[..end]) succeeds {
+      result
+    }
+  }
+
+  for end in reverse 0..body.size {
+    invariant every tried in end..body.size { read_fields(plan, body[..tried]) fails _ }
+
+    at = end + check_bytes
+    if (body.get(at) else check[at - body.size]) != 0 { break }
+    _ = read_fields(plan, body[..end]) catch Unreadable(_) { continue }
+    return true
+  }
+
+  false
 }
 
 // Returns the size in bits of a message apart from what its entries add.
@@ -225,8 +254,14 @@ pub fn read(plan: Plan, bytes: [u8]) -> Message fails Unreadable {
 
   if bytes.size < check_bytes { fail Unreadable {} }
   body = bytes[..bytes.size - check_bytes]
-  if bytes[body.size..] != checksum(plan, body) { fail Unreadable {} }
 
+  // The fields go first, since they rule out a long run of zeros, which would slow the checksum.
+  received = read_fields(plan, body)
+  if bytes[body.size..] != checksum(plan, body) { fail Unreadable {} }
+  received
+}
+
+fn read_fields(plan: Plan, body: [u8]) -> Message fails Unreadable {
   var reader = Reader.new(body)
   header = read_header(edit reader)
   dense = read_section(edit reader, plan)

@@ -74,6 +74,11 @@ test "a message with a flipped bit, or of the wrong length, is refused" {
   expect read(hall(), bytes + [0]) fails Unreadable {}
 }
 
+test "a long run of zeros is soon refused" {
+  start = each(List<u8>(), sample(), sample()[..3].map(byte => byte))
+  expect read(hall(), start + List.filled(1_000_000, u8(0))) fails Unreadable {}
+}
+
 test "a message for another plan is refused" {
   expect read(Plan.parse("aaa#aaaa\naaaaaaaa"), sample()) fails Unreadable {}
 }

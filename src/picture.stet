@@ -7,6 +7,7 @@ import ./bounds { bound_in }
 import ./message { Entry, Header, Message }
 import ./packing { Summary, carry, is_whole }
 import ./plan { Plan, Zone }
+import ./rules { are_readable }
 
 // A dense dot is one cell's own count. Any other stands for people who are up to the picture's
 // `max_shift` steps away.
@@ -89,6 +90,10 @@ pub fn decode_with_bounds(plan: Plan, messages: [List<u8>]) -> BoundedPicture fa
   }
 
   claim if succeeds { is_one_picture(plan, messages) }
+  claim every at in 0..messages.size {
+    if is_first_unreadable(plan, messages, at) { fails DecodeError.unreadable(at) }
+  }
+
   claim every sent: Summary {
     every serial: u8 {
       if sent.is_sent_as(plan, serial, messages) and sent.total() <= Int.max_value() {
@@ -133,6 +138,10 @@ fn parts_of(plan: Plan, messages: [List<u8>]) -> List<Message> fails DecodeError
     if is_whole(sent) and carry(plan, messages, sent) { succeeds and result == sent }
   }
 
+  claim every at in 0..messages.size {
+    if is_first_unreadable(plan, messages, at) { fails DecodeError.unreadable(at) }
+  }
+
   arrived = read_all(plan, messages)
   prove every sent: List<Message> {
     if carry(plan, messages, sent) { have_same_items(arrived, sent) }
@@ -150,6 +159,10 @@ fn read_all(plan: Plan, messages: [List<u8>]) -> List<Message> fails DecodeError
 
   claim if succeeds {
     every part in result { part.is_possible(plan) }
+  }
+
+  claim every at in 0..messages.size {
+    if is_first_unreadable(plan, messages, at) { fails DecodeError.unreadable(at) }
   }
 
   var parts = List<Message>()

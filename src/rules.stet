@@ -31,6 +31,8 @@ pub spec fn are_same_set(a: [List<u8>], b: [List<u8>]) -> Bool {
   (every bytes in a { b.has(bytes) }) and every bytes in b { a.has(bytes) }
 }
 
+pub spec fn is_readable(plan: Plan, bytes: [u8]) -> Bool { message.read(plan, bytes) succeeds }
+
 pub spec fn are_readable(plan: Plan, messages: [List<u8>]) -> Bool {
   every bytes in messages { message.read(plan, bytes) succeeds }
 }
@@ -38,7 +40,20 @@ pub spec fn are_readable(plan: Plan, messages: [List<u8>]) -> Bool {
 // Rule 6. Whether the bytes are a readable message with one or more zero bytes added.
 pub spec fn has_zeros_added(plan: Plan, bytes: [u8]) -> Bool {
   any size in 0..bytes.size {
-    (every at in size..bytes.size { bytes[at] == 0 }) and message.read(plan, bytes[..size]) succeeds
+    message.are_zeros(bytes, size) and message.read(plan, bytes[..size]) succeeds
+  }
+}
+
+pub proof fn padded_is_unreadable(plan: Plan, bytes: [u8]) {
+  require bytes.size <= 1 << 48
+  claim if has_zeros_added(plan, bytes) { message.read(plan, bytes) fails _ }
+
+  prove every size in 0..bytes.size {
+    if message.are_zeros(bytes, size) and message.read(plan, bytes[..size]) succeeds {
+      message.read(plan, bytes) fails _
+    }
+  } by {
+    message.zeros_are_noticed(plan, bytes, size)
   }
 }
 

@@ -16,6 +16,12 @@ pub spec fn is_one_picture(plan: Plan, messages: [List<u8>]) -> Bool {
   any parts: List<Message> { is_whole(parts) and carry(plan, messages, parts) }
 }
 
+spec fn is_first_unreadable(plan: Plan, messages: [List<u8>], at: Int) -> Bool {
+  messages.get(at) is some(bytes)
+    and message.read(plan, bytes) fails _
+    and are_readable(plan, messages[..at])
+}
+
 // Whether the picture has a dot for each of the summary's entries, and no others.
 pub spec fn shows(plan: Plan, picture: Picture, summary: Summary) -> Bool {
   picture.max_shift == summary.max_shift
