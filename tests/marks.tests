@@ -139,11 +139,63 @@ test "a limit that a marked zone's dot keeps doesn't move it, even if another zo
   expect seen.max_shift_in('g') <= 1
 }
 
-test "a message that can't hold a marked zone's dot is too short" {
+test "a mark gives way if the dots that it needs for a limit would take an extra message" {
+  (plan, counts) = (yard.plan('a'), List.filled_by(120 * 60, cell => u32(1 + cell % 3)))
+  (budget, limits) = (Budget { message_bytes: 34 }, Limits { site: 35 })
+  encoded = dotcoder.encode_with_marks(plan, counts, 6, budget, 0, ['a'], limits)
+  expect (encoded.messages.size, encoded.extra_messages) == (1, 0)
+  expect encoded == dotcoder.encode_with_limits(plan, counts, 6, budget, 0, limits)
+
+  picture = dotcoder.decode(plan, encoded.messages)
+  expect picture.total_in('a') == 14_400 and picture.max_shift <= 35
+}
+
+test "a mark gives way if one dot for each pen is longer than the cells as they were counted" {
+  var fences = List<Fence>()
+  for y in 0..20 {
+    for x in 0..24 {
+      if y < 19 { fences.push(Fence { x, y, side: :south }) }
+      if x < 23 and (x + y) % 4 < 2 { fences.push(Fence { x, y, side: :east }) }
+    }
+  }
+
+  plan = Plan.parse("{"a".repeat(24)}\n".repeat(20), fences)
+  (counts, budget) = (List.filled(480, u32(1)), Budget { message_bytes: 140 })
+  encoded = dotcoder.encode_with_marks(plan, counts, 6, budget, 0, ['a'])
+  expect encoded.messages.map(message => message.size) == [130] and encoded.extra_messages == 0
+  expect encoded == dotcoder.encode(plan, counts, 6, budget, 0)
+
+  picture = dotcoder.decode(plan, encoded.messages)
+  expect (picture.dots.size, picture.max_shift) == (480, 0)
+
+  // With room for the pens' dots, the mark costs no extra message, so it stands.
+  roomy = dotcoder.encode_with_marks(plan, counts, 6, Budget { ..budget, messages: 2 }, 0, ['a'])
+  expect roomy.messages.size == 2 and roomy.max_shift > 0
+}
+
+test "a mark gives way if a message can't hold its zone's dot" {
   (plan, budget) = (Plan.parse("bbbbaa"), Budget { message_bytes: 11 })
   counts: List<u32> = [27, 35, 10, 6, 18, 4]
-  expect dotcoder.encode_with_marks(plan, counts, 31, budget, 0, []) succeeds
-  expect dotcoder.encode_with_marks(plan, counts, 31, budget, 0, ['b']) fails :message_too_short
+  encoded = dotcoder.encode_with_marks(plan, counts, 31, budget, 0, ['b'])
+  expect (encoded.messages.size, encoded.extra_messages) == (4, 3)
+  expect encoded == dotcoder.encode(plan, counts, 31, budget, 0)
+
+  seen = dotcoder.decode_with_bounds(plan, encoded.messages)
+  expect dots_of(seen) == [(35, 1, 0), (27, 0, 0), (16, 2, 0), (22, 4, 0)]
+  expect seen.picture.dots.map(dot => dot.is_dense) == [true, false, false, false]
+
+  expect dotcoder.encode_with_marks(plan, counts, 31, budget, 0, [
+    'b', 'z',
+  ]) fails MarkError.marked_zone_not_in_plan('z')
+}
+
+test "a mark stands if the picture takes as many extra messages without it" {
+  limits = on('g', 0)
+  (encoded, unmarked) = (sent_from_yard(['a'], limits: limits), sent_from_yard([], limits: limits))
+  expect (encoded.messages.size, unmarked.messages.size) == (2, 2) and encoded != unmarked
+
+  seen = seen_in_yard(encoded)
+  expect counts_in(seen, 'a') == [16_205] and counts_in(seen, 'g').size == 400
 }
 
 test "the README's example of marks" {
