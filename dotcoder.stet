@@ -160,6 +160,12 @@ pub fn encode_with_marks(
   claim if is_good and budget.message_bytes >= 80 { succeeds }
   claim if succeeds { is_good }
 
+  // Marks that are in the plan never add a refusal or an extra message.
+  claim if rules.are_marks_of(plan, total_only)
+      and encode_with_limits(plan, counts, danger_threshold, budget, serial, limits) returns plain {
+    succeeds and result.extra_messages <= plain.extra_messages
+  }
+
   checked_limits = CheckedLimits(plan, limits)
   marked = marks.checked(plan, total_only)
   encoding.encode(plan, counts, danger_threshold, budget, serial, checked_limits, marked)

@@ -1,7 +1,7 @@
 // Checks the second half of rule 5: an extra message is only sent if merging isn't enough. A
 // needless one comes down to a few bits, so these floors are small and their messages are short.
 
-import dotcoder { Budget, Encoded, Limits, Plan, Zone, ZoneLimit }
+import dotcoder { Budget, EncodeError, Encoded, Limits, Plan, Zone, ZoneLimit }
 import random
 import ../src/message { Entry }
 import ../src/model { Floor, Tile, unreachable }
@@ -135,5 +135,41 @@ test "limits cause no refusal if the messages can hold the cells as they were co
     expect dotcoder.encode_with_limits(plan, counts, threshold, budget, 0, Limits {
       zones: named,
     }) succeeds
+  }
+}
+
+fn Case.random_limits(self, edit rng: random.Rng) -> Limits {
+  zones = @floor.plan().zone_at(0, 0).map(zone => ZoneLimit { zone, steps: rng.below(4) })
+  Limits {
+    site: if rng.chance(0.7) { some(rng.below(4)) } else { none },
+    zones: if zones is some(limit) and rng.chance(0.2) { [limit] } else { [] },
+  }
+}
+
+// Returns none if the crowd is refused as too short.
+fn Case.sent(self, messages: Int, limits: Limits, marks: [Zone] = []) -> Encoded? {
+  budget = Budget { message_bytes: @message_bytes, messages }
+  dotcoder.encode_with_marks(
+    @floor.plan(),
+    @counts,
+    threshold,
+    budget,
+    0,
+    marks,
+    limits,
+  ) catch EncodeError(:message_too_short) {
+    none
+  }
+}
+
+test "marks never add a refusal or an extra message" (seed: Int) {
+  var rng = random.new(seed)
+  for _ in 0..20 {
+    case = Case { ..random_case(edit rng), message_bytes: 9 + rng.below(7) }
+    (messages, limits) = (1 + rng.below(3), case.random_limits(edit rng))
+    zone = case.floor.plan().zone_at(0, 0) else continue
+    unmarked = case.sent(messages, limits) else continue
+    expect case.sent(messages, limits, [zone]) is some(marked)
+      and marked.extra_messages <= unmarked.extra_messages
   }
 }
