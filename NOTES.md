@@ -2,7 +2,6 @@
 
 ## Open questions
 - **Should a total-only zone ever be more than one dot?** The ticket asks for one dot that holds all its people, but that can't always be had under rules 2 to 4, which are taken to outrank it. So a marked zone's dense cells are still sent as they are, each occupied piece that barriers cut off has its own dot, and a limit that one dot would break gets the dots that it needs. That includes the site's limit. `total_in` gives the zone's total in every case.
-- **What if a message is too short for a marked zone's dot?** The crowd is refused as `:message_too_short`, even if smaller dots could have been sent. That only happens below the message sizes that the README promises. The alternative is to ignore the mark.
 
 ## Rules that must always hold
 1. Nobody is lost or invented: each zone's decoded count is exactly its original count.
@@ -11,6 +10,7 @@
 4. Nobody was shifted farther, on foot, than a limit that applies to them, or than a bound that the receiver is given, for the site or for their zone. A zone's bound is never above its limit.
 5. No message is longer than the radio allows, and extra messages are sent only if merging as far as the barriers and limits allow isn't enough. Their number needn't be the fewest possible, and other budgets needn't be searched.
 6. A steward is never shown a wrong picture as a whole one: messages that are missing, damaged, mixed up or made for another plan are refused, and none can crash the receiver. That covers zone bounds as it does dots. A message with zero bytes added is damaged, and nothing is shown from it, even if it's read alone.
+7. Marks never add an extra message or a refusal.
 
 ## Other rules
 - A count that equals the danger threshold isn't dense.
@@ -25,12 +25,13 @@
 - A message with no zone bounds keeps its format. One with bounds only has a new checksum if it would otherwise be the same bytes as a padded message.
 - With no limits, or with only a site limit that the picture keeps anyway, the messages are the same bytes as before there were limits.
 - A named zone's bound is the longest walk that anybody there has, so 0 if it's empty. Any other zone's is the overall bound, even if the plan has no such zone.
-- A zone that's marked as total-only has one ordinary dot for each occupied piece, placed as any merged dot is. If that would break a limit, the dot moves to the nearest occupied cell that keeps it. If none does, the piece gets the dots that the limit needs. The search tries 64 cells at most, so in a long ring it can miss one. None of these dots depends on the budget, and spare airtime goes to the unmarked zones.
+- A zone that's marked as total-only has one ordinary dot for each occupied piece, placed as any merged dot is. If that would break a limit, the dot moves to the nearest occupied cell that keeps it. If none does, the piece gets the dots that the limit needs. The search tries 64 cells at most, so in a long ring it can miss one. While the marks stand, none of these dots depends on the budget, and spare airtime goes to the unmarked zones.
+- Marks give way if they'd get the crowd refused as too short, or would need more extra messages than the same call with no marks. The answer is then that call's, byte for byte, so they all give way together. Otherwise they stand, in a tie too, even if they use more of the budget.
 - A mark gives a zone no bound of its own, and its people's walks count toward the overall bound.
 - The order of marks and their repeats don't matter. A marked zone that isn't in the plan is refused, and if there are several, the error gives the lowest.
 - With no zone marked, the messages are the same bytes as before there were marks. Marks need nothing new of a receiver.
 - If every unmarked cell's own count fits the budget beside the marked zones' dots, none of them is merged. Otherwise about a quarter of a message is left unused at most, unless a picture with one more dot didn't fit. One dot can make a large difference, since counts are sent as their excess over the smallest.
-- With no zone marked, a crowd isn't refused as `:message_too_short` if its cells could be sent unmerged, in any number of messages, whatever the limits.
+- A crowd isn't refused as `:message_too_short` if its cells could be sent unmerged, in any number of messages, whatever the limits and marks.
 - Every budget that's exceeded gives the same messages as a budget of one. A budget of that many messages, or more, is never exceeded. Under a limit, that can rarely mean sending the picture for a budget of one, and leaving part of a larger budget unused.
 - Zone bounds take airtime too, so naming a zone can cost detail or a message, however large its limit.
 - The same plan, counts, limits, marks and settings always give the same messages.

@@ -53,7 +53,7 @@ Zone a has 24. The largest shift is 1.
 | `Plan.new(width, height, zones, fences)` | Makes one from a zone number for each cell, or none for a wall. |
 | `encode(plan, counts, danger_threshold, budget, serial)` | Makes the messages. Give each new picture the next serial number, which wraps after 255. |
 | `encode_with_limits(…, serial, limits)` | Does the same, and shifts nobody farther than their limit. |
-| `encode_with_marks(…, serial, total_only, limits)` | Does the same, and sends each zone in `total_only` as one dot. The limits may be left out. |
+| `encode_with_marks(…, serial, total_only, limits)` | Does the same, and sends each zone in `total_only` as one dot, unless that costs an extra message or the picture. The limits may be left out. |
 | `decode(plan, messages)` | Rebuilds a picture from all of its messages, in any order and with any repeats. |
 | `decode_with_bounds(plan, messages)` | Gives the same `picture`, and `max_shift_in(zone)` for any zone. |
 | `decode_part(plan, message)` | Reads one message alone. Use its `serial` to group messages, and its dots to show dense cells while others are late. |
@@ -125,6 +125,7 @@ Dots in the gate: 40
 ```
 
 - **A mark never outranks safety.** A marked zone's dense cells are still sent as they are, and each occupied piece that walls, fences or other zones cut off has its own dot. If a limit applies there, even the site's, the dot is moved to keep it, or else the piece gets the dots that the limit needs. So read the total with `total_in`, and not from one dot.
+- **Marks never add an extra message or a refusal.** If they'd get the crowd refused as too short, or take more extra messages than no marks, they all give way, and the messages are those of the same call with no marks. In a tie they stand.
 - **A marked zone gets no bound of its own,** and its people's walks count toward `max_shift`, which is then often large. To give the steward a tighter bound for another zone, name that zone in the limits.
 - **Marks may repeat,** and be in any order. One that isn't in the plan fails with the `MarkError` `:marked_zone_not_in_plan(zone)`.
 - **Radios needn't be updated** for marks, since the format is the same.
@@ -149,7 +150,7 @@ The main claims are in dotcoder.stet. src/rules.stet defines their terms, and sr
 - With limits, those same walks are no longer than the bound that `decode_with_bounds` gives for each person's zone.
 - No bound is above a limit that applies to it. This one is checked on every call, before any message is made, and the encoder would panic sooner than break it.
 
-No message is longer than `message_bytes`, and `extra_messages` is exactly how many are over the budget. `encode` refuses a wrong number of counts, or people in a wall. `encode_with_limits` also refuses bad limits, and `encode_with_marks` bad limits and marked zones that aren't in the plan. With 80 bytes a message or more, they refuse nothing else. `Plan.new` only refuses a wrong size, or a fence outside the plan.
+No message is longer than `message_bytes`, and `extra_messages` is exactly how many are over the budget. `encode` refuses a wrong number of counts, or people in a wall. `encode_with_limits` also refuses bad limits, and `encode_with_marks` bad limits and marked zones that aren't in the plan. With 80 bytes a message or more, they refuse nothing else. Marks that are in the plan never add a refusal or an extra message to what `encode_with_limits` gives. `Plan.new` only refuses a wrong size, or a fence outside the plan.
 
 **Proved, for any bytes that arrive.** A message is *readable* if its checksum matches and its fields fit the format and the plan. That doesn't prove that it's what was sent.
 - `decode`, `decode_with_bounds`, `decode_part`, `total_in` and `max_shift_in` never panic, and the first three always end.
@@ -162,15 +163,15 @@ No message is longer than `message_bytes`, and `extra_messages` is exactly how m
 The proofs suppose that memory doesn't run out.
 
 **Known not to hold.** REVIEWS.md has an example.
-- Under a limit, an extra message isn't always needed. The encoder often uses a quarter to a half more dots than the limit needs, even in a marked zone, and marking a zone can cost a message.
+- Under a limit, an extra message isn't always needed. The encoder often uses a quarter to a half more dots than the limit needs, even in a marked zone.
 
 **Only tested.**
 - That an extra message is needed, if there are no limits. On small floors it's checked against the fully merged pictures and against other budgets (tests/extras.tests). With limits, only the sizes in tests/limits.tests are checked, and that a budget of as many messages as were made is never exceeded.
 - That anchors always keep the limits, so that the check above never panics. That a named zone's bound is no larger than its longest walk, and that any other zone's is `max_shift`.
 - That the messages are the same bytes as before there were limits, if there are none or only a site limit that's kept anyway (tests/unchanged.tests, tests/limits.tests).
-- That a marked zone has one ordinary dot for each occupied piece unless a limit splits it, where those dots stand, and that the other zones get the airtime. That the marks' order and repeats change no byte, and nor does an empty list of them (tests/marks.tests, tests/varied.tests, src/totals.tests).
+- That marks give way only to save a refusal or an extra message, and that the bytes are then those of no marks. That otherwise a marked zone has one ordinary dot for each occupied piece unless a limit splits it, where those dots stand, and that the other zones get the airtime. That the marks' order and repeats change no byte, and nor does an empty list of them (tests/marks.tests, tests/varied.tests, src/totals.tests).
 - That the budget is put to use, and that encoding takes few rounds (tests/detail.tests, src/encoding.tests). The claims allow any amount of merging.
-- That below 80 bytes a message, a crowd with no marks isn't refused if it could be sent unmerged.
+- That below 80 bytes a message, a crowd isn't refused if it could be sent unmerged.
 - That other damage, a wrong plan, or a mix of pictures with the same headers is noticed. That rests on the 24-bit checksum and a 16-bit hash of the picture, which can match by chance.
 - That somebody really walks as far as `max_shift`, and that merges and centering are well chosen. Slow, plain calculations check each.
 - How `Plan.parse` reads a drawing, that a picture's parts add up to its dots, which error a refusal gives, the 34 bytes above, and that the bits are laid out as documented.

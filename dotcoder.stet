@@ -121,7 +121,8 @@ pub fn encode_with_limits(
 
 // Does the same, but sends each zone in `total_only` as one dot, and spends the airtime that's
 // saved on the others. Its dense cells are still sent as they are, and it only gets more dots where
-// a barrier or a limit rules out one.
+// a barrier or a limit rules out one. If the marks would cost an extra message, or get the crowd
+// refused, the answer is that of `encode_with_limits`.
 pub fn encode_with_marks(
   plan: Plan,
   counts: [u32],
@@ -168,7 +169,27 @@ pub fn encode_with_marks(
 
   checked_limits = CheckedLimits(plan, limits)
   marked = marks.checked(plan, total_only)
-  encoding.encode(plan, counts, danger_threshold, budget, serial, checked_limits, marked)
+
+  // This is none if there are no marks, or they get the crowd refused.
+  with_marks: Encoded? = if marked.is_empty() {
+    none
+  } else {
+    some(
+      encoding.encode(plan, counts, danger_threshold, budget, serial, checked_limits, marked)
+    ) catch :message_too_short {
+      none
+    }
+  }
+
+  if with_marks is some(sent) and sent.extra_messages == 0 { return sent }
+  unmarked = encoding.encode(
+    plan, counts, danger_threshold, budget, serial, checked_limits,
+  ) catch :message_too_short {
+    return with_marks else fail EncodeError.message_too_short
+  }
+
+  if with_marks is some(sent) and sent.extra_messages <= unmarked.extra_messages { return sent }
+  unmarked
 }
 
 // Rebuilds a picture from all of its messages, which may be in any order and may repeat.

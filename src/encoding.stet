@@ -74,6 +74,7 @@ pub fn encode(
   marked: Set<Zone> = Set(),
 ) -> Encoded fails EncodeError {
   claim if are_counts_of(plan, counts) and budget.message_bytes >= ample_bytes { succeeds }
+  claim if are_counts_of(plan, counts) { succeeds or fails EncodeError.message_too_short }
   claim if succeeds { are_counts_of(plan, counts) }
   claim if succeeds {
     every bytes in result.messages { bytes.size <= budget.message_bytes }
@@ -197,6 +198,7 @@ fn summarize(
   is_anchored: Bool,
 ) -> Packed fails EncodeError {
   claim if are_counts_of(plan, counts) and budget.message_bytes >= ample_bytes { succeeds }
+  claim if are_counts_of(plan, counts) { succeeds or fails EncodeError.message_too_short }
   claim if succeeds {
     is_summary_of(plan, counts, danger_threshold, result.summary, result.draft)
       and are_possible(plan, result.summary.bounds)
@@ -340,6 +342,7 @@ fn add_detail(
 // over from a budget of one, or a larger budget could take more messages than a smaller one.
 fn exceed_budget(plan: Plan, dense: [Entry], edit gathering: Gathering, missed: Budget) -> Packed
     fails EncodeError {
+  claim succeeds or fails EncodeError.message_too_short
   claim if succeeds {
     result.is_valid(plan, dense, gathering, missed.message_bytes)
   }

@@ -4,6 +4,8 @@
 import dotcoder { Budget, DecodeError, Fence, Limits, Side, Zone, ZoneLimit }
 import random
 import ../bench/audit { Layout }
+import ../src/encoding
+import ../src/limits { CheckedLimits }
 
 // Makes a floor of up to 3,600 cells, from a single lane to a square, with up to 12 patches of
 // zones.
@@ -160,14 +162,28 @@ test "the rules hold with any marks, and marked zones get no spare airtime" (
   seen = dotcoder.decode_with_bounds(plan, encoded.messages)
   expect audit.check(layout, counts, threshold, seen.picture) succeeds
   expect audit.check_limits(layout, counts, threshold, limits, seen) succeeds
-  expect audit.check_marks(layout, marks, limits, seen.picture.dots) succeeds
+
+  // The marks stand, unless they'd take more extra messages than no marks do.
+  kept = encoding.encode(
+    plan,
+    counts,
+    threshold,
+    budget,
+    serial,
+    CheckedLimits(plan, limits),
+    Set.of(marks),
+  )
+  unmarked = dotcoder.encode_with_limits(plan, counts, threshold, budget, serial, limits)
+  expect encoded == if kept.extra_messages > unmarked.extra_messages { unmarked } else { kept }
+
+  kept_dots = dotcoder.decode(plan, kept.messages).dots
+  expect audit.check_marks(layout, marks, limits, kept_dots) succeeds
 
   // With room for everything, the marked zones have the same dots, and no other cell is merged.
   ample = Budget { ..budget, messages: Int.max_value() }
   roomy = dotcoder.encode_with_marks(plan, counts, threshold, ample, serial, marks, limits)
   dots = dotcoder.decode(plan, roomy.messages).dots
-  expect dots.filter(dot => marks.has(dot.zone))
-    == seen.picture.dots.filter(dot => marks.has(dot.zone))
+  expect dots.filter(dot => marks.has(dot.zone)) == kept_dots.filter(dot => marks.has(dot.zone))
   expect dots.all(dot => marks.has(dot.zone) or dot.count == counts[dot.y * layout.width + dot.x])
 
   if roomy.messages.size <= budget.messages {
