@@ -192,6 +192,27 @@ pub fn encode_with_marks(
   unmarked
 }
 
+// Whether a crowd is refused doesn't depend on how many messages the budget has.
+pub proof fn refusal_ignores_the_budget(
+  plan: Plan,
+  counts: [u32],
+  threshold: u32,
+  a: Budget,
+  b: Budget,
+  serial: u8,
+  total_only: [Zone],
+  limits: Limits,
+) {
+  require a.message_bytes == b.message_bytes
+
+  claim (encode(plan, counts, threshold, a, serial) succeeds)
+    == (encode(plan, counts, threshold, b, serial) succeeds)
+  claim (encode_with_limits(plan, counts, threshold, a, serial, limits) succeeds)
+    == (encode_with_limits(plan, counts, threshold, b, serial, limits) succeeds)
+  claim (encode_with_marks(plan, counts, threshold, a, serial, total_only, limits) succeeds)
+    == (encode_with_marks(plan, counts, threshold, b, serial, total_only, limits) succeeds)
+}
+
 // Rebuilds a picture from all of its messages, which may be in any order and may repeat.
 pub fn decode(plan: Plan, messages: [List<u8>]) -> Picture fails DecodeError {
   // Whatever arrives, this ends without a crash, and gives only dots that can be drawn.

@@ -173,3 +173,34 @@ test "marks never add a refusal or an extra message" (seed: Int) {
       and marked.extra_messages <= unmarked.extra_messages
   }
 }
+
+// Returns a row of two zones, whose messages can barely hold a dot.
+fn cramped_case(edit rng: random.Rng) -> Case {
+  width = 4 + rng.below(13)
+  yard_from = 1 + rng.below(width)
+  tiles = List.filled_by(width, x => Tile {
+    ground: if x < yard_from { :hall } else { :yard },
+    has_east_fence: false,
+    has_south_fence: false,
+  })
+
+  counts = tiles.map(_ => u32(rng.below(threshold + 1)))
+  Case { floor: Floor { width, tiles }, counts, message_bytes: 9 + rng.below(3) }
+}
+
+test "whether a crowd is refused doesn't depend on the budget" (seed: Int) {
+  var rng = random.new(seed)
+  for _ in 0..10 {
+    case = cramped_case(edit rng)
+    limits = case.random_limits(edit rng)
+    marks: List<Zone> = if rng.chance(0.3) { [Zone(0)] } else { [] }
+    single = case.sent(1, limits, marks)
+    for messages in [2, 3, 4, 5, 6, 7 + rng.below(20), Int.max_value()] {
+      encoded = case.sent(messages, limits, marks)
+      expect (encoded is none) == (single is none)
+      if encoded is some(sent) and sent.extra_messages > 0 {
+        expect single?.messages == sent.messages
+      }
+    }
+  }
+}
