@@ -11,6 +11,7 @@
 5. No message is longer than the radio allows, and extra messages are sent only if merging as far as the barriers and limits allow isn't enough. Their number needn't be the fewest possible, and other budgets needn't be searched.
 6. A steward is never shown a wrong picture as a whole one: messages that are missing, damaged, mixed up or made for another plan are refused, and none can crash the receiver. That covers zone bounds as it does dots. A message with zero bytes added is damaged, and nothing is shown from it, even if it's read alone.
 7. Marks never add an extra message or a refusal.
+8. Whether a crowd is refused doesn't depend on how many messages the budget has.
 
 ## Other rules
 - A count that equals the danger threshold isn't dense.
@@ -32,6 +33,7 @@
 - With no zone marked, the messages are the same bytes as before there were marks. Marks need nothing new of a receiver.
 - If every unmarked cell's own count fits the budget beside the marked zones' dots, none of them is merged. Otherwise about a quarter of a message is left unused at most, unless a picture with one more dot didn't fit. One dot can make a large difference, since counts are sent as their excess over the smallest.
 - A crowd isn't refused as `:message_too_short` if its cells could be sent unmerged, in any number of messages, whatever the limits and marks.
+- If messages are too short for the unmerged cells, a budget that has no picture of its own gets that of the smallest budget that has one, with extra messages if need be.
 - Every budget that's exceeded gives the same messages as a budget of one. A budget of that many messages, or more, is never exceeded. Under a limit, that can rarely mean sending the picture for a budget of one, and leaving part of a larger budget unused.
 - Zone bounds take airtime too, so naming a zone can cost detail or a message, however large its limit.
 - The same plan, counts, limits, marks and settings always give the same messages.

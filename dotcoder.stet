@@ -205,12 +205,12 @@ pub proof fn refusal_ignores_the_budget(
 ) {
   require a.message_bytes == b.message_bytes
 
-  claim (encode(plan, counts, threshold, a, serial) succeeds)
-    == (encode(plan, counts, threshold, b, serial) succeeds)
-  claim (encode_with_limits(plan, counts, threshold, a, serial, limits) succeeds)
-    == (encode_with_limits(plan, counts, threshold, b, serial, limits) succeeds)
-  claim (encode_with_marks(plan, counts, threshold, a, serial, total_only, limits) succeeds)
-    == (encode_with_marks(plan, counts, threshold, b, serial, total_only, limits) succeeds)
+  claim not (encode(plan, counts, threshold, a, serial) returns _
+    and encode(plan, counts, threshold, b, serial) fails _)
+  claim not (encode_with_limits(plan, counts, threshold, a, serial, limits) returns _
+    and encode_with_limits(plan, counts, threshold, b, serial, limits) fails _)
+  claim not (encode_with_marks(plan, counts, threshold, a, serial, total_only, limits) returns _
+    and encode_with_marks(plan, counts, threshold, b, serial, total_only, limits) fails _)
 }
 
 // Rebuilds a picture from all of its messages, which may be in any order and may repeat.

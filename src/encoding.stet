@@ -1,6 +1,6 @@
 // The sender's side: turns counts into messages that fit a budget.
 
-part faithful
+part faithful, fallback
 
 import ./anchors
 import ./bounds { bound_in }
@@ -98,7 +98,7 @@ pub fn encode(
   }
 
   totals = totals_of(plan, counts, danger_threshold, limits, marked)
-  packed = summarize_within_limits(plan, counts, danger_threshold, budget, limits, totals)
+  packed = summarize_or_fall_back(plan, counts, danger_threshold, budget, limits, totals)
 
   proof summary_can_be_sent(plan, counts, danger_threshold, packed.summary, packed.draft)
   messages = packed.summary.write(plan, serial, packed.packing)
@@ -187,7 +187,6 @@ fn is_allowed(plan: Plan, limits: CheckedLimits, summary: Summary) -> Bool {
   limits.allow(summary.max_shift, bounds.by_zone(plan, summary.bounds))
 }
 
-// Merges the crowd until it fits the budget, or as few extra messages as can be found.
 fn summarize(
   plan: Plan,
   counts: [u32],
@@ -206,6 +205,20 @@ fn summarize(
   }
 
   Crowd { dense, ordinary, ordinary_cells } = split(plan, counts, danger_threshold)
+  var gathering = gather(plan, ordinary, ordinary_cells, limits, totals, is_anchored)
+  pack(plan, dense, edit gathering, budget) else fail :message_too_short
+}
+
+fn gather(
+  plan: Plan,
+  ordinary: [u32],
+  take ordinary_cells: List<u32>,
+  limits: CheckedLimits,
+  totals: Totals,
+  is_anchored: Bool,
+) -> Gathering {
+  proved require are_sites(ordinary, ordinary_cells)
+  claim identical(result.plan, plan) and result.counts == ordinary
 
   // The marked zones start with their final dots, which already keep their limits.
   sites = totals.thinned(plan, ordinary_cells)
@@ -218,12 +231,20 @@ fn summarize(
     })
   }
 
-  var gathering = Gathering.new(plan, ordinary, sites, fixed, limits.named_ranks)
+  Gathering.new(plan, ordinary, sites, fixed, limits.named_ranks)
+}
+
+// Merges the crowd until it fits the budget, or as few extra messages as can be found. Returns
+// none if the messages are too short.
+fn pack(plan: Plan, dense: [Entry], edit gathering: Gathering, budget: Budget) -> Packed? {
+  claim if result is some(packed) {
+    packed.is_valid(plan, dense, gathering, budget.message_bytes)
+  }
 
   // Unmerged, each message has a dot, so more messages than cells would be no use.
   usable = Budget { ..budget, messages: min(budget.messages, max_cells) }
   fitted = merge_to_fit(plan, dense, edit gathering, usable)
-    else exceed_budget(plan, dense, edit gathering, usable)
+    else try exceed_budget(plan, dense, edit gathering, usable)
   allowed = Budget { ..usable, messages: max(usable.messages, fitted.packing.cuts.size) }
   add_detail(plan, dense, edit gathering, allowed, fitted)
 }
@@ -340,11 +361,9 @@ fn add_detail(
 // Looks for the fewest messages that will do, once `merge_to_fit` has missed the budget. The cells
 // that dots end up on affect their size, and depend on the budget that was aimed at. So this starts
 // over from a budget of one, or a larger budget could take more messages than a smaller one.
-fn exceed_budget(plan: Plan, dense: [Entry], edit gathering: Gathering, missed: Budget) -> Packed
-    fails EncodeError {
-  claim succeeds or fails EncodeError.message_too_short
-  claim if succeeds {
-    result.is_valid(plan, dense, gathering, missed.message_bytes)
+fn exceed_budget(plan: Plan, dense: [Entry], edit gathering: Gathering, missed: Budget) -> Packed? {
+  claim if result is some(packed) {
+    packed.is_valid(plan, dense, gathering, missed.message_bytes)
   }
 
   single = Budget { ..missed, messages: 1 }
@@ -361,7 +380,7 @@ fn exceed_budget(plan: Plan, dense: [Entry], edit gathering: Gathering, missed: 
     enough = Budget { ..missed, messages: packing.cuts.size }
     merge_to_fit(plan, dense, edit gathering, enough) else fully_merged
   } else {
-    merge_less(plan, dense, edit gathering, missed.message_bytes) else fail :message_too_short
+    try merge_less(plan, dense, edit gathering, missed.message_bytes)
   }
 
   // More dots can take fewer bits, since their counts and their shift are smaller.

@@ -1,4 +1,5 @@
 import random
+import ./limits { Limits }
 import ./plan { Fence }
 
 // Returns rows of pens, which are this long on average.
@@ -39,4 +40,48 @@ test "encoding takes no more rounds than a few passes from unmerged to fully mer
   // A pass leaves about one dot for each pen, and a round merges at least 1 in `finest_round`.
   pass = (F64(finest_round) * F64(pen_length).ln()).to_int() else panic("it's small")
   _ = encode_within(4 * pass, plan, counts, budget)
+}
+
+test "a crowd is sent just if some budget's own merging fits, and that budget keeps its picture" (
+  seed: Int,
+) {
+  var rng = random.new(seed)
+  for _ in 0..10 {
+    width = 4 + rng.below(13)
+    border = 1 + rng.below(width)
+    plan = Plan.new(width, 1, List.filled_by(width, x => some(Zone(Int(x < border)))))
+    counts = List.filled_by(width, _ => u32(rng.below(7)))
+    (bytes, limits) = (9 + rng.below(3), CheckedLimits(plan, Limits { site: 1 + rng.below(3) }))
+
+    var has_picture = false
+    for messages in 1..=2 * width {
+      budget = Budget { message_bytes: bytes, messages }
+      own = summarize_within_limits(
+        plan,
+        counts,
+        6,
+        budget,
+        limits,
+        no_totals(),
+      ) catch :message_too_short {
+        continue
+      }
+
+      has_picture = true
+      if own.packing.cuts.size > messages { continue }
+      expect encode(plan, counts, 6, budget, 0, limits).messages
+        == own.summary.write(plan, 0, own.packing)
+    }
+
+    if not has_picture {
+      expect encode(
+        plan,
+        counts,
+        6,
+        Budget { message_bytes: bytes },
+        0,
+        limits,
+      ) fails :message_too_short
+    }
+  }
 }

@@ -85,7 +85,7 @@ pub type Gathering {
   pub readonly counts: [u32],
 
   // Cells that have a dot in every draft.
-  anchors: [u32],
+  anchors: List<u32>,
 
   // A rank in each zone that's to have a bound of its own, in rising order.
   named_ranks: [u32],
@@ -112,7 +112,7 @@ pub fn Gathering.new(
   plan: Plan,
   counts: [u32],
   take sites: List<u32>,
-  anchors: [u32] = [],
+  take anchors: List<u32> = [],
   named_ranks: [u32] = [],
 ) -> Gathering {
   proved require are_sites(counts, sites)

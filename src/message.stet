@@ -127,6 +127,17 @@ pub fn empty_size(last_index: Number, max_shift: Number, has_bounds: Bool = fals
     + 8 * check_bytes
 }
 
+// Returns the fewest bits that a message with an entry can take.
+pub fn smallest_size(plan: Plan, last_index: Number) -> Int {
+  size_field = numbers.size_of(1, 0) - numbers.size_of(0, 0)
+  empty_size(last_index, 0) + size_field + opening_size(plan, 0) + numbers.size_of(0, 0)
+}
+
+// Returns the bits that a section's coding and its first position take.
+fn opening_size(plan: Plan, base: Number) -> Int {
+  2 * numbers.order_bits + numbers.size_of(base, base_order) + rank_width(plan)
+}
+
 // Returns the bits that an entry takes if it follows the one before it.
 pub fn Section.entry_size(self, i: Int) -> Int {
   gap = if i > 0 { numbers.size_of(gap_before(@entries, i), @coding.gap_order) } else { 0 }
@@ -148,7 +159,7 @@ pub fn Section.fill(self, plan: Plan, start: Int, edit spare: Int) -> Int {
   claim result == @entries.size
     or added_size(plan, @entries[start..result + 1], @coding) > old spare
 
-  opening = 2 * numbers.order_bits + numbers.size_of(@coding.base, base_order) + rank_width(plan)
+  opening = opening_size(plan, @coding.base)
   for i in start..@entries.size {
     taken = i - start
     longer_size_field = numbers.size_of(taken + 1, 0) - numbers.size_of(taken, 0)
