@@ -1,6 +1,7 @@
 # Notes
 
 ## Open questions
+- **May a large floor be refused without trying every budget?** Trying them all could take hours, and the ticket asks for seconds. So on plans of more than 2,048 cells the search for a picture can be cut short, and the shorter coding below stands in for the rest. If that fails too, the crowd is refused at every budget, even one whose own merging would just have fitted. No such crowd has been found, and it would need messages too short for the unmerged cells. The alternative is to send it at that budget alone, which breaks rule 8.
 - **Should a total-only zone ever be more than one dot?** The ticket asks for one dot that holds all its people, but that can't always be had under rules 2 to 4, which are taken to outrank it. So a marked zone's dense cells are still sent as they are, each occupied piece that barriers cut off has its own dot, and a limit that one dot would break gets the dots that it needs. That includes the site's limit. `total_in` gives the zone's total in every case.
 
 ## Rules that must always hold
@@ -33,7 +34,7 @@
 - With no zone marked, the messages are the same bytes as before there were marks. Marks need nothing new of a receiver.
 - If every unmarked cell's own count fits the budget beside the marked zones' dots, none of them is merged. Otherwise about a quarter of a message is left unused at most, unless a picture with one more dot didn't fit. One dot can make a large difference, since counts are sent as their excess over the smallest.
 - A crowd isn't refused as `:message_too_short` if its cells could be sent unmerged, in any number of messages, whatever the limits and marks.
-- If messages are too short for the unmerged cells, a budget that has no picture of its own gets that of the smallest budget that has one, with extra messages if need be.
+- If messages are too short for the unmerged cells, a budget that has no picture of its own gets that of the smallest budget that has one, with extra messages if need be. The search tries 2^23 / cells budgets at most, and then the largest. If that leaves some untried and finds nothing, the dots are coded so that the largest is shortest, and the crowd is refused only if that fails too. Such a picture may leave much of a budget unused.
 - Every budget that's exceeded gives the same messages as a budget of one. A budget of that many messages, or more, is never exceeded. Under a limit, that can rarely mean sending the picture for a budget of one, and leaving part of a larger budget unused.
 - Zone bounds take airtime too, so naming a zone can cost detail or a message, however large its limit.
 - The same plan, counts, limits, marks and settings always give the same messages.

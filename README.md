@@ -171,7 +171,7 @@ The proofs suppose that memory doesn't run out.
 - That the messages are the same bytes as before there were limits, if there are none or only a site limit that's kept anyway (tests/unchanged.tests, tests/limits.tests).
 - That marks give way only to save a refusal or an extra message, and that the bytes are then those of no marks. That otherwise a marked zone has one ordinary dot for each occupied piece unless a limit splits it, where those dots stand, and that the other zones get the airtime. That the marks' order and repeats change no byte, and nor does an empty list of them (tests/marks.tests, tests/varied.tests, src/totals.tests).
 - That the budget is put to use, and that encoding takes few rounds (tests/detail.tests, src/encoding.tests). The claims allow any amount of merging.
-- That below 80 bytes a message, a crowd isn't refused if it could be sent unmerged, or if some budget's own merging gives a picture (src/encoding.tests). That each budget finds a picture for the first of those is checked on every call, and the encoder would panic sooner than refuse it.
+- That below 80 bytes a message, a crowd isn't refused if it could be sent unmerged, or, on a plan of up to 2,048 cells, if some budget's own merging gives a picture (src/encoding.tests). Larger plans don't try every budget, and have one example of that (test/large_short.sh). That each budget finds a picture for the first of those is checked on every call, and the encoder would panic sooner than refuse it.
 - That other damage, a wrong plan, or a mix of pictures with the same headers is noticed. That rests on the 24-bit checksum and a 16-bit hash of the picture, which can match by chance.
 - That somebody really walks as far as `max_shift`, and that merges and centering are well chosen. Slow, plain calculations check each.
 - How `Plan.parse` reads a drawing, that a picture's parts add up to its dots, which error a refusal gives, the 34 bytes above, and that the bits are laid out as documented.

@@ -1,7 +1,8 @@
 // Times floors of 1.2 million cells, and fails if a picture breaks one of rules 1 to 5. With the
 // argument "limits" or "marks", it runs the floors that have limits on the shift, or marked zones.
+// With "short", it runs those whose messages can barely hold a dot.
 
-import dotcoder { Budget, Fence, Limits, Zone, ZoneLimit }
+import dotcoder { Budget, EncodeError, Fence, Limits, Zone, ZoneLimit }
 import random
 import ../demo/shrine
 import ./audit { Layout }
@@ -10,7 +11,7 @@ const scale = 14
 const width = 96 * scale
 const height = 64 * scale
 
-type Wrong = long_message | needless_extra
+type Wrong = long_message | needless_extra | not_refused
 
 fn main() {
   site = shrine.site(scale)
@@ -22,6 +23,7 @@ fn main() {
   }
 
   if Env.args() is [mode] and mode == "marks" { return run_with_marks(layout, site.counts, short) }
+  if Env.args() is [mode] and mode == "short" { return run_with_short_messages() }
 
   run("shrine", layout, site.counts, 9, short)
   run("shrine, 32 bytes", layout, site.counts, 9, Budget { message_bytes: 32 })
@@ -72,6 +74,36 @@ fn run_with_marks(shrine_layout: Layout, counts: [u32], short: Budget) {
     limits: Limits { site: 301_390 },
     marks: [0],
   )
+}
+
+fn run_with_short_messages() {
+  // A budget of 500 has a picture of its own here, but the search ends well before that.
+  (small, small_counts) = open_floor(450, 300)
+  for messages in [1, 500] {
+    budget = Budget { message_bytes: 17, messages }
+    run("open, small, 17 bytes", small, small_counts, 6, budget, Limits { site: 163 })
+  }
+
+  (layout, counts) = open_floor(width, height)
+  run("open, 18 bytes", layout, counts, 6, Budget { message_bytes: 18 }, Limits { site: 100 })
+
+  start = Clock.monotonic()
+  budget = Budget { message_bytes: 16, messages: 500 }
+  _ = dotcoder.encode_with_limits(layout.plan(), counts, 6, budget, 0, Limits {
+    site: 12,
+  }) catch EncodeError(:message_too_short) {
+    return Console.print(
+      "{"open, 16 bytes".pad_end(24)} refused in {(Clock.monotonic() - start).ms()} ms"
+    )
+  }
+
+  fail Wrong.not_refused
+}
+
+fn open_floor(columns: Size, rows: Size) -> (Layout, List<u32>) {
+  var rng = random.new(3)
+  zones = List.filled(columns * rows, some(Zone(0)))
+  (Layout { width: columns, zones, fences: [] }, zones.map(_ => u32(1 + rng.below(4))))
 }
 
 fn is_lane(x: Int, y: Int) -> Bool {

@@ -8,7 +8,7 @@ part of encoding
 
 // Each budget that's tried costs a pass over the floor, so the search covers this many cells in
 // all.
-const search_cells = 1 << 24
+const search_cells = 1 << 23
 
 // A gathering that's tried at one budget after another.
 type Trial {
@@ -68,8 +68,9 @@ fn fallback_for(
   if unmerged.fit(plan, message_bytes, 1 << plan.floor_size.bit_width()) is :fits(_) { return none }
 
   var anchored = Trial { gathering: gather(plan, ordinary, ordinary_cells, limits, totals, true) }
-  most_entries = unmerged.entry_count() + limits.named_ranks.size
-  for messages in budgets_to_try(plan, message_bytes, most_entries) {
+  distinct = distinct_budgets(plan, message_bytes, unmerged.entry_count() + limits.named_ranks.size)
+  tried = min(distinct, max(search_cells / plan.zones.size, 1))
+  for messages in List.filled_by(tried, i => i + 1) + [max_cells] {
     budget = Budget { message_bytes, messages }
     loose = free.at(plan, dense, budget) else continue
     if is_allowed(plan, limits, loose.summary) { return loose }
@@ -79,19 +80,49 @@ fn fallback_for(
     return packed
   }
 
-  fail :message_too_short
+  if tried == distinct { fail :message_too_short }
+
+  // A budget that wasn't tried could still have met a picture that's a few bits shorter. Flat
+  // coding usually saves more than that.
+  flat =
+    fewest_flat(plan, dense, edit anchored.gathering, message_bytes) else fail :message_too_short
+  if not is_allowed(plan, limits, flat.summary) { panic("anchors keep every limit") }
+  flat
 }
 
-// Returns the budgets from one upward, and then the largest. That stands for all those with more
-// messages than entries, or with a header that leaves no room for a dot, since they come out alike.
-fn budgets_to_try(plan: Plan, message_bytes: Size, most_entries: Int) -> List<MessageCount> {
-  var budgets: List<MessageCount> = [1]
-  for messages in 2..=min(most_entries, search_cells / plan.zones.size) {
-    if message.smallest_size(plan, messages - 1) > 8 * message_bytes { break }
-    budgets.push(messages)
+// Returns a budget above which all come out alike, since they have more messages than there can be
+// entries, or a header that leaves no room for one.
+fn distinct_budgets(plan: Plan, message_bytes: Size, most_entries: Int) -> Int {
+  var messages = 1
+  while messages < most_entries {
+    if message.smallest_size(plan, last_index: messages) > 8 * message_bytes { break }
+    messages = min(2 * messages, most_entries)
   }
 
-  budgets + [max_cells]
+  messages
+}
+
+// Halves the dots until none can be merged, and returns the draft that takes the fewest messages in
+// flat coding, or none if none fits.
+fn fewest_flat(
+  plan: Plan,
+  dense: [Entry],
+  edit gathering: Gathering,
+  message_bytes: Size,
+) -> Packed? {
+  claim if result is some(packed) { packed.is_valid(plan, dense, gathering, message_bytes) }
+
+  gathering.restart(draft => draft.sites.size / 2)
+  var best: Packed? = none
+  loop {
+    summary = summary_of(dense, gathering.draft)
+    if summary.fit(plan, message_bytes, max_cells, is_flat: true) is :fits(packing)
+        and packing.cuts.size < (best?.packing.cuts.size else Int.max_value()) {
+      best = Packed { summary, packing, draft: proof_only(gathering.draft) }
+    }
+
+    if not gathering.merge_toward(gathering.draft.sites.size / 2) { return best }
+  }
 }
 
 // Returns none if the messages are too short.

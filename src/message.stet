@@ -79,6 +79,24 @@ pub fn Section.of(entries: [Entry]) -> Section {
   Section { entries, coding }
 }
 
+// Does the same for messages that only have room for one entry, so the coding suits the largest
+// count. Each entry then pays for the base alone, and a smaller base is usually better.
+pub fn Section.flat(entries: [Entry]) -> Section {
+  usual = Section.of(entries)
+  largest = entries.max_by(entry => entry.count)?.count else return usual
+  codings = [usual.coding.base, min(usual.coding.base, (1 << base_order) - 1)].map(base => {
+    var counts = numbers.Histogram {}
+    counts.add(largest - base)
+    Coding { ..usual.coding, base, count_order: counts.best_order() }
+  })
+
+  coding = codings.min_by(each => {
+    numbers.size_of(each.base, base_order) + numbers.size_of(largest - each.base, each.count_order)
+  }) else never
+
+  Section { entries, coding }
+}
+
 fn gap_before(entries: [Entry], i: Int) -> Number { entries[i].rank - entries[i - 1].rank - 1 }
 
 fn rank_width(plan: Plan) -> Width { numbers.width_of(max(Int(plan.floor_size) - 1, 0)) }

@@ -1,3 +1,4 @@
+import arrays
 import ./picture
 
 fn hall() -> Plan { Plan.parse("aaaa#aaa\naaaaaaaa") }
@@ -119,6 +120,35 @@ test "the sizes add up to what's written" (header: Header, counts: [Number; 15],
 
   size = empty_size(header.last_index, header.max_shift, as_bounds) + room - spare
   expect spare >= 0 and bytes.size == size.ceil_div(8)
+}
+
+test "in flat coding, no dot that has a message to itself is longer than the longest was" (
+  counts: [u32; 15],
+) {
+  entries = entries_from(arrays.map(counts, count => Number(count)))
+  (usual, flat) = (Section.of(entries), Section.flat(entries))
+  expect longest_alone(flat) <= longest_alone(usual)
+  expect longest_alone(flat) == 0
+    or empty_size(0, 0) + longest_alone(flat) >= smallest_size(hall(), 0)
+
+  nothing = Section.of([])
+  expect read(hall(), write(hall(), only_header, nothing, flat, nothing)).ordinary == entries
+}
+
+test "flat coding keeps the usual base where that's shorter" {
+  bases = [17, 5000].map(count => Section.flat([Entry { rank: 0, count }]).coding.base)
+  expect bases == [17, 15]
+}
+
+// Returns the most bits that any one entry adds to an empty message.
+fn longest_alone(section: Section) -> Int {
+  sizes = List.filled_by(section.entries.size, i => {
+    var spare = 1000
+    _ = section.part(i, i + 1).fill(hall(), 0, edit spare)
+    1000 - spare
+  })
+
+  sizes.max() else 0
 }
 
 test "34 bytes hold any dot, for up to 2^20 floor cells and fewer than 2^24 people" {

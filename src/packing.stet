@@ -31,8 +31,16 @@ pub type Fit = fits(Packing) | overflows(Int)
 
 pub fn Summary.entry_count(self) -> Int { @dense.size + @ordinary.size + @bounds.size }
 
-// Finds how to cut the summary into at most `max_messages`, of `message_bytes` or less each.
-pub fn Summary.fit(self, plan: Plan, message_bytes: Size, max_messages: Number) -> Fit {
+// Finds how to cut the summary into at most `max_messages`, of `message_bytes` or less each. If
+// it `is_flat`, the ordinary dots are coded to make the largest short, and not all of them
+// together.
+pub fn Summary.fit(
+  self,
+  plan: Plan,
+  message_bytes: Size,
+  max_messages: Number,
+  is_flat: Bool = false,
+) -> Fit {
   spec is_ample = message_bytes >= ample_bytes and @entry_count() <= max_messages <= 1 << 50
 
   require max_messages >= 1
@@ -41,7 +49,8 @@ pub fn Summary.fit(self, plan: Plan, message_bytes: Size, max_messages: Number) 
     packing.cuts.size <= max_messages and @fits_in(plan, packing, message_bytes)
   }
 
-  (dense, ordinary, bounds) = (Section.of(@dense), Section.of(@ordinary), Section.of(@bounds))
+  (dense, bounds) = (Section.of(@dense), Section.of(@bounds))
+  ordinary = if is_flat { Section.flat(@ordinary) } else { Section.of(@ordinary) }
   codings = Codings { dense: dense.coding, ordinary: ordinary.coding, bounds: bounds.coding }
   whole = Cut { dense: @dense.size, ordinary: @ordinary.size, bounds: @bounds.size }
 
