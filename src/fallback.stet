@@ -33,14 +33,14 @@ fn summarize_or_fall_back(
   own = summarize_within_limits(
     plan, counts, danger_threshold, budget, limits, totals,
   ) catch :message_too_short {
-    return fallback else panic("every budget gets as far as trying the cells unmerged")
+    return fallback else panic("with no fallback, every budget has a picture of its own")
   }
 
   if own.packing.cuts.size <= budget.messages { own } else { fallback else own }
 }
 
 // Returns the picture for the first budget that gives one. It returns none if the messages can hold
-// the cells unmerged, since every budget then does.
+// any dot, or the cells unmerged, since every budget then has a picture of its own.
 fn fallback_for(
   plan: Plan,
   counts: [u32],
@@ -61,6 +61,9 @@ fn fallback_for(
   if message_bytes >= ample_bytes { return none }
 
   Crowd { dense, ordinary, ordinary_cells } = split(plan, counts, danger_threshold)
+  people = counts.sum(count => Int(count))
+  if message.largest_size(plan, people) <= 8 * message_bytes { return none }
+
   var free = Trial { gathering: gather(plan, ordinary, ordinary_cells, limits, totals, false) }
   unmerged = summary_of(dense, free.gathering.draft)
 

@@ -151,6 +151,17 @@ pub fn smallest_size(plan: Plan, last_index: Number) -> Int {
   empty_size(last_index, 0) + size_field + opening_size(plan, 0) + numbers.size_of(0, 0)
 }
 
+// Returns the most bits that a message with just one entry can take, for this many people.
+pub fn largest_size(plan: Plan, people: Number) -> Int {
+  // A cell can have a dot and a bound, and a bound is sent as a count.
+  count = max(people, Int(plan.floor_size))
+  size_field = numbers.size_of(1, 0) - numbers.size_of(0, 0)
+  empty_size(2 * Int(plan.floor_size), plan.floor_size, has_bounds: true)
+    + size_field
+    + opening_size(plan, count)
+    + numbers.size_of(count, 0)
+}
+
 // Returns the bits that a section's coding and its first position take.
 fn opening_size(plan: Plan, base: Number) -> Int {
   2 * numbers.order_bits + numbers.size_of(base, base_order) + rank_width(plan)

@@ -135,6 +135,15 @@ test "in flat coding, no dot that has a message to itself is longer than the lon
   expect read(hall(), write(hall(), only_header, nothing, flat, nothing)).ordinary == entries
 }
 
+test "a dot that has a message to itself is no longer than its crowd's largest size" (
+  counts: [u32; 15],
+) {
+  entries = entries_from(arrays.map(counts, count => Number(count)))
+  header = empty_size(29, 14, has_bounds: true)
+  people = entries.sum(entry => entry.count)
+  expect header + longest_alone(Section.of(entries)) <= largest_size(hall(), people)
+}
+
 test "flat coding keeps the usual base where that's shorter" {
   bases = [17, 5000].map(count => Section.flat([Entry { rank: 0, count }]).coding.base)
   expect bases == [17, 15]
