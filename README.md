@@ -138,7 +138,17 @@ It sends a made-up pilgrimage in one message of 140 bytes, and draws what was co
 ## How it works, and how fast
 Each occupied cell starts as a dot. In rounds, the merges that add the least walking (people times steps) are made, the dots are centered, and each cell goes to the dot that's nearest on foot. That stops once the dots fit, and if a round leaves over a quarter of a message unused, it's tried again with fewer merges. It's a greedy choice on estimated lengths, so the dots aren't always the best possible, but the counts and `max_shift` are exact. If that picture breaks a limit, it's made again around anchors: cells that have everybody within their limit, and whose dots are never merged away or moved. Marked zones are fully merged first, and their dots are then kept as anchors are. The format is at the top of src/message.stet.
 
-On one core, a floor of 1.2 million cells usually takes 0.1 to 2 s to encode, as bench/main.stet shows. It takes about 6 s if it's all tiny pens, and up to 15 s if a message can barely hold a dot. With limits it usually takes 1 to 6 s, and up to 8 s in a maze. With marks it takes about 1 s, and up to 11 s if a limit splits a marked zone that fills the floor. An open floor of 30 million cells takes about 20 s and 3 GB, or 40 s with marks and 95 s with limits. A short picture is decoded in under a millisecond.
+These times are for encoding 1.2 million cells on one core. They're measurements of floors like those in bench/main.stet, and not upper limits. Unless a row says otherwise, few cells are dense, and messages have 32 to 140 bytes.
+
+| Floor | Time |
+|-|-|
+| With no limits or marks | Usually 0.1 to 2 s, and about 7 s if it's all tiny pens |
+| With limits | Usually 1 to 6 s, and about 8 s in a maze |
+| With marks | About 1 s, and up to 11 s if a limit splits a marked zone that fills the floor. If the marked picture has extra messages or is refused, add the time of the same call with no marks |
+| Messages of 20 bytes or fewer, which can barely hold a dot | Usually 1 to 15 s, to be sent or refused |
+| Half of the cells dense, in messages of 34 bytes | About 20 s on an open floor, and 30 to 45 s in one winding lane with a site limit of 12 (slow/dense.sh) |
+
+So very many dense cells take longer than the first rows say. An open floor of 30 million cells takes about 20 s and 3 GB, or 40 s with marks and 95 s with limits. A short picture is decoded in under a millisecond.
 
 ## What's proved, and what's tested
 The main claims are in dotcoder.stet. src/rules.stet defines their terms, and src/walks.stet says what a walk is.

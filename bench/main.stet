@@ -1,6 +1,7 @@
 // Times floors of 1.2 million cells, and fails if a picture breaks one of rules 1 to 5. With the
 // argument "limits" or "marks", it runs the floors that have limits on the shift, or marked zones.
-// With "short", it runs those whose messages can barely hold a dot.
+// With "short", it runs those whose messages can barely hold a dot, and with "dense", those where
+// half of the cells are dense.
 
 import dotcoder { Budget, EncodeError, Fence, Limits, Zone, ZoneLimit }
 import random
@@ -24,6 +25,7 @@ fn main() {
 
   if Env.args() is [mode] and mode == "marks" { return run_with_marks(layout, site.counts, short) }
   if Env.args() is [mode] and mode == "short" { return run_with_short_messages() }
+  if Env.args() is [mode] and mode == "dense" { return run_with_dense_cells() }
 
   run("shrine", layout, site.counts, 9, short)
   run("shrine, 32 bytes", layout, site.counts, 9, Budget { message_bytes: 32 })
@@ -98,6 +100,23 @@ fn run_with_short_messages() {
   }
 
   fail Wrong.not_refused
+}
+
+fn run_with_dense_cells() {
+  var rng = random.new(1)
+  (open, _) = open_floor(width, height)
+  counts = open.zones.map(_ => u32(1 + rng.below(10)))
+  budget = Budget { message_bytes: 34, messages: 2 }
+  run("open, half dense", open, counts, 5, budget)
+
+  // One winding lane, 4 cells wide.
+  var fences = List<Fence>()
+  for y in 3..height - 1 by 4 {
+    start = if y % 8 == 3 { 0 } else { 4 }
+    for x in start..start + width - 4 { fences.push(Fence { x, y, side: :south }) }
+  }
+
+  run("lane, half dense, limit", Layout { ..open, fences }, counts, 5, budget, Limits { site: 12 })
 }
 
 fn open_floor(columns: Size, rows: Size) -> (Layout, List<u32>) {
