@@ -59,7 +59,7 @@ Zone a has 24. The largest shift is 1.
 | `decode_part(plan, message)` | Reads one message alone. Use its `serial` to group messages, and its dots to show dense cells while others are late. |
 
 - **Distance** is in steps between cells that share a side. A walk goes around walls and fences, and stays in its zone. `max_shift` is the longest walk from anybody's cell to their dot.
-- **Extra messages** are made if the dense cells, and one dot for each occupied piece of a zone, don't fit the budget, or the dots that limits need don't. Dense cells go first. The number of extra messages isn't always the fewest possible: the encoder doesn't search every layout or every budget, so now and then a larger budget gives fewer messages.
+- **Extra messages** are made if the encoder's own most merged picture doesn't fit the budget, even if another layout would. That picture has the dense cells, which go first, a dot for each occupied piece of a zone, and the dots that keep the limits. The number of extra messages isn't always the fewest possible: the encoder doesn't search every layout or every budget, so now and then a larger budget gives fewer messages.
 - **Message size:** 34 bytes always hold a header and a dot, for up to a million floor cells and 16 million people, with any limits and marks. Less often works, but may fail with `:message_too_short` as the crowd grows. That never depends on the budget: a crowd that's sent at one budget is sent at all, with extra messages if need be.
 - **Damage and a wrong plan** are caught by a 24-bit checksum. That's no defense against forgery.
 - **Pass messages to `decode` at their exact length.** One with zero bytes added is refused as damaged. A message can really end in a zero byte, so don't trim zeros either.
@@ -124,11 +124,17 @@ Dots in the car park: 1
 Dots in the gate: 40
 ```
 
-- **A mark never outranks safety.** A marked zone's dense cells are still sent as they are, and each occupied piece that walls, fences or other zones cut off has its own dot. If a limit applies there, even the site's, the dot is moved to keep it, or else the piece gets the dots that the limit needs. So read the total with `total_in`, and not from one dot.
+- **A mark never outranks safety.** A marked zone's dense cells are still sent as they are, and each occupied piece that walls, fences or other zones cut off has its own dot. If a limit applies there, even the site's, the dot is moved to keep it, or else the piece gets enough dots to keep it. So a marked zone may be many dots, as when it's fenced into bays. Read the total with `total_in`, and not from one dot.
 - **Marks never add an extra message or a refusal.** If they'd get the crowd refused as too short, or take more extra messages than no marks, they all give way, and the messages are those of the same call with no marks. In a tie they stand.
 - **A marked zone gets no bound of its own,** and its people's walks count toward `max_shift`, which is then often large. To give the steward a tighter bound for another zone, name that zone in the limits.
 - **Marks may repeat,** and be in any order. One that isn't in the plan fails with the `MarkError` `:marked_zone_not_in_plan(zone)`.
 - **Radios needn't be updated** for marks, since the format is the same.
+
+## Limits of the encoder
+The dots needn't be the fewest that keep a limit, nor stand where they'd pack best.
+- A limit often gets a quarter to a half more dots than a regular grid needs.
+- A marked ring of only 84 cells can get two dots where one would do.
+- A plan of over 2,048 cells isn't always tried at every budget before it's refused as too short. So it could be refused, at all budgets, where one of them would just have fitted.
 
 ## The demo
 It sends a made-up pilgrimage in one message of 140 bytes, and draws what was counted beside what arrives.
@@ -136,7 +142,7 @@ It sends a made-up pilgrimage in one message of 140 bytes, and draws what was co
     stet build demo/main.stet -o tmp/demo && tmp/demo > tmp/demo.svg
 
 ## How it works, and how fast
-Each occupied cell starts as a dot. In rounds, the merges that add the least walking (people times steps) are made, the dots are centered, and each cell goes to the dot that's nearest on foot. That stops once the dots fit, and if a round leaves over a quarter of a message unused, it's tried again with fewer merges. It's a greedy choice on estimated lengths, so the dots aren't always the best possible, but the counts and `max_shift` are exact. If that picture breaks a limit, it's made again around anchors: cells that have everybody within their limit, and whose dots are never merged away or moved. Marked zones are fully merged first, and their dots are then kept as anchors are. The format is at the top of src/message.stet.
+Each occupied cell starts as a dot. In rounds, the merges that add the least walking (people times steps) are made, the dots are centered, and each cell goes to the dot that's nearest on foot. That stops once the dots fit, and if a round leaves over a quarter of a message unused, it's tried again with fewer merges. It's a greedy choice on estimated lengths, so the dots aren't always the best possible, but the counts and `max_shift` are exact. If that picture breaks a limit, it's made again around anchors: cells that have everybody within their limit, and whose dots are never merged away or moved. Marked zones are fully merged first, and their dots are then kept as anchors are. If a message can barely hold a dot, other budgets are searched for a picture that fits (src/fallback.stet). The format is at the top of src/message.stet.
 
 These times are for encoding 1.2 million cells on one core. They're measurements of floors like those in bench/main.stet, and not upper limits. Unless a row says otherwise, few cells are dense, and messages have 32 to 140 bytes.
 
@@ -171,9 +177,6 @@ No message is longer than `message_bytes`, and `extra_messages` is exactly how m
 - `decode` only accepts messages that are all readable, whose headers agree, and that have one content for each index up to the last.
 
 The proofs suppose that memory doesn't run out.
-
-**Known not to hold.** REVIEWS.md has an example.
-- Under a limit, an extra message isn't always needed. The encoder often uses a quarter to a half more dots than the limit needs, even in a marked zone.
 
 **Only tested.**
 - That an extra message is needed, if there are no limits. On small floors it's checked against the fully merged pictures and against other budgets (tests/extras.tests). With limits, only the sizes in tests/limits.tests are checked, and that a budget of as many messages as were made is never exceeded.

@@ -1,5 +1,6 @@
-// Checks the second half of rule 5: an extra message is only sent if merging isn't enough. A
-// needless one comes down to a few bits, so these floors are small and their messages are short.
+// Checks the second half of rule 5: an extra message is only sent if merging isn't enough, and
+// rules 7 and 8. A needless message or refusal comes down to a few bits, so these floors are small
+// and their messages are short.
 
 import dotcoder { Budget, EncodeError, Encoded, Limits, Plan, Zone, ZoneLimit }
 import random
