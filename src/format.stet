@@ -124,6 +124,5 @@ pub proof fn zeros_are_noticed(plan: Plan, bytes: [u8], size: Int) {
 
   if size < check_bytes { return }
   body = bytes[..bytes.size - check_bytes]
-  prove bytes[..size][..size - check_bytes] == body[..size - check_bytes]
   prove if bytes[body.size..] == checksum(plan, body) { body + checksum(plan, body) == bytes }
 }

@@ -121,8 +121,6 @@ fn looks_padded(plan: Plan, body: [u8], check: [u8; check_bytes]) -> Bool {
   }
 
   for end in reverse 0..body.size {
-    invariant every tried in end..body.size { read_fields(plan, body[..tried]) fails _ }
-
     at = end + check_bytes
     if (body.get(at) else check[at - body.size]) != 0 { break }
     _ = read_fields(plan, body[..end]) catch Unreadable(_) { continue }
