@@ -63,7 +63,7 @@ Zone a has 24. The largest shift is 1.
 - **Message size:** 34 bytes always hold a header and a dot, for up to a million floor cells and 16 million people, with any limits and marks. Less often works, but may fail with `:message_too_short` as the crowd grows. That never depends on the budget: a crowd that's sent at one budget is sent at all, with extra messages if need be.
 - **Damage and a wrong plan** are caught by a 24-bit checksum. That's no defense against forgery.
 - **Pass messages to `decode` at their exact length.** One with zero bytes added is refused as damaged. A message can really end in a zero byte, so don't trim zeros either.
-- **Update any radio that pads messages,** since a receiver from before this check may show a false zone bound. The format changed only for a message whose zone bounds made it the same bytes as a padded one, which now has another checksum. That's at most 1 in 16 million, and only on plans of up to 128 floor cells. If you name zones on such a plan, update all senders and receivers, or that message is refused as damaged when just one end is updated.
+- **Update any receiver that could get padded messages,** since one from before this check may show a false zone bound. The format changed only for a message whose zone bounds made it the same bytes as a padded one, which now has another checksum. That's at most 1 in 16 million, and only on plans of up to 128 floor cells. If you name zones on such a plan, update all senders and receivers, or that message is refused as damaged when just one end is updated.
 
 ## Limiting the shift
 Give a limit in steps for the whole site, for named zones, or both. Where two apply, the smaller holds.
@@ -166,7 +166,9 @@ The main claims are in dotcoder.stet. src/rules.stet defines their terms, and sr
 - With limits, those same walks are no longer than the bound that `decode_with_bounds` gives for each person's zone.
 - No bound is above a limit that applies to it. This one is checked on every call, before any message is made, and the encoder would panic sooner than break it.
 
-No message is longer than `message_bytes`, and `extra_messages` is exactly how many are over the budget. `encode` refuses a wrong number of counts, or people in a wall. `encode_with_limits` also refuses bad limits, and `encode_with_marks` bad limits and marked zones that aren't in the plan. With 80 bytes a message or more, they refuse nothing else. Marks that are in the plan never add a refusal or an extra message to what `encode_with_limits` gives. A crowd that's sent at one budget isn't refused at another of the same message size. `Plan.new` only refuses a wrong size, or a fence outside the plan.
+No message is longer than `message_bytes`, and `extra_messages` is exactly how many are over the budget. `encode` refuses a wrong number of counts, or people in a wall. `encode_with_limits` also refuses bad limits, and `encode_with_marks` bad limits and marked zones that aren't in the plan. With 80 bytes a message or more, they refuse nothing else. Marks that are in the plan never add a refusal or an extra message to what `encode_with_limits` gives. `Plan.new` only refuses a wrong size, or a fence outside the plan.
+
+A crowd that's sent at one budget isn't refused at another of the same message size. Where the messages can hold the unmerged cells, that's checked on every call, and the encoder would panic sooner than refuse.
 
 **Proved, for any bytes that arrive.** A message is *readable* if its checksum matches and its fields fit the format and the plan. That doesn't prove that it's what was sent.
 - `decode`, `decode_with_bounds`, `decode_part`, `total_in` and `max_shift_in` never panic, and the first three always end.
@@ -184,7 +186,7 @@ The proofs suppose that memory doesn't run out.
 - That the messages are the same bytes as before there were limits, if there are none or only a site limit that's kept anyway (tests/unchanged.tests, tests/limits.tests).
 - That marks give way only to save a refusal or an extra message, and that the bytes are then those of no marks. That otherwise a marked zone has one ordinary dot for each occupied piece unless a limit splits it, where those dots stand, and that the other zones get the airtime. That the marks' order and repeats change no byte, and nor does an empty list of them (tests/marks.tests, tests/varied.tests, src/totals.tests).
 - That the budget is put to use, and that encoding takes few rounds (tests/detail.tests, src/encoding.tests). The claims allow any amount of merging.
-- That below 80 bytes a message, a crowd isn't refused if it could be sent unmerged, or, on a plan of up to 2,048 cells, if some budget's own merging gives a picture (src/encoding.tests). Larger plans don't try every budget, and have one example of that (test/large_short.sh). That each budget finds a picture for the first of those is checked on every call, and the encoder would panic sooner than refuse it.
+- That below 80 bytes a message, a crowd isn't refused if it could be sent unmerged, or, on a plan of up to 2,048 cells, if some budget's own merging gives a picture (src/encoding.tests). Larger plans may not try every budget, and only one example is tested there (test/large_short.sh).
 - That other damage, a wrong plan, or a mix of pictures with the same headers is noticed. That rests on the 24-bit checksum and a 16-bit hash of the picture, which can match by chance.
 - That somebody really walks as far as `max_shift`, and that merges and centering are well chosen. Slow, plain calculations check each.
 - How `Plan.parse` reads a drawing, that a picture's parts add up to its dots, which error a refusal gives, the 34 bytes above, and that the bits are laid out as documented.

@@ -237,6 +237,7 @@ fn gather(
 // Merges the crowd until it fits the budget, or as few extra messages as can be found. Returns
 // none if the messages are too short.
 fn pack(plan: Plan, dense: [Entry], edit gathering: Gathering, budget: Budget) -> Packed? {
+  claim if budget.message_bytes >= ample_bytes { result is not none }
   claim if result is some(packed) {
     packed.is_valid(plan, dense, gathering, budget.message_bytes)
   }
