@@ -1,4 +1,3 @@
-import arrays
 import ./picture
 
 fn hall() -> Plan { Plan.parse("aaaa#aaa\naaaaaaaa") }
@@ -40,7 +39,7 @@ test "the checksum is OpenPGP's CRC-24, apart from its first value" {
 }
 
 // Makes a valid section's entries for the hall, from any numbers.
-fn entries_from(counts: [Number; 15]) -> List<Entry> {
+fn entries_from(counts: [Number]) -> List<Entry> {
   List.filled_by(15, i => Entry { rank: u32(i), count: counts[i] }).filter(entry => entry.count > 0)
 }
 
@@ -125,7 +124,7 @@ test "the sizes add up to what's written" (header: Header, counts: [Number; 15],
 test "in flat coding, no dot that has a message to itself is longer than the longest was" (
   counts: [u32; 15],
 ) {
-  entries = entries_from(arrays.map(counts, count => Number(count)))
+  entries = entries_from(counts.map(count => Number(count)))
   (usual, flat) = (Section.of(entries), Section.flat(entries))
   expect longest_alone(flat) <= longest_alone(usual)
   expect longest_alone(flat) == 0
@@ -138,7 +137,7 @@ test "in flat coding, no dot that has a message to itself is longer than the lon
 test "a dot that has a message to itself is no longer than its crowd's largest size" (
   counts: [u32; 15],
 ) {
-  entries = entries_from(arrays.map(counts, count => Number(count)))
+  entries = entries_from(counts.map(count => Number(count)))
   header = empty_size(29, 14, has_bounds: true)
   people = entries.sum(entry => entry.count)
   expect header + longest_alone(Section.of(entries)) <= largest_size(hall(), people)
