@@ -3,6 +3,7 @@
 import dotcoder {
   BoundedPicture, Budget, DecodeError, Encoded, Fence, LimitError, Limits, Plan, Zone, ZoneLimit,
 }
+import ./helpers { limit_on }
 import ./yard
 
 const one_message = Budget { message_bytes: 140 }
@@ -10,8 +11,6 @@ const one_message = Budget { message_bytes: 140 }
 fn sent(plan: Plan, limits: Limits, counts: [u32] = yard.counts()) -> Encoded {
   dotcoder.encode_with_limits(plan, counts, yard.threshold, one_message, 0, limits)
 }
-
-fn on_gate(steps: Int) -> Limits { Limits { zones: [ZoneLimit { zone: 'g', steps }] } }
 
 // Returns the longest walk from a cell of the gate to the nearest of the gate's dots.
 fn longest_walk_in_gate(seen: BoundedPicture) -> Int? {
@@ -43,7 +42,7 @@ test "a limit on the gate is paid for by the rest of the yard, and not by an ext
   expect longest_walk_in_gate(dotcoder.decode_with_bounds(plan, sent(plan, Limits {}).messages))
     == 14
 
-  encoded = sent(plan, on_gate(3))
+  encoded = sent(plan, limit_on('g', 3))
   expect (encoded.messages.size, encoded.extra_messages) == (1, 0)
 
   seen = dotcoder.decode_with_bounds(plan, encoded.messages)
@@ -54,14 +53,15 @@ test "a limit on the gate is paid for by the rest of the yard, and not by an ext
 
 test "a site limit holds in a zone whose own limit is larger" {
   plan = yard.plan('g')
-  seen = dotcoder.decode_with_bounds(plan, sent(plan, Limits { ..on_gate(9), site: 4 }).messages)
+  seen =
+    dotcoder.decode_with_bounds(plan, sent(plan, Limits { ..limit_on('g', 9), site: 4 }).messages)
   expect seen.max_shift_in('g') <= 4 and seen.max_shift_in('a') <= 4 and seen.picture.max_shift <= 4
 }
 
 test "with a limit of 0 each cell is its own dot, and the dense ones still go first" {
   (plan, calm) = (yard.plan('g'), yard.counts())
   counts = yard.cells((x, y) => if x < 10 and y < 10 { 9 } else { calm[y * yard.width + x] })
-  encoded = sent(plan, on_gate(0), counts)
+  encoded = sent(plan, limit_on('g', 0), counts)
   expect encoded.messages.size <= 3
   expect dotcoder.decode_part(plan, encoded.messages[0]).dots.count(dot => dot.is_dense) == 100
 
@@ -115,13 +115,11 @@ test "450 named zones are sent in short messages, and each message has to arrive
 test "a negative limit, an unknown zone and a zone that's named twice each have an error" {
   plan = yard.plan('g')
   expect sent(plan, Limits { site: -1 }) fails LimitError.negative_site_limit
-  expect sent(plan, on_gate(-1)) fails LimitError.negative_zone_limit('g')
-  expect sent(plan, Limits {
-    zones: [ZoneLimit { zone: 'z', steps: 3 }],
-  }) fails LimitError.zone_not_in_plan('z')
+  expect sent(plan, limit_on('g', -1)) fails LimitError.negative_zone_limit('g')
+  expect sent(plan, limit_on('z', 3)) fails LimitError.zone_not_in_plan('z')
 
   expect sent(plan, Limits {
-    zones: on_gate(3).zones + on_gate(3).zones,
+    zones: limit_on('g', 3).zones + limit_on('g', 3).zones,
   }) fails LimitError.zone_named_twice('g')
 }
 
@@ -130,7 +128,7 @@ test "the rest of the yard only gets the space that the gate's limit leaves" {
   (plan, counts) = (yard.plan('g'), yard.counts())
   lone = yard.cells((x, y) => if x < 20 and y < 20 { counts[y * yard.width + x] } else { u32(0) })
   budget = Budget { message_bytes: each(34, 60, 140) }
-  limits = on_gate(each(0, 1, 2))
+  limits = limit_on('g', each(0, 1, 2))
   alone = dotcoder.encode_with_limits(plan, lone, 6, budget, 0, limits)
   whole = dotcoder.encode_with_limits(plan, counts, 6, budget, 0, limits)
 
@@ -140,7 +138,7 @@ test "the rest of the yard only gets the space that the gate's limit leaves" {
 
 test "the space that a limit leaves is spent on detail, within the budget and over it" {
   budget = Budget { message_bytes: 140, messages: each(1, 3, 8) }
-  limits = each(on_gate(0), on_gate(3), Limits { site: 4 })
+  limits = each(limit_on('g', 0), limit_on('g', 3), Limits { site: 4 })
   encoded = dotcoder.encode_with_limits(yard.plan('g'), yard.counts(), 6, budget, 0, limits)
   expect encoded.messages.size >= budget.messages
   expect encoded.messages.all(message => message.size >= 140 * 3 / 4)

@@ -1,6 +1,7 @@
 // Worked cases of zones that are marked as total-only.
 
-import dotcoder { BoundedPicture, Budget, Encoded, Fence, Limits, MarkError, Plan, Zone, ZoneLimit }
+import dotcoder { BoundedPicture, Budget, Encoded, Fence, Limits, MarkError, Plan, Zone }
+import ./helpers { limit_on }
 import ./yard
 
 fn sent_from_yard(marks: [Zone], messages: Int = 1, limits: Limits = Limits {}) -> Encoded {
@@ -42,8 +43,6 @@ fn is_gate_unmerged(seen: BoundedPicture) -> Bool {
     and gate.all(dot => dot.count == counts[dot.y * yard.width + dot.x])
 }
 
-fn on(zone: Zone, steps: Int) -> Limits { Limits { zones: [ZoneLimit { zone, steps }] } }
-
 fn row() -> Plan { Plan.parse("aaaaabbb") }
 
 const row_counts: List<u32> = [1, 1, 5, 1, 1, 2, 0, 3]
@@ -66,7 +65,7 @@ test "a marked zone stays one dot when the other cells all fit unmerged" {
 }
 
 test "a marked zone gets none of the space in an extra message" {
-  encoded = sent_from_yard(['a'], limits: on('g', 0))
+  encoded = sent_from_yard(['a'], limits: limit_on('g', 0))
   expect encoded.messages.size <= 3 and encoded.extra_messages == encoded.messages.size - 1
 
   seen = seen_in_yard(encoded)
@@ -118,7 +117,7 @@ test "nobody in a marked zone crosses a wall, a fence or another zone" {
 }
 
 test "a limit outranks a mark, and a larger budget still adds no dot there" {
-  limits = each(on('a', 30), Limits { site: 30 })
+  limits = each(limit_on('a', 30), Limits { site: 30 })
   seen = seen_in_yard(sent_from_yard(['a'], limits: limits))
   expect seen.max_shift_in('a') <= 30 and seen.picture.total_in('a') == 16_205
   expect 1 < counts_in(seen, 'a').size <= 10
@@ -130,7 +129,7 @@ test "a limit outranks a mark, and a larger budget still adds no dot there" {
 test "a limit that a marked zone's dot keeps doesn't move it, even if another zone needs anchors" {
   free = seen_in_yard(sent_from_yard(['a']))
   seen = seen_in_yard(sent_from_yard(['a'], limits: Limits {
-    ..on('g', 1),
+    ..limit_on('g', 1),
     site: free.picture.max_shift,
   }))
 
@@ -190,7 +189,7 @@ test "a mark gives way if a message can't hold its zone's dot" {
 }
 
 test "a mark stands if the picture takes as many extra messages without it" {
-  limits = on('g', 0)
+  limits = limit_on('g', 0)
   (encoded, unmarked) = (sent_from_yard(['a'], limits: limits), sent_from_yard([], limits: limits))
   expect (encoded.messages.size, unmarked.messages.size) == (2, 2) and encoded != unmarked
 

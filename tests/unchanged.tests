@@ -2,34 +2,33 @@
 // were limits.
 
 import codec
-import dotcoder { Budget, EncodeError, Encoded, Fence, LimitError, Limits, Part, Picture, Plan }
+import dotcoder { Budget, EncodeError, Encoded, LimitError, Limits, Part, Picture, Plan }
+import ./hall
+import ./helpers { in_hex }
 import ./yard
 
-fn hall() -> Plan {
-  Plan.parse("aaaa#bbb\naaaa#bbb\naaaaabbb", [Fence { x: 1, y: 0, side: :east }])
-}
-
-const hall_counts: List<u32> = [
-  1, 2, 0, 1, 0, 0, 3, 1, 2, 4, 1, 9, 0, 1, 2, 0, 0, 1, 0, 2, 1, 0, 1, 1,
-]
-
-fn in_hex(encoded: Encoded) -> List<Text> { encoded.messages.map(bytes => codec.hex(bytes)) }
-
 test "a small hall gives the same 16 bytes and 8 dots" {
-  sent = dotcoder.encode(hall(), hall_counts, 6, Budget { message_bytes: 16 }, 0)
-  expect in_hex(sent) == ["00c50032a8e10c42bb68ed9138a19e62"]
-  expect dotcoder.decode(hall(), sent.messages).dots.map(dot => (dot.count, dot.x, dot.y))
+  sent = dotcoder.encode(hall.plan(), hall.readme_counts, 6, Budget { message_bytes: 16 }, 0)
+  expect in_hex(sent.messages) == ["00c50032a8e10c42bb68ed9138a19e62"]
+  expect dotcoder.decode(hall.plan(), sent.messages).dots.map(dot => (dot.count, dot.x, dot.y))
     == [(9, 3, 1), (3, 1, 0), (1, 3, 0), (4, 6, 0), (8, 1, 1), (4, 6, 1), (3, 3, 2), (1, 7, 2)]
 }
 
 test "an empty list of marks gives the same 16 bytes" {
-  sent = dotcoder.encode_with_marks(hall(), hall_counts, 6, Budget { message_bytes: 16 }, 0, [])
-  expect in_hex(sent) == ["00c50032a8e10c42bb68ed9138a19e62"]
+  sent = dotcoder.encode_with_marks(
+    hall.plan(),
+    hall.readme_counts,
+    6,
+    Budget { message_bytes: 16 },
+    0,
+    [],
+  )
+  expect in_hex(sent.messages) == ["00c50032a8e10c42bb68ed9138a19e62"]
 }
 
 test "in a message from before there were limits, each zone has the overall bound" {
   message = codec.from_hex("00c50032a8e10c42bb68ed9138a19e62") else panic("it's hex")
-  seen = dotcoder.decode_with_bounds(hall(), [message])
+  seen = dotcoder.decode_with_bounds(hall.plan(), [message])
   expect (seen.picture.dots.size, seen.max_shift_in('a'), seen.max_shift_in('b')) == (8, 1, 1)
 }
 
@@ -37,7 +36,7 @@ test "the yard gives the same message" {
   budget = Budget { message_bytes: 140 }
   sent = dotcoder.encode(yard.plan('a'), yard.counts(), yard.threshold, budget, 0)
   expect sent.max_shift == 14
-  expect in_hex(sent) == [
+  expect in_hex(sent.messages) == [
     "00fa07c430610426a76176176176887f948d2a072178a3487f6aed6ed6ed6ea003e4d415281d50ea87540fdd46"
       + "8244567905f49b0443b842a4f523a91d4845ac259740985404422957d2864eb3f59face5e4e02a2a40c3ba87e2"
       + "df5abad5d6af11612ad434b10137945ff810a83d41ea0f54c2189404188d45885a652bb3d81d81d81d9091269c",
@@ -46,7 +45,8 @@ test "the yard gives the same message" {
 
 test "a picture of several messages has the same headers and tag" {
   budget = Budget { message_bytes: 24, messages: 3 }
-  expect in_hex(dotcoder.encode(yard.plan('g'), yard.counts(), yard.threshold, budget, 0)) == [
+  sent = dotcoder.encode(yard.plan('g'), yard.counts(), yard.threshold, budget, 0)
+  expect in_hex(sent.messages) == [
     "0020a1adf888481db8e07b9cf2b8ccc005c6a7407c5052",
     "0024a1adf888481dbb07fbce923eb06562433f4077b430",
     "0028a1adf888481dbd61ee0d0a784337a8d6eecda1c7",
@@ -58,7 +58,7 @@ fn round_trip(plan: Plan, budget: Budget) -> Text {
   Budget { message_bytes: _, messages: _ } = budget
   Encoded { messages, extra_messages: _, max_shift: _ } = dotcoder.encode(
     plan,
-    hall_counts,
+    hall.readme_counts,
     6,
     budget,
     0,
@@ -82,15 +82,15 @@ fn round_trip(plan: Plan, budget: Budget) -> Text {
 }
 
 test "a program that names every case and field still compiles" {
-  expect round_trip(hall(), Budget { message_bytes: 16 }) == "8 dots in 1"
-  expect round_trip(hall(), Budget { message_bytes: 3 }) == "too short"
+  expect round_trip(hall.plan(), Budget { message_bytes: 16 }) == "8 dots in 1"
+  expect round_trip(hall.plan(), Budget { message_bytes: 3 }) == "too short"
 }
 
 // So does this, for the call that takes limits.
 fn refusal(plan: Plan, limits: Limits) -> Text {
   _ = dotcoder.encode_with_limits(
     plan,
-    hall_counts,
+    hall.readme_counts,
     6,
     Budget { message_bytes: 16 },
     0,
@@ -108,5 +108,5 @@ fn refusal(plan: Plan, limits: Limits) -> Text {
 
 test "a program that names every failure of a call with limits still compiles" {
   Limits { site, zones } = Limits { site: -1 }
-  expect refusal(hall(), Limits { site, zones }) == "negative"
+  expect refusal(hall.plan(), Limits { site, zones }) == "negative"
 }
