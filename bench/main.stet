@@ -7,6 +7,7 @@ import dotcoder { Budget, EncodeError, Fence, Limits, Zone, ZoneLimit }
 import random
 import ../demo/shrine
 import ./audit { Layout }
+import ./pens
 
 const scale = 14
 const width = 96 * scale
@@ -41,8 +42,8 @@ fn main() {
   run_full("a maze of fences", (_, _) => 0, 3, random_fences())
 
   // Merging hardly shortens this one, so it takes the most rounds.
-  pens = Layout { width, zones: List.filled(zones.size, some(Zone(0))), fences: pen_fences() }
-  run("600,000 pens", pens, List.filled(zones.size, u32(1)), 9, short)
+  penned = Layout { width, zones: List.filled(zones.size, some(Zone(0))), fences: pen_fences() }
+  run("600,000 pens", penned, List.filled(zones.size, u32(1)), 9, short)
 }
 
 fn run_with_limits(shrine_layout: Layout, counts: [u32], short: Budget) {
@@ -150,15 +151,8 @@ fn random_fences() -> List<Fence> {
 
 // Fences off each row, and cuts it into pens that are two cells long on average.
 fn pen_fences() -> List<Fence> {
-  var rng = random.new(3), fences = List<Fence>()
-  for y in 0..height {
-    for x in 0..width {
-      fences.push(Fence { x, y, side: :south })
-      if rng.chance(0.5) { fences.push(Fence { x, y, side: :east }) }
-    }
-  }
-
-  fences
+  var rng = random.new(3)
+  pens.fences(width, height, (_, _) => rng.chance(0.5))
 }
 
 // Runs a floor that has somebody on every cell.

@@ -1,17 +1,10 @@
 import random
+import ../bench/pens
 import ./limits { Limits }
-import ./plan { Fence }
 
 // Returns rows of pens, which are this long on average.
 fn random_pens(side: Size, pen_length: Int, edit rng: random.Rng) -> Plan {
-  var fences = List<Fence>()
-  for y in 0..side {
-    for x in 0..side {
-      fences.push(Fence { x, y, side: :south })
-      if rng.below(pen_length) == 0 { fences.push(Fence { x, y, side: :east }) }
-    }
-  }
-
+  fences = pens.fences(side, side, (_, _) => rng.below(pen_length) == 0)
   Plan.new(side, side, List.filled(side * side, some(Zone(0))), fences)
 }
 

@@ -3,6 +3,7 @@
 
 import dotcoder { Budget, Encoded, Fence, Plan, Zone }
 import random
+import ../bench/pens
 
 data Camp { plan: Plan, counts: List<u32> }
 
@@ -10,14 +11,7 @@ fn random_camp(edit rng: random.Rng) -> Camp {
   (width, height) = (20 + rng.below(40), 20 + rng.below(40))
   (pen_rows, pen_length) = (1 + rng.below(height), 1 + rng.below(4))
   (most_in_pen, most_in_plaza) = (1 + rng.below(3), 1 << rng.below(9))
-  var fences = List<Fence>()
-  for y in 0..pen_rows {
-    for x in 0..width {
-      fences.push(Fence { x, y, side: :south })
-      if rng.below(pen_length) == 0 { fences.push(Fence { x, y, side: :east }) }
-    }
-  }
-
+  var fences = pens.fences(width, pen_rows, (_, _) => rng.below(pen_length) == 0)
   var counts = List.filled_by(width * height, cell => {
     u32(1 + rng.below(if cell < pen_rows * width { most_in_pen } else { most_in_plaza }))
   })

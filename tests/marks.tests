@@ -1,6 +1,7 @@
 // Worked cases of zones that are marked as total-only.
 
 import dotcoder { BoundedPicture, Budget, Encoded, Fence, Limits, MarkError, Plan, Zone }
+import ../bench/pens
 import ./helpers { limit_on }
 import ./yard
 
@@ -150,14 +151,7 @@ test "a mark gives way if the dots that it needs for a limit would take an extra
 }
 
 test "a mark gives way if one dot for each pen is longer than the cells as they were counted" {
-  var fences = List<Fence>()
-  for y in 0..20 {
-    for x in 0..24 {
-      if y < 19 { fences.push(Fence { x, y, side: :south }) }
-      if x < 23 and (x + y) % 4 < 2 { fences.push(Fence { x, y, side: :east }) }
-    }
-  }
-
+  fences = pens.fences(24, 20, (x, y) => (x + y) % 4 < 2)
   plan = Plan.parse("{"a".repeat(24)}\n".repeat(20), fences)
   (counts, budget) = (List.filled(480, u32(1)), Budget { message_bytes: 140 })
   encoded = dotcoder.encode_with_marks(plan, counts, 6, budget, 0, ['a'])
