@@ -3,7 +3,7 @@
 import dotcoder {
   BoundedPicture, Budget, DecodeError, Encoded, Fence, LimitError, Limits, Plan, Zone, ZoneLimit,
 }
-import ./helpers { limit_on }
+import ./helpers { in_hex, limit_on }
 import ./yard
 
 const one_message = Budget { message_bytes: 140 }
@@ -170,4 +170,10 @@ test "the README's example of limits" {
 
   seen = dotcoder.decode_with_bounds(plan, encoded.messages)
   expect (seen.picture.total_in('q'), seen.max_shift_in('q'), seen.max_shift_in('y')) == (159, 2, 8)
+  dots = seen.picture.dots
+  expect (dots.count(dot => dot.zone == 'q'), dots.count(dot => dot.zone == 'y')) == (11, 16)
+  expect in_hex(encoded.messages) == [
+    "00e20d94d800e02484a634ec19abf4a932ad880ae4a98eb13da2565191ae"
+      + "cb355799907152651ef669d4718c748b42f72df34acfd2004c00805a5114",
+  ]
 }

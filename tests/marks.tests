@@ -2,7 +2,7 @@
 
 import dotcoder { BoundedPicture, Budget, Encoded, Fence, Limits, MarkError, Plan, Zone }
 import ../bench/pens
-import ./helpers { limit_on }
+import ./helpers { in_hex, limit_on }
 import ./yard
 
 fn sent_from_yard(marks: [Zone], messages: Int = 1, limits: Limits = Limits {}) -> Encoded {
@@ -191,10 +191,57 @@ test "a mark stands if the picture takes as many extra messages without it" {
   expect counts_in(seen, 'a') == [16_205] and counts_in(seen, 'g').size == 400
 }
 
+test "marks give way together, even one that would stand alone" {
+  plan = Plan.parse(
+    "{"a".repeat(24)}\n".repeat(20) + "b".repeat(24),
+    pens.fences(24, 20, (x, y) => (x + y) % 4 < 2),
+  )
+  (counts, budget) = (List.filled(24 * 21, u32(1)), Budget { message_bytes: 140 })
+
+  alone = dotcoder.encode_with_marks(plan, counts, 6, budget, 0, ['b'])
+  expect alone.messages.map(message => message.size) == [133]
+  seen = dotcoder.decode_with_bounds(plan, alone.messages)
+  expect (counts_in(seen, 'a').size, counts_in(seen, 'b').size) == (480, 1)
+
+  both = dotcoder.encode_with_marks(plan, counts, 6, budget, 0, ['a', 'b'])
+  expect both.messages.map(message => message.size) == [136]
+  expect both == dotcoder.encode(plan, counts, 6, budget, 0)
+  expect counts_in(dotcoder.decode_with_bounds(plan, both.messages), 'b').size == 24
+}
+
+test "a mark can save a picture" {
+  (plan, budget) = (Plan.parse("aabbbb"), Budget { message_bytes: 9, messages: each(1, 8) })
+  counts: List<u32> = [3, 2, 5, 6, 4, 0]
+  expect dotcoder.encode(plan, counts, 6, budget, 0) fails :message_too_short
+
+  messages = dotcoder.encode_with_marks(plan, counts, 6, budget, 0, ['a']).messages
+  expect in_hex(messages) == ["00c6600545c5b66030"]
+  expect dots_of(dotcoder.decode_with_bounds(plan, messages)) == [(5, 0, 0), (5, 2, 0), (10, 3, 0)]
+}
+
+test "a mark can save an extra message" {
+  (plan, budget) = (Plan.parse("aabbbb"), Budget { message_bytes: 11 })
+  counts: List<u32> = [3, 2, 2, 2, 5, 7]
+  expect dotcoder.encode(plan, counts, 6, budget, 0).messages.size == 3
+
+  encoded = dotcoder.encode_with_marks(plan, counts, 6, budget, 0, ['a'])
+  expect in_hex(encoded.messages) == ["005a5ab1400bdc7b3490", "007a5ab1980140b59702f7"]
+  expect encoded.extra_messages == 1
+
+  seen = dotcoder.decode_with_bounds(plan, encoded.messages)
+  expect dots_of(seen) == [(7, 5, 0), (5, 0, 0), (4, 2, 0), (5, 4, 0)]
+  expect seen.picture.dots.map(dot => dot.is_dense) == [true, false, false, false]
+}
+
 test "the README's example of marks" {
   plan = Plan.parse("gggg{"p".repeat(36)}\n".repeat(20))
   counts = List.filled_by(800, cell => u32(1 + cell % 3))
   encoded = dotcoder.encode_with_marks(plan, counts, 6, Budget { message_bytes: 60 }, 0, ['p'])
   seen = dotcoder.decode_with_bounds(plan, encoded.messages)
   expect counts_in(seen, 'p') == [1440] and counts_in(seen, 'g').size == 40
+  expect seen.picture.max_shift == 28
+  expect in_hex(encoded.messages) == [
+    "00b9029106400f184c40996304c40988132c6098813102658c13104800b3"
+      + "c264b048ad104b4412d15824568825a20968ac122b4412d104b4ec0c1500",
+  ]
 }
