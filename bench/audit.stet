@@ -47,20 +47,20 @@ fn check_dots(layout: Layout, counts: [u32], threshold: u32, dots: [Dot], max_sh
   if dots.filter(dot => dot.is_dense) != dense { fail :wrong_dense_cells }
 
   ordinary = dots.filter(dot => not dot.is_dense)
-  sites = ordinary.map(dot => dot.y * layout.width + dot.x)
-  for i, site in sites {
-    if not (0 < counts[site] <= threshold) or layout.zones[site] != ordinary[i].zone {
+  spots = ordinary.map(dot => dot.y * layout.width + dot.x)
+  for i, spot in spots {
+    if not (0 < counts[spot] <= threshold) or layout.zones[spot] != ordinary[i].zone {
       fail :misplaced_dot
     }
   }
 
   // Everybody walks to the nearest dot. If that fills each dot exactly, the picture is fair.
-  routes = nearest_sites(layout, sites)
-  var arrivals = List.filled(sites.size, 0), longest = 0, walked = 0
+  routes = nearest_spots(layout, spots)
+  var arrivals = List.filled(spots.size, 0), longest = 0, walked = 0
   for cell, count in counts {
     if count == 0 or count > threshold { continue }
     route = routes[cell] else fail :cut_off
-    arrivals[route.site] += count
+    arrivals[route.spot] += count
     longest = max(longest, route.steps)
     walked += route.steps * count
   }
@@ -80,7 +80,7 @@ pub fn check_limits(
   seen: BoundedPicture,
 ) fails Fault {
   ordinary = seen.picture.dots.filter(dot => not dot.is_dense)
-  routes = nearest_sites(layout, ordinary.map(dot => dot.y * layout.width + dot.x))
+  routes = nearest_spots(layout, ordinary.map(dot => dot.y * layout.width + dot.x))
   var longest = Map<Zone, Int>()
   for cell, count in counts {
     zone = layout.zones[cell] else continue
@@ -105,26 +105,26 @@ pub fn check_marks(layout: Layout, marks: [Zone], limits: Limits, dots: [Dot]) f
 
   unlimited = Set.of(marks).difference(Set.of(limits.zones.map(limit => limit.zone)))
   totals = dots.filter(dot => not dot.is_dense and unlimited.has(dot.zone))
-  routes = nearest_sites(layout, totals.map(dot => dot.y * layout.width + dot.x))
+  routes = nearest_spots(layout, totals.map(dot => dot.y * layout.width + dot.x))
 
   // If they can, then somewhere a step leads from one dot's cells to another's.
   fences = Set.of(layout.fences)
   for cell, route in routes {
-    site = route?.site else continue
-    if steps_from(layout, fences, cell).any(next => routes[next]?.site != site) {
+    spot = route?.spot else continue
+    if steps_from(layout, fences, cell).any(next => routes[next]?.spot != spot) {
       fail :needless_dot
     }
   }
 }
 
-data Route { site: Int, steps: Int }
+data Route { spot: Int, steps: Int }
 
-// Finds each cell's nearest site on foot. Each ring of cells is kept in order of site, so a tie
+// Finds each cell's nearest spot on foot. Each ring of cells is kept in order of spot, so a tie
 // goes to the first.
-fn nearest_sites(layout: Layout, sites: [Int]) -> List<Route?> {
+fn nearest_spots(layout: Layout, spots: [Int]) -> List<Route?> {
   fences = Set.of(layout.fences)
-  var routes = List<Route?>.filled(layout.zones.size, none), ring = copy sites
-  for site, cell in sites { routes[cell] = Route { site, steps: 0 } }
+  var routes = List<Route?>.filled(layout.zones.size, none), ring = copy spots
+  for spot, cell in spots { routes[cell] = Route { spot, steps: 0 } }
   while not ring.is_empty() {
     for cell in replace(edit ring, []) {
       route = routes[cell] else panic("a ring's cells have been reached")

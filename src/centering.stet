@@ -2,43 +2,43 @@
 // many merges it's often near an edge.
 
 import ./plan { Plan }
-import ./territories { Territories, are_sites }
+import ./territories { Territories, are_spots }
 
 // Sums over a territory's people. They're floats since they could overflow, and only guide a
 // choice.
 data Mass { people: F64 = 0.0, x: F64 = 0.0, y: F64 = 0.0 }
 
-// Returns the sites in rising order, each moved to the occupied cell nearest its territory's center
-// of mass, if that shortens its people's walks. Around a barrier it may not. The sites that are
+// Returns the spots in rising order, each moved to the occupied cell nearest its territory's center
+// of mass, if that shortens its people's walks. Around a barrier it may not. The spots that are
 // anchors stay. This spoils the territories, which have to be flooded again.
 pub fn centered(
   plan: Plan,
   counts: [u32],
-  sites: [u32],
+  spots: [u32],
   anchors: [u32],
   edit territories: Territories,
 ) -> List<u32> {
-  proved require are_sites(counts, sites)
-  claim are_sites(counts, result)
+  proved require are_spots(counts, spots)
+  claim are_spots(counts, result)
 
-  territories.flood(plan, sites)
-  before = walking(counts, sites.size, territories)
-  var moved = middle_cells(plan, counts, sites, territories)
+  territories.flood(plan, spots)
+  before = walking(counts, spots.size, territories)
+  var moved = middle_cells(plan, counts, spots, territories)
   for anchor in anchors {
     dot = territories.owners[anchor]
-    moved[dot] = sites[dot]
+    moved[dot] = spots[dot]
   }
 
   territories.measure_from(plan, moved)
-  after = walking(counts, sites.size, territories)
+  after = walking(counts, spots.size, territories)
 
-  for dot, site in sites {
-    invariant moved.size == sites.size and are_at_home(counts, territories.owners, moved)
+  for dot, spot in spots {
+    invariant moved.size == spots.size and are_at_home(counts, territories.owners, moved)
 
-    if after[dot] >= before[dot] { moved[dot] = site }
+    if after[dot] >= before[dot] { moved[dot] = spot }
   }
 
-  moved.sort_by_int(site => site)
+  moved.sort_by_int(spot => spot)
   moved
 }
 
@@ -61,11 +61,11 @@ fn walking(counts: [u32], dots: Size, territories: Territories) -> List<F64> {
   totals
 }
 
-fn middle_cells(plan: Plan, counts: [u32], sites: [u32], territories: Territories) -> List<u32> {
-  proved require are_at_home(counts, territories.owners, sites)
-  claim result.size == sites.size and are_at_home(counts, territories.owners, result)
+fn middle_cells(plan: Plan, counts: [u32], spots: [u32], territories: Territories) -> List<u32> {
+  proved require are_at_home(counts, territories.owners, spots)
+  claim result.size == spots.size and are_at_home(counts, territories.owners, result)
 
-  var masses = List.filled(sites.size, Mass {})
+  var masses = List.filled(spots.size, Mass {})
   for_each_occupied(plan, counts, (cell, x, y) => {
     people = F64(counts[cell])
     edit mass = masses[territories.owners[cell]]
@@ -73,7 +73,7 @@ fn middle_cells(plan: Plan, counts: [u32], sites: [u32], territories: Territorie
   })
 
   centers = masses.map(mass => (mass.x / mass.people, mass.y / mass.people))
-  var middles = copy sites, distances = List.filled(sites.size, F64.infinity())
+  var middles = copy spots, distances = List.filled(spots.size, F64.infinity())
   for_each_occupied(plan, counts, (cell, x, y) => {
     dot = territories.owners[cell]
     distance = (x - centers[dot].0).abs() + (y - centers[dot].1).abs()

@@ -16,7 +16,7 @@ import ./rules {
   Homes, are_counts_of, are_homes, are_same_set, are_within_bounds, dense_cells, is_faithful,
   keeps_dense_cells, keeps_limits, keeps_people_near, keeps_zone_bounds, ordinary_counts, people_in,
 }
-import ./territories { are_sites }
+import ./territories { are_spots }
 import ./totals { Totals, no_totals }
 
 // A round that nearly fits still merges at least 1 dot in this many. Otherwise a large budget could
@@ -217,12 +217,12 @@ fn gather(
   totals: Totals,
   is_anchored: Bool,
 ) -> Gathering {
-  proved require are_sites(ordinary, ordinary_cells)
+  proved require are_spots(ordinary, ordinary_cells)
   claim identical(result.plan, plan) and result.counts == ordinary
 
   // The marked zones start with their final dots, which already keep their limits.
-  sites = totals.thinned(plan, ordinary_cells)
-  var fixed = copy totals.sites
+  spots = totals.thinned(plan, ordinary_cells)
+  var fixed = copy totals.spots
   if is_anchored {
     fixed += anchors.choose(plan, ordinary, zone => if totals.is_marked(zone) {
       none
@@ -231,7 +231,7 @@ fn gather(
     })
   }
 
-  Gathering.new(plan, ordinary, sites, fixed, limits.named_ranks)
+  Gathering.new(plan, ordinary, spots, fixed, limits.named_ranks)
 }
 
 // Merges the crowd until it fits the budget, or as few extra messages as can be found. Returns
@@ -255,7 +255,7 @@ fn split(plan: Plan, counts: [u32], danger_threshold: u32) -> Crowd fails Encode
   claim if succeeds {
     are_entries_of(plan, counts, dense_cells(counts, danger_threshold), result.dense)
       and result.ordinary == ordinary_counts(counts, danger_threshold)
-      and are_sites(result.ordinary, result.ordinary_cells)
+      and are_spots(result.ordinary, result.ordinary_cells)
   }
 
   if counts.size != plan.zones.size { fail :wrong_cell_count(plan.zones.size, counts.size) }
@@ -268,7 +268,7 @@ fn split(plan: Plan, counts: [u32], danger_threshold: u32) -> Crowd fails Encode
       range_list(0, cell).filter(done => counts[done] > danger_threshold),
       crowd.dense,
     )
-    invariant every site in crowd.ordinary_cells { site < cell }
+    invariant every spot in crowd.ordinary_cells { spot < cell }
 
     if count == 0 { continue }
 
@@ -294,7 +294,7 @@ fn merge_to_fit(plan: Plan, dense: [Entry], edit gathering: Gathering, budget: B
 
   gathering.restart(draft => {
     match summary_of(dense, draft).fit(plan, budget.message_bytes, budget.messages) {
-      :fits(_) => draft.sites.size
+      :fits(_) => draft.spots.size
       :overflows(room) => next_target(draft, room)
     }
   })
@@ -320,7 +320,7 @@ fn merge_on(plan: Plan, dense: [Entry], edit gathering: Gathering, budget: Budge
 }
 
 fn next_target(draft: Draft, room: Int) -> Size {
-  min(room, draft.sites.size - draft.sites.size / finest_round)
+  min(room, draft.spots.size - draft.spots.size / finest_round)
 }
 
 // A round aims at the dots that would fit if they stayed the same size, and merges far too many if
@@ -343,7 +343,7 @@ fn add_detail(
       or best.packing.spare_bits / 8 > budget.message_bytes / 4 {
     dots = best.summary.ordinary.size
     if not gathering.go_back_above(dots) { break }
-    gap = gathering.draft.sites.size - dots
+    gap = gathering.draft.spots.size - dots
     if gap > 1 and not gathering.merge_toward(dots + gap / 2) {
       panic("a draft with more dots than another has some to merge")
     }

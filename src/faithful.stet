@@ -36,7 +36,7 @@ spec fn counted(counts: [u32], end: Int, is_chosen: fn(Int) -> Bool) -> Int {
 // If no home takes people in or out of a set of cells, its dots have just the people of its cells.
 proof fn homes_keep_totals(
   counts: [u32],
-  sites: [u32],
+  spots: [u32],
   homes: [u32],
   end: Int,
   is_chosen: fn(Int) -> Bool,
@@ -45,31 +45,31 @@ proof fn homes_keep_totals(
   require every cell, count in counts {
     count == 0
       or (cell < homes.size
-        and homes[cell] < sites.size
-        and is_chosen(cell) == is_chosen(sites[homes[cell]]))
+        and homes[cell] < spots.size
+        and is_chosen(cell) == is_chosen(spots[homes[cell]]))
   }
 
-  claim housed(counts, sites, homes, end, is_chosen) == counted(counts, end, is_chosen)
+  claim housed(counts, spots, homes, end, is_chosen) == counted(counts, end, is_chosen)
   decreases end
 
   if end == 0 { return }
   last = end - 1
-  homes_keep_totals(counts, sites, homes, last, is_chosen)
-  prove every dot in 0..sites.size {
+  homes_keep_totals(counts, spots, homes, last, is_chosen)
+  prove every dot in 0..spots.size {
     people_in(dot, counts, homes, end)
       == people_in(dot, counts, homes, last) + if homes.get(last) == dot { counts[last] } else { 0 }
   }
 
   if counts[last] > 0 {
     sum_differs_at(
-      range_list(0, sites.size),
+      range_list(0, spots.size),
       homes[last],
-      dot => if sites.get(dot) is some(site) and is_chosen(site) {
+      dot => if spots.get(dot) is some(spot) and is_chosen(spot) {
         people_in(dot, counts, homes, end)
       } else {
         0
       },
-      dot => if sites.get(dot) is some(site) and is_chosen(site) {
+      dot => if spots.get(dot) is some(spot) and is_chosen(spot) {
         people_in(dot, counts, homes, last)
       } else {
         0
@@ -78,15 +78,15 @@ proof fn homes_keep_totals(
   }
 }
 
-// The people of the cells before `end` whose dot's site passes the test.
+// The people of the cells before `end` whose dot's spot passes the test.
 spec fn housed(
   counts: [u32],
-  sites: [u32],
+  spots: [u32],
   homes: [u32],
   end: Int,
   is_chosen: fn(Int) -> Bool,
 ) -> Int {
-  range_list(0, sites.size).sum(dot => if sites.get(dot) is some(site) and is_chosen(site) {
+  range_list(0, spots.size).sum(dot => if spots.get(dot) is some(spot) and is_chosen(spot) {
     people_in(dot, counts, homes, end)
   } else {
     0
@@ -119,10 +119,10 @@ proof fn summary_can_be_sent(
     ranks_rise(plan, cell, counts.size)
   }
 
-  homes_keep_totals(ordinary, draft.sites, draft.homes, counts.size, _ => true)
+  homes_keep_totals(ordinary, draft.spots, draft.homes, counts.size, _ => true)
   split_keeps_totals(counts, threshold, _ => true)
   prove summary.ordinary.sum(entry => entry.count)
-    == housed(ordinary, draft.sites, draft.homes, counts.size, _ => true)
+    == housed(ordinary, draft.spots, draft.homes, counts.size, _ => true)
 }
 
 // A dot is on the floor cell that has its entry's rank.
@@ -157,9 +157,9 @@ proof fn picture_is_faithful(
   }
 
   prove every i, dot in others {
-    cell_of(plan, dot) == draft.sites[i] and plan.zones.get(draft.sites[i]) == some(dot.zone)
+    cell_of(plan, dot) == draft.spots[i] and plan.zones.get(draft.spots[i]) == some(dot.zone)
   } by {
-    dot_is_on(plan, summary.ordinary[i], false, dot, draft.sites[i])
+    dot_is_on(plan, summary.ordinary[i], false, dot, draft.spots[i])
   }
 
   prove seen.dots.filter(dot => dot.is_dense) == dense
@@ -176,7 +176,7 @@ proof fn picture_is_faithful(
   } by {
     homes_keep_totals(
       ordinary,
-      draft.sites,
+      draft.spots,
       draft.homes,
       counts.size,
       cell => plan.zones.get(cell) == some(zone),
@@ -184,7 +184,7 @@ proof fn picture_is_faithful(
     split_keeps_totals(counts, threshold, cell => plan.zones.get(cell) == some(zone))
     prove others.sum(dot => if dot.zone == zone { dot.count } else { 0 }) == housed(
       ordinary,
-      draft.sites,
+      draft.spots,
       draft.homes,
       counts.size,
       cell => plan.zones.get(cell) == some(zone),
@@ -214,8 +214,8 @@ proof fn zone_bounds_hold(
   (dense, others) =
     (seen.picture.dots[..summary.dense.size], seen.picture.dots[summary.dense.size..])
   prove seen.picture.dots == dense + others
-  prove every i, dot in others { cell_of(plan, dot) == draft.sites[i] } by {
-    dot_is_on(plan, summary.ordinary[i], false, dot, draft.sites[i])
+  prove every i, dot in others { cell_of(plan, dot) == draft.spots[i] } by {
+    dot_is_on(plan, summary.ordinary[i], false, dot, draft.spots[i])
   }
 
   prove seen.picture.dots.filter(dot => not dot.is_dense) == others

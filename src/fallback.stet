@@ -115,7 +115,7 @@ fn fewest_flat(
 ) -> Packed? {
   claim if result is some(packed) { packed.is_valid(plan, dense, gathering, message_bytes) }
 
-  gathering.restart(draft => draft.sites.size / 2)
+  gathering.restart(draft => draft.spots.size / 2)
   var best: Packed? = none
   loop {
     summary = summary_of(dense, gathering.draft)
@@ -124,7 +124,7 @@ fn fewest_flat(
       best = Packed { summary, packing, draft: proof_only(gathering.draft) }
     }
 
-    if not gathering.merge_toward(gathering.draft.sites.size / 2) { return best }
+    if not gathering.merge_toward(gathering.draft.spots.size / 2) { return best }
   }
 }
 

@@ -11,7 +11,7 @@ import ./merging { Merger }
 import ./message { Entry, are_possible }
 import ./plan { Plan, more_steps_do_too }
 import ./rules { people_in }
-import ./territories { Territories, are_sites }
+import ./territories { Territories, are_spots }
 
 // A link's length is overstated more with each merge, so a round leaves at least 1 dot in this
 // many.
@@ -19,7 +19,7 @@ const max_shrink = 8
 
 // Dots, in rising order of cell. Each stands on a cell that has some of the ordinary crowd.
 pub data Draft {
-  sites: List<u32>,
+  spots: List<u32>,
   entries: List<Entry>,
   max_shift: Number,
   bounds: List<Entry>,
@@ -33,22 +33,22 @@ pub data Draft {
 pub spec fn Draft.is_fair(self, plan: Plan, counts: [u32]) -> Bool {
   opaque
 
-  are_sites(counts, @sites)
-    and @entries.size == @sites.size
+  are_spots(counts, @spots)
+    and @entries.size == @spots.size
     and (every dot, entry in @entries {
-      plan.ranks.get(@sites[dot]) == entry.rank
+      plan.ranks.get(@spots[dot]) == entry.rank
         and entry.count > 0
         and entry.count == people_in(dot, counts, @homes, counts.size)
     })
-    and can_walk_home(plan, counts, @sites, @homes, @max_shift)
+    and can_walk_home(plan, counts, @spots, @homes, @max_shift)
     and are_possible(plan, @bounds)
-    and keeps_bounds(plan, counts, @sites, @homes, @bounds)
+    and keeps_bounds(plan, counts, @spots, @homes, @bounds)
 }
 
 pub spec fn keeps_bounds(
   plan: Plan,
   counts: [u32],
-  sites: [u32],
+  spots: [u32],
   homes: [u32],
   entries: [Entry],
 ) -> Bool {
@@ -57,8 +57,8 @@ pub spec fn keeps_bounds(
         and plan.zones.get(cell) is some(some(zone))
         and bound_in(plan, entries, zone) is some(steps) {
       cell < homes.size
-        and homes[cell] < sites.size
-        and plan.has_walk(cell, sites[homes[cell]], steps)
+        and homes[cell] < spots.size
+        and plan.has_walk(cell, spots[homes[cell]], steps)
     }
   }
 }
@@ -66,15 +66,15 @@ pub spec fn keeps_bounds(
 pub spec fn can_walk_home(
   plan: Plan,
   counts: [u32],
-  sites: [u32],
+  spots: [u32],
   homes: [u32],
   steps: Int,
 ) -> Bool {
   every cell, count in counts {
     count == 0
       or (cell < homes.size
-        and homes[cell] < sites.size
-        and plan.has_walk(cell, sites[homes[cell]], steps))
+        and homes[cell] < spots.size
+        and plan.has_walk(cell, spots[homes[cell]], steps))
   }
 }
 
@@ -111,15 +111,15 @@ pub type Gathering {
 pub fn Gathering.new(
   plan: Plan,
   counts: [u32],
-  take sites: List<u32>,
+  take spots: List<u32>,
   take anchors: List<u32> = [],
   named_ranks: [u32] = [],
 ) -> Gathering {
-  proved require are_sites(counts, sites)
+  proved require are_spots(counts, spots)
   claim identical(result.plan, plan) and result.counts == counts
 
   var territories = Territories.new(plan)
-  draft = survey(plan, counts, named_ranks, sites, edit territories)
+  draft = survey(plan, counts, named_ranks, spots, edit territories)
   Gathering {
     plan,
     counts,
@@ -134,25 +134,25 @@ pub fn Gathering.new(
 
 // Runs a round that heads for `target` dots. Returns false if there was nothing left to merge.
 pub fn Gathering.merge_toward(edit self, target: Size) -> Bool {
-  size = @draft.sites.size
+  size = @draft.spots.size
   var merger = Merger.new(@draft.entries.map(entry => entry.count))
   for anchor in @anchors { merger.pin(@territories.owners[anchor]) }
   @territories.for_each_link(@plan, link => merger.add(link))
   merger.merge(max(size - max(target, size / max_shrink), 1))
 
-  var sites = List<u32>()
-  for dot, site in @draft.sites {
-    if merger.has(dot) { sites.push(site) }
+  var spots = List<u32>()
+  for dot, spot in @draft.spots {
+    if merger.has(dot) { spots.push(spot) }
   }
 
-  if sites.size == size { return false }
+  if spots.size == size { return false }
 
   // Centering triples a round's searches, so it's skipped while most dots are still to be merged.
-  if sites.size <= max(target, 1) or sites.size > size / max_shrink {
-    sites = centering.centered(@plan, @counts, sites, @anchors, edit @territories)
+  if spots.size <= max(target, 1) or spots.size > size / max_shrink {
+    spots = centering.centered(@plan, @counts, spots, @anchors, edit @territories)
   }
 
-  next = survey(@plan, @counts, @named_ranks, sites, edit @territories)
+  next = survey(@plan, @counts, @named_ranks, spots, edit @territories)
   if @coarse_rounds == @earlier.size and is_coarse(@draft, target) { @coarse_rounds += 1 }
   @earlier.truncate(@coarse_rounds + 1)
   @earlier.push(replace(edit @draft, next))
@@ -160,7 +160,7 @@ pub fn Gathering.merge_toward(edit self, target: Size) -> Bool {
 }
 
 // A coarse round is held back by `max_shrink`, so it comes out the same whatever its target.
-fn is_coarse(draft: Draft, target: Size) -> Bool { target < draft.sites.size / max_shrink }
+fn is_coarse(draft: Draft, target: Size) -> Bool { target < draft.spots.size / max_shrink }
 
 // Starts over for a caller who will give each draft this target. The first rounds take the longest,
 // so those that would come out the same again are kept.
@@ -173,8 +173,8 @@ pub fn Gathering.restart(edit self, target_for: fn(Draft) -> Size) {
 // Goes back to the latest kept draft that has more than this many dots, or returns false if none
 // has.
 pub fn Gathering.go_back_above(edit self, dots: Size) -> Bool {
-  if @draft.sites.size > dots { return true }
-  at = @earlier.find_last_where(draft => draft.sites.size > dots) else return false
+  if @draft.spots.size > dots { return true }
+  at = @earlier.find_last_where(draft => draft.spots.size > dots) else return false
   @go_back_to(at)
   true
 }
@@ -184,32 +184,32 @@ fn Gathering.go_back_to(edit self, size: Size) {
   if size == @earlier.size { return }
   while @earlier.size > size { @draft = @earlier.pop() else never }
   @coarse_rounds = min(@coarse_rounds, size)
-  @territories.flood(@plan, @draft.sites)
+  @territories.flood(@plan, @draft.spots)
 }
 
 fn survey(
   plan: Plan,
   counts: [u32],
   named_ranks: [u32],
-  take sites: List<u32>,
+  take spots: List<u32>,
   edit territories: Territories,
 ) -> Draft {
-  proved require are_sites(counts, sites)
+  proved require are_spots(counts, spots)
   claim result.is_fair(plan, counts)
 
-  territories.flood(plan, sites)
+  territories.flood(plan, spots)
   spec homes = territories.owners
-  var entries = sites.map(site => Entry { rank: plan.ranks[site], count: 0 }), max_shift = u32(0)
+  var entries = spots.map(spot => Entry { rank: plan.ranks[spot], count: 0 }), max_shift = u32(0)
   for cell, count in counts {
-    invariant entries.size == sites.size and every dot, entry in entries {
-      plan.ranks.get(sites[dot]) == entry.rank
+    invariant entries.size == spots.size and every dot, entry in entries {
+      plan.ranks.get(spots[dot]) == entry.rank
         and entry.count == people_in(dot, counts, homes, cell)
-        and (sites[dot] >= cell or entry.count > 0)
+        and (spots[dot] >= cell or entry.count > 0)
     }
 
     invariant every done in 0..cell {
       counts[done] == 0
-        or (done < homes.size and homes[done] < sites.size and territories.steps[done] <= max_shift)
+        or (done < homes.size and homes[done] < spots.size and territories.steps[done] <= max_shift)
     }
 
     if count == 0 { continue }
@@ -218,12 +218,12 @@ fn survey(
   }
 
   prove every cell, count in counts {
-    if count > 0 { plan.has_walk(cell, sites[homes[cell]], max_shift) }
+    if count > 0 { plan.has_walk(cell, spots[homes[cell]], max_shift) }
   } by {
-    more_steps_do_too(plan, cell, sites[homes[cell]], territories.steps[cell], max_shift)
+    more_steps_do_too(plan, cell, spots[homes[cell]], territories.steps[cell], max_shift)
   }
 
   zone_bounds = bounds.measure(plan, counts, territories.steps, named_ranks, max_shift)
 
-  Draft { sites, entries, max_shift, bounds: zone_bounds, homes: proof_only(homes) }
+  Draft { spots, entries, max_shift, bounds: zone_bounds, homes: proof_only(homes) }
 }

@@ -3,12 +3,12 @@ import random
 fn gathered(plan: Plan, counts: [u32], target: Size, anchors: [u32] = []) -> Draft {
   cells = List.filled_by(counts.size, cell => u32(cell))
   var gathering = Gathering.new(plan, counts, cells.filter(cell => counts[cell] > 0), anchors)
-  while gathering.draft.sites.size > target and gathering.merge_toward(target) {}
+  while gathering.draft.spots.size > target and gathering.merge_toward(target) {}
   gathering.draft
 }
 
 fn dots_of(draft: Draft) -> List<(Int, Int)> {
-  List.filled_by(draft.sites.size, i => (Int(draft.sites[i]), draft.entries[i].count))
+  List.filled_by(draft.spots.size, i => (Int(draft.spots[i]), draft.entries[i].count))
 }
 
 test "the lighter dot joins the heavier one" {
@@ -36,7 +36,7 @@ test "anchors are among the dots, however many are asked for" {
   plan = Plan.parse("{"a".repeat(40)}\n".repeat(40))
   (target, anchors) = (each(3, 7, 100, 900), [u32(0), 1, 777])
   draft = gathered(plan, List.filled(1600, u32(2)), target, anchors)
-  expect draft.sites.size == target and anchors.all(anchor => draft.sites.has(anchor))
+  expect draft.spots.size == target and anchors.all(anchor => draft.spots.has(anchor))
 }
 
 test "a named zone gets its longest walk as its bound, unless that's the overall one" {
@@ -57,12 +57,12 @@ test "a large crowd comes down to just the number of dots that's asked for" {
   plan = Plan.parse("{"a".repeat(40)}\n".repeat(40))
   target = each(1, 7, 100)
   draft = gathered(plan, List.filled(1600, u32(2)), target)
-  expect draft.sites.size == target and draft.entries.sum(entry => entry.count) == 3200
+  expect draft.spots.size == target and draft.entries.sum(entry => entry.count) == 3200
 }
 
 fn merge_down(edit gathering: Gathering, target: Size) {
   gathering.restart(_ => target)
-  while gathering.draft.sites.size > target and gathering.merge_toward(target) {}
+  while gathering.draft.spots.size > target and gathering.merge_toward(target) {}
 }
 
 test "a restart leaves no trace of earlier targets" (seed: Int) {
@@ -83,5 +83,5 @@ test "many small rounds don't leave a draft each in memory" {
   counts = List.filled(200, u32(1))
   var gathering = Gathering.new(plan, counts, List.filled_by(200, cell => u32(cell)))
   for target in reverse 150..200 { expect gathering.merge_toward(target) }
-  expect gathering.earlier.map(draft => draft.sites.size) == [200, 151]
+  expect gathering.earlier.map(draft => draft.spots.size) == [200, 151]
 }

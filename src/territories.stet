@@ -1,4 +1,4 @@
-// Gives each cell to the site that's nearest on foot. A site is the cell where a dot stands.
+// Gives each cell to the spot that's nearest on foot. A spot is the cell where a dot stands.
 
 import ./plan { Plan, east_exit, north_exit, south_exit, steps_lead_back, west_exit }
 
@@ -6,7 +6,7 @@ pub const nobody = u32.max_value()
 
 // It's made once and flooded many times, to reuse its memory.
 pub type Territories {
-  // For each cell, the position of its site in the list of sites, or `nobody` if none can reach it.
+  // For each cell, the position of its spot in the list of spots, or `nobody` if none can reach it.
   pub readonly owners: List<u32>,
 
   // For each cell that has an owner, how far away that is.
@@ -15,7 +15,7 @@ pub type Territories {
   queue: List<u32>,
 }
 
-// Two sites whose territories touch, and the length of a walk between them.
+// Two spots whose territories touch, and the length of a walk between them.
 pub data Link { a: u32, b: u32, steps: F32 }
 
 pub fn Territories.new(plan: Plan) -> Territories {
@@ -23,32 +23,32 @@ pub fn Territories.new(plan: Plan) -> Territories {
   Territories { owners: cells, steps: cells, queue: cells }
 }
 
-// Whether each cell that has an owner can walk to that site, in the steps that it's said to take.
-pub spec fn are_walks(plan: Plan, sites: [u32], owners: [u32], steps: [u32]) -> Bool {
+// Whether each cell that has an owner can walk to that spot, in the steps that it's said to take.
+pub spec fn are_walks(plan: Plan, spots: [u32], owners: [u32], steps: [u32]) -> Bool {
   owners.size == steps.size and every cell, owner in owners {
-    owner == nobody or (owner < sites.size and plan.has_walk(cell, sites[owner], steps[cell]))
+    owner == nobody or (owner < spots.size and plan.has_walk(cell, spots[owner], steps[cell]))
   }
 }
 
-// Whether the sites are in rising order, and each stands on a cell that has people.
-pub spec fn are_sites(counts: [u32], sites: [u32]) -> Bool {
-  every j, site in sites {
-    site < counts.size and counts[site] > 0 and every i in 0..j { sites[i] < site }
+// Whether the spots are in rising order, and each stands on a cell that has people.
+pub spec fn are_spots(counts: [u32], spots: [u32]) -> Bool {
+  every j, spot in spots {
+    spot < counts.size and counts[spot] > 0 and every i in 0..j { spots[i] < spot }
   }
 }
 
-// Whether each site is its own owner.
-pub spec fn own_themselves(sites: [u32], owners: [u32]) -> Bool {
-  every site in sites {
-    site < owners.size and owners[site] != nobody and sites.get(owners[site]) == site
+// Whether each spot is its own owner.
+pub spec fn own_themselves(spots: [u32], owners: [u32]) -> Bool {
+  every spot in spots {
+    spot < owners.size and owners[spot] != nobody and spots.get(owners[spot]) == spot
   }
 }
 
-// Searches breadth first from all the sites at once. A tie goes to the site that's listed first.
-pub fn Territories.flood(edit self, plan: Plan, sites: [u32]) {
-  claim are_walks(plan, sites, @owners, @steps) and own_themselves(sites, @owners)
+// Searches breadth first from all the spots at once. A tie goes to the spot that's listed first.
+pub fn Territories.flood(edit self, plan: Plan, spots: [u32]) {
+  claim are_walks(plan, spots, @owners, @steps) and own_themselves(spots, @owners)
 
-  spread(plan, sites, edit @owners, edit @steps, edit @queue, (_, _) => true)
+  spread(plan, spots, edit @owners, edit @steps, edit @queue, (_, _) => true)
 }
 
 // Keeps the borders, and measures `steps` anew from a given cell of each territory, by walks that
@@ -114,8 +114,8 @@ pub inline fn for_each_neighbor(exits: u8, cell: Int, width: Int, visit: fn(Int)
   if exits & south_exit != 0 { visit(cell + width) }
 }
 
-// Visits a link for each step that crosses a border. Among them is every site's shortest walk to
-// another site, and there are none only if no site can reach another.
+// Visits a link for each step that crosses a border. Among them is every spot's shortest walk to
+// another spot, and there are none only if no spot can reach another.
 pub inline fn Territories.for_each_link(self, plan: Plan, visit: fn(Link)) {
   for cell, exits in plan.exits {
     if exits & east_exit != 0 { @visit_border(cell, cell + 1, visit) }

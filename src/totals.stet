@@ -7,13 +7,13 @@ import ./anchors
 import ./centering
 import ./gathering { Gathering }
 import ./plan { Plan, Zone }
-import ./territories { Territories, are_sites }
+import ./territories { Territories, are_spots }
 
 pub type Totals {
   marked: Set<Zone> = Set(),
 
   // The cells where the marked zones' dots stand.
-  pub readonly sites: List<u32> = [],
+  pub readonly spots: List<u32> = [],
 }
 
 pub fn no_totals() -> Totals { Totals {} }
@@ -38,26 +38,26 @@ pub fn Totals.new(
   }
 
   merged = one_for_each_room(plan, counts, occupied)
-  Totals { marked, sites: anchors.choose(plan, counts, limit_in, room_dots: merged) }
+  Totals { marked, spots: anchors.choose(plan, counts, limit_in, room_dots: merged) }
 }
 
 pub fn Totals.is_marked(self, zone: Zone) -> Bool { @marked.has(zone) }
 
 // Leaves out the cells of marked zones, apart from those where their dots stand.
 pub fn Totals.thinned(self, plan: Plan, take cells: List<u32>) -> List<u32> {
-  if @sites.is_empty() { return cells }
+  if @spots.is_empty() { return cells }
 
-  sites = Set.of(@sites)
-  cells.filter(cell => not (plan.zones[cell] is some(zone) and @is_marked(zone)) or sites.has(cell))
+  spots = Set.of(@spots)
+  cells.filter(cell => not (plan.zones[cell] is some(zone) and @is_marked(zone)) or spots.has(cell))
 }
 
 fn one_for_each_room(plan: Plan, counts: [u32], take occupied: List<u32>) -> List<u32> {
-  proved require are_sites(counts, occupied)
+  proved require are_spots(counts, occupied)
 
   var gathering = Gathering.new(plan, counts, occupied)
   while gathering.merge_toward(0) {}
 
   // A round can't tell that it's the last, and may have left the centering to the next.
   var territories = Territories.new(plan)
-  centering.centered(plan, counts, gathering.draft.sites, [], edit territories)
+  centering.centered(plan, counts, gathering.draft.spots, [], edit territories)
 }

@@ -2,7 +2,7 @@ import random
 import ./model { unreachable }
 
 fn placed(drawing: Str, counts: [u32], marks: [Zone], limit: Int? = none) -> List<u32> {
-  Totals.new(Plan.parse(drawing), counts, Set.of(marks), _ => limit).sites.sorted()
+  Totals.new(Plan.parse(drawing), counts, Set.of(marks), _ => limit).spots.sorted()
 }
 
 test "a marked zone gets one dot, in the middle of its people, and an empty one gets none" {
@@ -16,10 +16,10 @@ test "each occupied room of a marked zone gets its own dot" {
 test "the dots are centered, however many rounds it took to merge them" {
   // With rooms of 8 or 64 cells, the last round leaves just as many dots as `max_shrink` allows.
   length = each(2..70)
-  sites =
+  spots =
     placed("{"a".repeat(length)}{"b".repeat(length)}", List.filled(2 * length, u32(1)), ['a', 'b'])
-  expect sites.size == 2
-  for site in sites { expect (2 * (site % length) - (length - 1)).abs() <= 1 }
+  expect spots.size == 2
+  for spot in spots { expect (2 * (spot % length) - (length - 1)).abs() <= 1 }
 }
 
 test "a limit only moves a dot that would break it, and only adds the dots that it needs" {
@@ -44,12 +44,12 @@ test "a room keeps one dot if any cell will do, and it's moved no farther than n
   occupied = List.filled_by(counts.size, cell => cell).filter(cell => counts[cell] > 0)
   walks = List.filled_by(counts.size, cell => floor.walks_from(cell))
 
-  sites = Totals.new(plan, counts, marked, _ => limit).sites
-  expect occupied.all(cell => sites.any(site => walks[site][cell] <= limit))
-  for dot in Totals.new(plan, counts, marked, _ => none).sites {
+  spots = Totals.new(plan, counts, marked, _ => limit).spots
+  expect occupied.all(cell => spots.any(spot => walks[spot][cell] <= limit))
+  for dot in Totals.new(plan, counts, marked, _ => none).spots {
     room = occupied.filter(cell => walks[dot][cell] < unreachable)
-    will_do = room.filter(site => room.all(cell => walks[site][cell] <= limit))
-    shortest_move = will_do.map(site => walks[dot][site]).min() else continue
-    expect sites.filter(site => room.has(site)).map(site => walks[dot][site]) == [shortest_move]
+    will_do = room.filter(spot => room.all(cell => walks[spot][cell] <= limit))
+    shortest_move = will_do.map(spot => walks[dot][spot]).min() else continue
+    expect spots.filter(spot => room.has(spot)).map(spot => walks[dot][spot]) == [shortest_move]
   }
 }

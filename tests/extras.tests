@@ -54,10 +54,10 @@ fn Case.fully_merged(self) -> List<Summary> {
     from_first = @floor.walks_from(first)
     room = left.filter(cell => from_first[cell] < unreachable)
     left.retain(cell => not room.has(cell))
-    pictures = room.flat_map(site => {
-      walks = @floor.walks_from(site)
+    pictures = room.flat_map(spot => {
+      walks = @floor.walks_from(spot)
       shift = room.map(cell => walks[cell]).max() else 0
-      dot = Entry { rank: @rank_of(site), count: room.sum(cell => Int(@counts[cell])) }
+      dot = Entry { rank: @rank_of(spot), count: room.sum(cell => Int(@counts[cell])) }
       pictures.map(picture => Summary {
         dense,
         ordinary: (picture.ordinary + [dot]).sorted_by(entry => entry.rank),
