@@ -227,17 +227,17 @@ pub fn decode(plan: Plan, messages: [List<u8>]) -> Picture fails DecodeError {
 
   // A padded message is refused as damaged, with its position unless an earlier one is damaged too.
   claim if succeeds {
-    every bytes in messages { not rules.has_zeros_added(plan, bytes) }
+    every bytes in messages { not rules.is_padded(plan, bytes) }
   }
 
   claim every at, bytes in messages {
-    if rules.has_zeros_added(plan, bytes) and rules.are_readable(plan, messages[..at]) {
+    if rules.is_padded(plan, bytes) and rules.are_readable(plan, messages[..at]) {
       fails DecodeError.unreadable(at)
     }
   }
 
   prove every bytes in messages {
-    if rules.has_zeros_added(plan, bytes) { not rules.is_readable(plan, bytes) }
+    if rules.is_padded(plan, bytes) { not rules.is_readable(plan, bytes) }
   } by {
     rules.padded_is_unreadable(plan, bytes)
   }
@@ -267,7 +267,7 @@ pub fn decode_part(plan: Plan, message: [u8]) -> Part fails DecodeError {
   }
 
   // A padded message is refused as damaged.
-  claim if rules.has_zeros_added(plan, message) { fails DecodeError.unreadable(0) }
+  claim if rules.is_padded(plan, message) { fails DecodeError.unreadable(0) }
 
   proof rules.padded_is_unreadable(plan, message)
   picture.decode_part(plan, message)

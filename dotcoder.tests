@@ -111,7 +111,7 @@ test "no message is extra if a picture with more dots is shorter" {
 }
 
 test "a crowd that fits a budget of one message fits any larger one" {
-  // With a tag and a number, a message this short has no room for the merged dots.
+  // With a tag and a number, a message this short has no space for the merged dots.
   plan = Plan.parse("aaa#aaaaaaaaaaaa")
   counts: List<u32> = [26, 35, 18, 0, 18, 4, 6, 28, 9, 35, 18, 21, 19, 17, 26, 36]
   budget = Budget { message_bytes: 11, messages: each(1, 2, 3, 4) }

@@ -67,7 +67,7 @@ test "a broken limit, or a bound that isn't the zone's own, is noticed" {
   expect check_limits(layout, crowd, 5, named, seen) fails :wrong_zone_bound
 }
 
-test "a second dot in one room of a marked zone is noticed" {
+test "a second dot in one piece of a marked zone is noticed" {
   dots = [dense, Dot { ..merged, count: 2 }, Dot { ..merged, x: 3, count: 1 }]
   expect check_marks(corridor(), [0], Limits {}, dots) fails :needless_dot
   expect check_marks(corridor(), [0], Limits {}, [dense, merged]) succeeds

@@ -37,7 +37,7 @@ fn main() {
   run_full("open", (_, _) => 0, 9)
   run_full("open, all dense", (_, _) => 0, 0)
   run_full("one winding lane", (x, y) => if is_lane(x, y) { 0 } else { none }, 9)
-  run_full("19,000 rooms", (x, y) => if x % 8 == 7 or y % 8 == 7 { none } else { 0 }, 9)
+  run_full("19,000 pieces", (x, y) => if x % 8 == 7 or y % 8 == 7 { none } else { 0 }, 9)
   run_full("300 zones", (x, y) => u32(x / 64 + 100 * (y / 64)), 9)
   run_full("a maze of fences", (_, _) => 0, 3, random_fences())
 
@@ -137,7 +137,7 @@ fn is_loop(x: Int, y: Int) -> Bool {
   x % 2 == 0 or y == height - 1 or y == if x % 4 == 1 { 0 } else { height - 3 }
 }
 
-// Fences a third of all sides, which leaves one large room full of detours, and many small ones.
+// Fences a third of all sides, which leaves one large piece full of detours, and many small ones.
 fn random_fences() -> List<Fence> {
   var rng = random.new(2)
   List.filled_by(width * height * 5 / 6, _ => {

@@ -37,13 +37,13 @@ type Cover {
   is_reached: List<Bool>,
 }
 
-// Returns the anchors, in no particular order. Each of `room_dots` stands for a whole room, and is
-// its only anchor, or is moved to where it can be. Any other room that has no limit gets none.
+// Returns the anchors, in no particular order. Each of `piece_dots` stands for a whole piece, and
+// is its only anchor, or is moved to where it can be. Any other piece that has no limit gets none.
 pub fn choose(
   plan: Plan,
   counts: [u32],
   limit_in: fn(Zone) -> Int?,
-  room_dots: [u32] = [],
+  piece_dots: [u32] = [],
 ) -> List<u32> {
   var cover = Cover {
     plan,
@@ -52,7 +52,7 @@ pub fn choose(
     is_reached: List.filled(counts.size, false),
   }
 
-  for dot in room_dots {
+  for dot in piece_dots {
     limit = limit_in(plan.zones[dot] else panic("nobody is in a wall")) else Int.max_value()
     if cover.lone_anchor_near(dot, limit) is some(anchor) { cover.add(anchor, limit) }
   }
@@ -61,7 +61,7 @@ pub fn choose(
     if not cover.is_stranded(first) { continue }
     limit = limit_in(zone else panic("nobody is in a wall")) else continue
 
-    // Working in from the room's far end leaves few gaps, and none along a lane.
+    // Working in from the piece's far end leaves few gaps, and none along a lane.
     cover.search(first, counts.size)
     for cell in reverse cover.reached.map(each => each.cell) {
       if not cover.is_stranded(cell) { continue }
@@ -79,8 +79,8 @@ fn Cover.add(edit self, anchor: u32, limit: Int) {
   @anchors.push(anchor)
 }
 
-// Returns the occupied cell nearest this one that has the whole room's people within the limit, or
-// none if no such cell is found. The room mustn't have an anchor yet.
+// Returns the occupied cell nearest this one that has the whole piece's people within the limit, or
+// none if no such cell is found. The piece mustn't have an anchor yet.
 fn Cover.lone_anchor_near(edit self, cell: u32, limit: Int) -> u32? {
   @search(cell, @counts.size)
   var candidates = @reached.map(each => each.cell).filter(each => @counts[each] > 0)

@@ -7,7 +7,7 @@ test "a lane gets the fewest anchors that will do" {
   expect anchors.size == length.ceil_div(2 * limit + 1)
 }
 
-test "a square room gets one anchor, even if only its middle will do" {
+test "a square piece gets one anchor, even if only its middle will do" {
   side = each(3, 9, 15, 21, 30)
   plan = Plan.parse("{"a".repeat(side)}\n".repeat(side))
   expect choose(plan, List.filled(side * side, u32(1)), _ => side / 2 * 2).size == 1

@@ -1,5 +1,7 @@
 // Writes and reads bits, highest first. It stands in for cursor/bits, whose writer has no claims
 // about what it writes.
+//
+// The filler is the 0 to 7 zero bits that complete the last byte.
 
 pub const max_width = 62
 
@@ -113,14 +115,14 @@ pub fn Writer.put_unary(edit self, count: Size) {
   @put_bit(true)
 }
 
-// Returns all that was written, with zeros up to a whole byte.
+// Returns all that was written, and then the filler.
 pub fn Writer.finish(take self) -> List<u8> {
-  claim is_padded(result, @written)
+  claim holds_with_filler(result, @written)
 
   take @bytes
 }
 
-pub spec fn is_padded(bytes: [u8], bits: [Bool]) -> Bool {
+pub spec fn holds_with_filler(bytes: [u8], bits: [Bool]) -> Bool {
   bytes.size == (bits.size + 7) / 8 and bits_of(bytes) == bits + zeros(8 * bytes.size - bits.size)
 }
 
@@ -193,7 +195,7 @@ pub fn Reader.read_unary(edit self) -> Int fails Unreadable {
   @position - start - 1
 }
 
-// Whether nothing is left but zeros up to a whole byte.
+// Whether nothing is left but the filler.
 pub fn Reader.is_finished(self) -> Bool {
   claim result == (@rest().size < 8 and not @rest().has(true))
 
@@ -202,7 +204,7 @@ pub fn Reader.is_finished(self) -> Bool {
   true
 }
 
-// Fails unless nothing is left but zeros up to a whole byte.
+// Fails unless nothing is left but the filler.
 pub fn Reader.finish(edit self) fails Unreadable {
   spec before = (old self).rest()
 

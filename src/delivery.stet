@@ -26,8 +26,14 @@ pub spec fn Summary.ends_at(self, cuts: [Cut]) -> Bool {
     and last.bounds == @bounds.size
 }
 
-// Whether each message's share starts where the last one's ends, and takes at most `room` bits.
-spec fn Summary.shares_fit(self, plan: Plan, cuts: [Cut], codings: Codings, room: Int) -> Bool {
+// Whether each message's share starts where the last one's ends, and is no longer than this.
+spec fn Summary.shares_fit(
+  self,
+  plan: Plan,
+  cuts: [Cut],
+  codings: Codings,
+  most_bits: Int,
+) -> Bool {
   every index, to in cuts {
     from = start_of(cuts, index)
     0 <= from.dense <= to.dense <= @dense.size
@@ -36,7 +42,7 @@ spec fn Summary.shares_fit(self, plan: Plan, cuts: [Cut], codings: Codings, room
       and added_size(plan, @dense[from.dense..to.dense], codings.dense)
           + added_size(plan, @ordinary[from.ordinary..to.ordinary], codings.ordinary)
           + added_size(plan, @bounds[from.bounds..to.bounds], codings.bounds)
-        <= room
+        <= most_bits
   }
 }
 

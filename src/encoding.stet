@@ -295,7 +295,7 @@ fn merge_to_fit(plan: Plan, dense: [Entry], edit gathering: Gathering, budget: B
   gathering.restart(draft => {
     match summary_of(dense, draft).fit(plan, budget.message_bytes, budget.messages) {
       :fits(_) => draft.spots.size
-      :overflows(room) => next_target(draft, room)
+      :overflows(dots_that_fit) => next_target(draft, dots_that_fit)
     }
   })
 
@@ -312,15 +312,15 @@ fn merge_on(plan: Plan, dense: [Entry], edit gathering: Gathering, budget: Budge
     summary = summary_of(dense, gathering.draft)
     match summary.fit(plan, budget.message_bytes, budget.messages) {
       :fits(packing) => return Packed { summary, packing, draft: proof_only(gathering.draft) }
-      :overflows(room) => {
-        if not gathering.merge_toward(next_target(gathering.draft, room)) { return none }
+      :overflows(dots_that_fit) => {
+        if not gathering.merge_toward(next_target(gathering.draft, dots_that_fit)) { return none }
       }
     }
   }
 }
 
-fn next_target(draft: Draft, room: Int) -> Size {
-  min(room, draft.spots.size - draft.spots.size / finest_round)
+fn next_target(draft: Draft, dots_that_fit: Int) -> Size {
+  min(dots_that_fit, draft.spots.size - draft.spots.size / finest_round)
 }
 
 // A round aims at the dots that would fit if they stayed the same size, and merges far too many if

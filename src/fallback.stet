@@ -94,7 +94,7 @@ fn fallback_for(
 }
 
 // Returns a budget above which all come out alike, since they have more messages than there can be
-// entries, or a header that leaves no room for one.
+// entries, or a header that leaves no space for one.
 fn distinct_budgets(plan: Plan, message_bytes: Size, most_entries: Int) -> Int {
   var messages = 1
   while messages < most_entries {

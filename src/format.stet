@@ -17,7 +17,7 @@ spec fn is_written_as(plan: Plan, sent: Message, codings: Codings, bytes: [u8]) 
     and can_code(sent.ordinary, codings.ordinary)
     and can_code(sent.bounds, codings.bounds)
     and end >= 0
-    and is_padded(bytes[..end], bits)
+    and holds_with_filler(bytes[..end], bits)
     and bytes[end..] == checksum(plan, bytes[..end])
 }
 
@@ -42,8 +42,8 @@ spec fn bounds_bits(plan: Plan, entries: [Entry], coding: Coding) -> [Bool] {
   if entries.size == 0 { [] } else { section_bits(plan, entries, coding) }
 }
 
-// Whether all that's left is these bits, and then fewer than 8 zeros.
-spec fn ends_with_padding(rest: [Bool], bits: [Bool]) -> Bool {
+// Whether all that's left is these bits, and then the filler.
+spec fn ends_with_filler(rest: [Bool], bits: [Bool]) -> Bool {
   rest.size < bits.size + 8 and rest == bits + zeros(rest.size - bits.size)
 }
 
@@ -118,7 +118,7 @@ pub spec fn are_zeros(bytes: [u8], start: Int) -> Bool {
   every at, byte in bytes { at < start or byte == 0 }
 }
 
-pub proof fn zeros_are_noticed(plan: Plan, bytes: [u8], size: Int) {
+pub proof fn padding_is_noticed(plan: Plan, bytes: [u8], size: Int) {
   require 0 <= size < bytes.size <= 1 << 48, are_zeros(bytes, size)
   claim if read(plan, bytes[..size]) succeeds { read(plan, bytes) fails _ }
 

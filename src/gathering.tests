@@ -22,12 +22,12 @@ test "a dot that's near as the crow flies loses to one that's near on foot" {
   expect dots_of(draft) == [(4, 6), (10, 5)] and draft.max_shift == 4
 }
 
-test "merging stops at one dot for each room that has anybody" {
+test "merging stops at one dot for each piece that has anybody" {
   draft = gathered(Plan.parse("aa#aabb#a"), [1, 2, 0, 3, 1, 1, 4, 0, 0], 0)
   expect dots_of(draft) == [(1, 3), (3, 4), (6, 5)]
 }
 
-test "merging stops at the anchors, and one dot for each room that has none" {
+test "merging stops at the anchors, and one dot for each piece that has none" {
   draft = gathered(Plan.parse("aaaaa#aaa"), [1, 9, 2, 9, 1, 0, 1, 2, 1], 0, anchors: [4, 0])
   expect dots_of(draft) == [(0, 12), (4, 10), (7, 4)]
 }

@@ -10,7 +10,7 @@
 //   a section   of dense cells
 //   a section   of ordinary dots
 //   a section   of zone bounds, unless this message has none
-//   0 to 7 bits zeros, up to a whole byte
+//   0 to 7 bits filler: zeros, up to a whole byte
 //   24 bits     a CRC-24 of the above, whose register starts as the plan's fingerprint
 //
 // A section lists dots in order of rank, and has only its first field if it's empty:
@@ -30,7 +30,7 @@
 part format
 
 import crc
-import ./bits { Number, Reader, Unreadable, Width, Writer, field, is_padded, zeros }
+import ./bits { Number, Reader, Unreadable, Width, Writer, field, holds_with_filler, zeros }
 import ./numbers { Order, code }
 import ./plan { Plan }
 
@@ -79,7 +79,7 @@ pub fn Section.of(entries: [Entry]) -> Section {
   Section { entries, coding }
 }
 
-// Does the same for messages that only have room for one entry, so the coding suits the largest
+// Does the same for messages that only have space for one entry, so the coding suits the largest
 // count. Each entry then pays for the base alone, and a smaller base is usually better.
 pub fn Section.flat(entries: [Entry]) -> Section {
   usual = Section.of(entries)
@@ -361,7 +361,7 @@ fn read_section(edit reader: Reader, plan: Plan) -> List<Entry> {
   read_entries(edit reader, plan, size, coding)
 }
 
-// Reads the rest of a message: any zone bounds, and the padding.
+// Reads the rest of a message: any zone bounds, and the filler.
 fn read_bounds(edit reader: Reader, plan: Plan) -> List<Entry> {
   spec before = (old reader).rest()
 
@@ -370,7 +370,7 @@ fn read_bounds(edit reader: Reader, plan: Plan) -> List<Entry> {
     every coding: Coding {
       if are_possible(plan, entries)
           and can_code(entries, coding)
-          and ends_with_padding(before, bounds_bits(plan, entries, coding)) {
+          and ends_with_filler(before, bounds_bits(plan, entries, coding)) {
         succeeds and result == entries
       }
     }

@@ -88,22 +88,22 @@ test "nonsense is refused even with the right checksum" {
   for digits in [
     "00000000 1 10000 1 01 00000 00000 10001 1111 1",      // The rank is past the last floor cell.
     "00000000 1 10000 1 01 00000 00000 10000 1110 1",      // The count is 0.
-    "00000000 1 10000 1 01 00000 00000 10001 1110 1 1",    // The padding isn't zeros.
+    "00000000 1 10000 1 01 00000 00000 10001 1110 1 1",    // The filler isn't zeros.
     "00000000 1 10000 1 0011 00000 00000 10001 0000 1",    // There are fewer dots than it says.
     "00000000 0010 11 0000000000000000 10000 1 1",         // It's message 3, and the last is 2.
     "00000000 1 10000 1 1 01 00000 00000 10001 1111 1",    // A bound is past the last floor cell.
     "00000000 1 10000 1 1 01 00000 00000 10000 0000 1",    // A bound is -1.
     "00000000 1 10000 1 1 01 00000 00000 10001 0000 1 1",  // Something follows the bounds.
-    "00000000 1 10000 1 1 00000000",                       // There's a whole byte of padding.
+    "00000000 1 10000 1 1 00000000",                       // There's a whole byte of filler.
   ] {
     expect read(hall(), sealed(packed(digits))) fails Unreadable {}
   }
 }
 
-test "the sizes add up to what's written" (header: Header, counts: [Number; 15], room: u8) {
+test "the sizes add up to what's written" (header: Header, counts: [Number; 15], space: u8) {
   entries = entries_from(counts)
   section = Section.of(entries)
-  var spare = Int(room)
+  var spare = Int(space)
   dense_end = section.fill(hall(), 0, edit spare)
   end = section.fill(hall(), dense_end, edit spare)
 
@@ -117,7 +117,7 @@ test "the sizes add up to what's written" (header: Header, counts: [Number; 15],
     write(hall(), header, first, second, nothing)
   }
 
-  size = empty_size(header.last_index, header.max_shift, as_bounds) + room - spare
+  size = empty_size(header.last_index, header.max_shift, as_bounds) + space - spare
   expect spare >= 0 and bytes.size == size.ceil_div(8)
 }
 
@@ -160,7 +160,7 @@ fn longest_alone(section: Section) -> Int {
 }
 
 test "34 bytes hold any dot, for up to 2^20 floor cells and fewer than 2^24 people" {
-  // Each field is as large as those limits allow, and has its worst order.
+  // Each field is as large as those numbers allow, and has its worst order.
   (most_cells, most_people) = (1 << 20, (1 << 24) - 1)
   opening = 2 * numbers.order_bits + numbers.size_of(most_people, base_order) + 20
   dot = numbers.size_of(1, 0) - numbers.size_of(0, 0) + numbers.size_of(most_people, 0)

@@ -26,7 +26,7 @@ pub data Cut { dense: Int = 0, ordinary: Int = 0, bounds: Int = 0 }
 // message that leaves.
 pub data Packing { cuts: List<Cut>, codings: Codings, spare_bits: Int }
 
-// If the summary overflows, this has an estimate of how many ordinary dots there's room for.
+// If the summary overflows, this has an estimate of how many ordinary dots would fit.
 pub type Fit = fits(Packing) | overflows(Int)
 
 pub fn Summary.entry_count(self) -> Int { @dense.size + @ordinary.size + @bounds.size }
@@ -55,15 +55,15 @@ pub fn Summary.fit(
   whole = Cut { dense: @dense.size, ordinary: @ordinary.size, bounds: @bounds.size }
 
   // A header grows with the width of the last message's index, so each width is tried in turn.
-  var limit = 1, most_placed = 0
+  var allowed = 1, most_placed = 0
   loop {
-    invariant 1 <= limit <= max_messages
+    invariant 1 <= allowed <= max_messages
 
-    room = 8 * message_bytes - @empty_size(limit - 1)
+    bits_for_entries = 8 * message_bytes - @empty_size(allowed - 1)
     var cuts = List<Cut>(), cut = Cut {}
-    while cuts.size < limit and room >= 0 {
+    while cuts.size < allowed and bits_for_entries >= 0 {
       invariant cut == start_of(cuts, cuts.size)
-      invariant @shares_fit(plan, cuts, codings, room)
+      invariant @shares_fit(plan, cuts, codings, bits_for_entries)
       invariant cuts.size <= cut.dense + cut.ordinary + cut.bounds
         and (cuts.size == 0 or cut != whole)
 
@@ -72,8 +72,8 @@ pub fn Summary.fit(
       proof message.next_dot_fits(plan, @bounds, bounds.coding, cut.bounds)
 
       // Bounds wait for the dense cells, and ordinary dots for the bounds. If they could jump the
-      // queue, more room in one message could lead to more messages.
-      var spare = room, next = cut
+      // queue, more space in one message could lead to more messages.
+      var spare = bits_for_entries, next = cut
       next.dense = dense.fill(plan, cut.dense, edit spare)
       if next.dense == whole.dense { next.bounds = bounds.fill(plan, cut.bounds, edit spare) }
       if next.bounds == whole.bounds {
@@ -83,7 +83,7 @@ pub fn Summary.fit(
       if next == cut and next != whole { break }
       cuts.push(next)
       if next == whole {
-        prove @empty_size(cuts.size - 1) <= @empty_size(limit - 1)
+        prove @empty_size(cuts.size - 1) <= @empty_size(allowed - 1)
         return :fits(Packing { cuts, codings, spare_bits: spare })
       }
 
@@ -93,11 +93,11 @@ pub fn Summary.fit(
     most_placed = max(most_placed, cut.ordinary)
 
     // If a dot didn't fit in a message by itself, more messages wouldn't help.
-    if limit == max_messages or cuts.size < limit {
-      return :overflows(estimate_room(ordinary, most_placed))
+    if allowed == max_messages or cuts.size < allowed {
+      return :overflows(dots_that_fit(ordinary, most_placed))
     }
 
-    limit = min(2 * limit, max_messages)
+    allowed = min(2 * allowed, max_messages)
   }
 }
 
@@ -106,7 +106,7 @@ fn Summary.empty_size(self, last_index: Number) -> Int {
 }
 
 // Returns how many dots of average size would fit where the section's first `placed` did.
-fn estimate_room(section: Section, placed: Int) -> Int {
+fn dots_that_fit(section: Section, placed: Int) -> Int {
   var placed_bits = 0, all_bits = 0
   for i in 0..section.entries.size {
     all_bits += section.entry_size(i)
@@ -122,9 +122,9 @@ pub fn Summary.write(self, plan: Plan, serial: u8, packing: Packing) -> List<Lis
 
   claim result.size == packing.cuts.size
   claim if is_sendable { @is_sent_as(plan, serial, result) }
-  claim every limit: Size {
-    if @fits_in(plan, packing, limit) {
-      every bytes in result { bytes.size <= limit }
+  claim every message_bytes: Size {
+    if @fits_in(plan, packing, message_bytes) {
+      every bytes in result { bytes.size <= message_bytes }
     }
   }
 
@@ -137,9 +137,9 @@ pub fn Summary.write(self, plan: Plan, serial: u8, packing: Packing) -> List<Lis
   var messages = List<List<u8>>(), from = Cut {}
   for index, to in cuts {
     invariant messages.size == index and from == start_of(cuts, index)
-    invariant every limit: Size {
-      if @fits_in(plan, packing, limit) {
-        every bytes in messages { bytes.size <= limit }
+    invariant every message_bytes: Size {
+      if @fits_in(plan, packing, message_bytes) {
+        every bytes in messages { bytes.size <= message_bytes }
       }
     }
 

@@ -79,7 +79,7 @@ test "a dot that's cheaper than the first bound doesn't upset the number of mess
   expect_exact_packing(summary_of(cells), 30)
 }
 
-test "the header has room to number any count of messages" {
+test "the header has space to number any count of messages" {
   for size in 0..120 {
     expect_exact_packing(summary_of(List.filled_by(size, i => Cell.dense(u16(i * 37 % 500)))), 16)
   }
@@ -91,9 +91,9 @@ test "a message that can't hold a dot, or even a header, is too short however ma
   expect summary_of([]).fit(corridor(), 6, 1) is :fits(packing) and packing.cuts == [Cut {}]
 }
 
-test "the estimate of room isn't misled by costly dots that come first" {
+test "the estimate of how many dots fit isn't misled by costly dots that come first" {
   // Ten lone dots of 11 bits come before a hundred of 2 bits.
   cells = List.filled_by(300, i => if i % 20 == 0 or i >= 200 { Cell.ordinary(0) } else { :empty })
-  :overflows(room) = summary_of(cells).fit(corridor(), 16, 1) else panic("it shouldn't fit")
-  expect 15 <= room <= 25
+  :overflows(dots) = summary_of(cells).fit(corridor(), 16, 1) else panic("it shouldn't fit")
+  expect 15 <= dots <= 25
 }

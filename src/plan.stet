@@ -2,6 +2,8 @@
 //
 // Inside the package, a cell is known by its index, `y * width + x`. A message gives a
 // cell's rank instead, which counts only floor cells, so that walls cost it no bits.
+//
+// A piece is a part of a zone that walls, fences or other zones cut off from the rest of it.
 
 part walks
 

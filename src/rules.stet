@@ -38,7 +38,7 @@ pub spec fn are_readable(plan: Plan, messages: [List<u8>]) -> Bool {
 }
 
 // Rule 6. Whether the bytes are a readable message with one or more zero bytes added.
-pub spec fn has_zeros_added(plan: Plan, bytes: [u8]) -> Bool {
+pub spec fn is_padded(plan: Plan, bytes: [u8]) -> Bool {
   any size in 0..bytes.size {
     message.are_zeros(bytes, size) and message.read(plan, bytes[..size]) succeeds
   }
@@ -46,14 +46,14 @@ pub spec fn has_zeros_added(plan: Plan, bytes: [u8]) -> Bool {
 
 pub proof fn padded_is_unreadable(plan: Plan, bytes: [u8]) {
   require bytes.size <= 1 << 48
-  claim if has_zeros_added(plan, bytes) { message.read(plan, bytes) fails _ }
+  claim if is_padded(plan, bytes) { message.read(plan, bytes) fails _ }
 
   prove every size in 0..bytes.size {
     if message.are_zeros(bytes, size) and message.read(plan, bytes[..size]) succeeds {
       message.read(plan, bytes) fails _
     }
   } by {
-    message.zeros_are_noticed(plan, bytes, size)
+    message.padding_is_noticed(plan, bytes, size)
   }
 }
 

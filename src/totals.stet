@@ -18,9 +18,8 @@ pub type Totals {
 
 pub fn no_totals() -> Totals { Totals {} }
 
-// Gives a dot to each room of a marked zone that has some of the ordinary crowd. A room is a piece
-// of a zone that barriers cut off from the rest. It only gets more if no one dot is found that
-// keeps its limit.
+// Gives a dot to each piece of a marked zone that has some of the ordinary crowd. It only gets
+// more if no one dot is found that keeps its limit.
 pub fn Totals.new(
   plan: Plan,
   ordinary: [u32],
@@ -37,8 +36,8 @@ pub fn Totals.new(
     }
   }
 
-  merged = one_for_each_room(plan, counts, occupied)
-  Totals { marked, spots: anchors.choose(plan, counts, limit_in, room_dots: merged) }
+  merged = one_for_each_piece(plan, counts, occupied)
+  Totals { marked, spots: anchors.choose(plan, counts, limit_in, piece_dots: merged) }
 }
 
 pub fn Totals.is_marked(self, zone: Zone) -> Bool { @marked.has(zone) }
@@ -51,7 +50,7 @@ pub fn Totals.thinned(self, plan: Plan, take cells: List<u32>) -> List<u32> {
   cells.filter(cell => not (plan.zones[cell] is some(zone) and @is_marked(zone)) or spots.has(cell))
 }
 
-fn one_for_each_room(plan: Plan, counts: [u32], take occupied: List<u32>) -> List<u32> {
+fn one_for_each_piece(plan: Plan, counts: [u32], take occupied: List<u32>) -> List<u32> {
   proved require are_spots(counts, occupied)
 
   var gathering = Gathering.new(plan, counts, occupied)

@@ -9,12 +9,12 @@ test "a marked zone gets one dot, in the middle of its people, and an empty one 
   expect placed("aaaaabbbcc", [1, 1, 1, 1, 1, 2, 0, 3, 0, 0], ['a', 'c']) == [2]
 }
 
-test "each occupied room of a marked zone gets its own dot" {
+test "each occupied piece of a marked zone gets its own dot" {
   expect placed("aa#aa#aabaa", [1, 2, 0, 0, 0, 0, 3, 1, 1, 1, 4], ['a']) == [1, 6, 10]
 }
 
 test "the dots are centered, however many rounds it took to merge them" {
-  // With rooms of 8 or 64 cells, the last round leaves just as many dots as `max_shrink` allows.
+  // With pieces of 8 or 64 cells, the last round leaves just as many dots as `max_shrink` allows.
   length = each(2..70)
   spots =
     placed("{"a".repeat(length)}{"b".repeat(length)}", List.filled(2 * length, u32(1)), ['a', 'b'])
@@ -30,11 +30,11 @@ test "a limit only moves a dot that would break it, and only adds the dots that 
   expect placed("aaaaa", counts, ['a'], limit: 0) == [0, 1, 2, 3, 4]
 }
 
-test "a limit that splits one room leaves the others whole, and unmarked zones alone" {
+test "a limit that splits one piece leaves the others whole, and unmarked zones alone" {
   expect placed("aaa#aaaaaabb", [1, 1, 1, 0, 1, 1, 1, 1, 1, 1, 1, 1], ['a'], limit: 1) == [1, 5, 8]
 }
 
-test "a room keeps one dot if any cell will do, and it's moved no farther than need be" (
+test "a piece keeps one dot if any cell will do, and it's moved no farther than need be" (
   seed: Int,
 ) {
   var rng = random.new(seed)
@@ -47,9 +47,9 @@ test "a room keeps one dot if any cell will do, and it's moved no farther than n
   spots = Totals.new(plan, counts, marked, _ => limit).spots
   expect occupied.all(cell => spots.any(spot => walks[spot][cell] <= limit))
   for dot in Totals.new(plan, counts, marked, _ => none).spots {
-    room = occupied.filter(cell => walks[dot][cell] < unreachable)
-    will_do = room.filter(spot => room.all(cell => walks[spot][cell] <= limit))
+    piece = occupied.filter(cell => walks[dot][cell] < unreachable)
+    will_do = piece.filter(spot => piece.all(cell => walks[spot][cell] <= limit))
     shortest_move = will_do.map(spot => walks[dot][spot]).min() else continue
-    expect spots.filter(spot => room.has(spot)).map(spot => walks[dot][spot]) == [shortest_move]
+    expect spots.filter(spot => piece.has(spot)).map(spot => walks[dot][spot]) == [shortest_move]
   }
 }

@@ -44,7 +44,7 @@ fn Case.unmerged(self) -> Summary {
   }
 }
 
-// Returns every picture that has just one dot for each occupied room.
+// Returns every picture that has just one dot for each occupied piece.
 fn Case.fully_merged(self) -> List<Summary> {
   cells = List.filled_by(@counts.size, cell => cell)
   dense = @unmerged().dense
@@ -52,12 +52,12 @@ fn Case.fully_merged(self) -> List<Summary> {
   var left = cells.filter(cell => 0 < @counts[cell] <= threshold)
   while left.first() is some(first) {
     from_first = @floor.walks_from(first)
-    room = left.filter(cell => from_first[cell] < unreachable)
-    left.retain(cell => not room.has(cell))
-    pictures = room.flat_map(spot => {
+    piece = left.filter(cell => from_first[cell] < unreachable)
+    left.retain(cell => not piece.has(cell))
+    pictures = piece.flat_map(spot => {
       walks = @floor.walks_from(spot)
-      shift = room.map(cell => walks[cell]).max() else 0
-      dot = Entry { rank: @rank_of(spot), count: room.sum(cell => Int(@counts[cell])) }
+      shift = piece.map(cell => walks[cell]).max() else 0
+      dot = Entry { rank: @rank_of(spot), count: piece.sum(cell => Int(@counts[cell])) }
       pictures.map(picture => Summary {
         dense,
         ordinary: (picture.ordinary + [dot]).sorted_by(entry => entry.rank),
@@ -69,7 +69,7 @@ fn Case.fully_merged(self) -> List<Summary> {
   pictures
 }
 
-test "a message is only extra if one dot for each room can need it" (seed: Int) {
+test "a message is only extra if one dot for each piece can need it" (seed: Int) {
   var rng = random.new(seed)
   case = random_case(edit rng)
   encoded = case.encoded(1 + rng.below(3))

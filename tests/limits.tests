@@ -144,8 +144,8 @@ test "the space that a limit leaves is spent on detail, within the budget and ov
   expect encoded.messages.all(message => message.size >= 140 * 3 / 4)
 }
 
-test "a limit that one dot for each room can keep doesn't make a larger budget overflow" {
-  // 32 rooms of 15 by 15. With a few more dots than rooms, merging alone leaves some off center.
+test "a limit that one dot for each piece can keep doesn't make a larger budget overflow" {
+  // 32 pieces of 15 by 15. With a few more dots than pieces, merging alone leaves some off center.
   plan = Plan.new(yard.width, 60, yard.cells((x, y) => some(Zone(x / 15 + 8 * (y / 15)))))
   budget = Budget { message_bytes: 34, messages: each(4..9) }
   encoded = dotcoder.encode_with_limits(plan, yard.counts(), 6, budget, 0, Limits { site: 14 })
@@ -153,7 +153,7 @@ test "a limit that one dot for each room can keep doesn't make a larger budget o
 }
 
 test "a limit that's kept on a budget of one doesn't make a larger budget overflow" {
-  // Three messages have room for more dots, but somebody is then too far from theirs.
+  // Three messages have space for more dots, but somebody is then too far from theirs.
   plan = Plan.parse("aaa#aaaa\n#aaaaaa#\naaaaaaaa")
   counts: List<u32> = [5, 5, 3, 0, 2, 2, 0, 6, 0, 6, 5, 5, 5, 5, 2, 0, 0, 3, 5, 5, 4, 3, 2, 4]
   budget = Budget { message_bytes: 12, messages: each(1..5) }

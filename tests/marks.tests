@@ -123,8 +123,8 @@ test "a limit outranks a mark, and a larger budget still adds no dot there" {
   expect seen.max_shift_in('a') <= 30 and seen.picture.total_in('a') == 16_205
   expect 1 < counts_in(seen, 'a').size <= 10
 
-  roomy = seen_in_yard(sent_from_yard(['a'], messages: 50, limits: limits))
-  expect counts_in(roomy, 'a') == counts_in(seen, 'a') and is_gate_unmerged(roomy)
+  ample = seen_in_yard(sent_from_yard(['a'], messages: 50, limits: limits))
+  expect counts_in(ample, 'a') == counts_in(seen, 'a') and is_gate_unmerged(ample)
 }
 
 test "a limit that a marked zone's dot keeps doesn't move it, even if another zone needs anchors" {
@@ -161,9 +161,9 @@ test "a mark gives way if one dot for each pen is longer than the cells as they 
   picture = dotcoder.decode(plan, encoded.messages)
   expect (picture.dots.size, picture.max_shift) == (480, 0)
 
-  // With room for the pens' dots, the mark costs no extra message, so it stands.
-  roomy = dotcoder.encode_with_marks(plan, counts, 6, Budget { ..budget, messages: 2 }, 0, ['a'])
-  expect roomy.messages.size == 2 and roomy.max_shift > 0
+  // With space for the pens' dots, the mark costs no extra message, so it stands.
+  ample = dotcoder.encode_with_marks(plan, counts, 6, Budget { ..budget, messages: 2 }, 0, ['a'])
+  expect ample.messages.size == 2 and ample.max_shift > 0
 }
 
 test "a mark gives way if a message can't hold its zone's dot" {

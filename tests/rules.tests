@@ -18,7 +18,7 @@ fn random_counts(floor: Floor, edit rng: random.Rng) -> List<u32> {
 // An ordinary dot, and the people who've been matched to it, each known by their cell.
 data Seating { capacity: Int, walks: List<Int>, people: List<Int> = [] }
 
-// Finds a dot within reach for one more person, moving others to make room if need be.
+// Finds a dot within reach for one more person, moving others to free a seat if need be.
 fn place(cell: Int, reach: Int, edit seatings: [Seating], edit tried: Set<Int>) -> Bool {
   for i in 0..seatings.size {
     if seatings[i].walks[cell] > reach or tried.has(i) { continue }
@@ -59,16 +59,16 @@ fn can_walk_to_dots(floor: Floor, counts: [u32], dots: [Dot], reach: Int) -> Boo
 
 fn cell_of(floor: Floor, dot: Dot) -> Int { dot.y * floor.width + dot.x }
 
-// Returns one dot for each dense cell, and one for each room that has anybody else.
+// Returns one dot for each dense cell, and one for each piece that has anybody else.
 fn fewest_dots(floor: Floor, counts: [u32]) -> Int {
-  var rooms = List<List<Int>>()
+  var pieces = List<List<Int>>()
   for cell, count in counts {
-    if 0 < count <= threshold and rooms.all(walks => walks[cell] == unreachable) {
-      rooms.push(floor.walks_from(cell))
+    if 0 < count <= threshold and pieces.all(walks => walks[cell] == unreachable) {
+      pieces.push(floor.walks_from(cell))
     }
   }
 
-  rooms.size + counts.count(count => count > threshold)
+  pieces.size + counts.count(count => count > threshold)
 }
 
 fn expect_faithful(floor: Floor, counts: [u32], picture: Picture) {

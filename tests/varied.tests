@@ -179,15 +179,15 @@ test "the rules hold with any marks, and marked zones get no spare airtime" (
   kept_dots = dotcoder.decode(plan, kept.messages).dots
   expect audit.check_marks(layout, marks, limits, kept_dots) succeeds
 
-  // With room for everything, the marked zones have the same dots, and no other cell is merged.
-  ample = Budget { ..budget, messages: Int.max_value() }
-  roomy = dotcoder.encode_with_marks(plan, counts, threshold, ample, serial, marks, limits)
-  dots = dotcoder.decode(plan, roomy.messages).dots
+  // With space for everything, the marked zones have the same dots, and no other cell is merged.
+  endless = Budget { ..budget, messages: Int.max_value() }
+  ample = dotcoder.encode_with_marks(plan, counts, threshold, endless, serial, marks, limits)
+  dots = dotcoder.decode(plan, ample.messages).dots
   expect dots.filter(dot => marks.has(dot.zone)) == kept_dots.filter(dot => marks.has(dot.zone))
   expect dots.all(dot => marks.has(dot.zone) or dot.count == counts[dot.y * layout.width + dot.x])
 
-  if roomy.messages.size <= budget.messages {
-    expect encoded == roomy
+  if ample.messages.size <= budget.messages {
+    expect encoded == ample
   } else if encoded.extra_messages > 0 {
     enough = Budget { ..budget, messages: encoded.messages.size + rng.below(2) }
     expect dotcoder.encode_with_marks(
