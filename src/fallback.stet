@@ -116,12 +116,12 @@ fn fewest_flat(
   claim if result is some(packed) { packed.is_valid(plan, dense, gathering, message_bytes) }
 
   gathering.restart(draft => draft.spots.size / 2)
+  any_number = Budget { message_bytes, messages: max_cells }
   var best: Packed? = none
   loop {
-    summary = summary_of(dense, gathering.draft)
-    if summary.fit(plan, message_bytes, max_cells, is_flat: true) is :fits(packing)
-        and packing.cuts.size < (best?.packing.cuts.size else Int.max_value()) {
-      best = Packed { summary, packing, draft: proof_only(gathering.draft) }
+    if attempt(plan, dense, gathering.draft, any_number, is_flat: true) is :fits(packed)
+        and packed.packing.cuts.size < (best?.packing.cuts.size else Int.max_value()) {
+      best = packed
     }
 
     if not gathering.merge_toward(gathering.draft.spots.size / 2) { return best }
