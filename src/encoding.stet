@@ -1,6 +1,9 @@
 // The sender's side: turns counts into messages that fit a budget.
+//
+// `Crowd.picture_for` says which picture is sent. crowd.stet splits the counts, fitting.stet merges
+// dots until they fit, and fallback.stet deals with messages that can barely hold a dot.
 
-part faithful, fallback, fitting
+part crowd, faithful, fallback, fitting
 
 import ./anchors
 import ./bounds { bound_in }
@@ -39,9 +42,6 @@ EncodeError is Shown {
   }
 }
 
-// The counts, split at the danger threshold.
-data Crowd { dense: List<Entry>, ordinary: List<u32>, ordinary_cells: List<u32> }
-
 pub fn encode(
   plan: Plan,
   counts: [u32],
@@ -75,8 +75,8 @@ pub fn encode(
     }
   }
 
-  totals = totals_of(plan, counts, danger_threshold, limits, marked)
-  packed = summarize_or_fall_back(plan, counts, danger_threshold, budget, limits, totals)
+  crowd = Crowd.new(plan, counts, danger_threshold, limits, marked)
+  packed = crowd.picture_for(budget) else fail :message_too_short
 
   proof summary_can_be_sent(plan, counts, danger_threshold, packed.summary, packed.draft)
   messages = packed.summary.write(plan, serial, packed.packing)
@@ -104,145 +104,59 @@ pub fn encode(
   }
 }
 
-fn totals_of(
-  plan: Plan,
-  counts: [u32],
-  danger_threshold: u32,
-  limits: CheckedLimits,
-  marked: Set<Zone>,
-) -> Totals fails EncodeError {
-  claim if are_counts_of(plan, counts) { succeeds }
+// Returns the picture to send, or none if the messages are too short. A budget gets its own picture
+// unless there's a fallback, and its own would be refused or take extra messages.
+fn Crowd.picture_for(self, budget: Budget) -> Packed? {
+  if not @needs_fallback(budget.message_bytes) {
+    return @own_picture(budget) else panic("with no fallback, every budget has its own picture")
+  }
 
-  if marked.is_empty() { return no_totals() }
-  crowd = split(plan, counts, danger_threshold)
-  Totals.new(plan, crowd.ordinary, marked, zone => limits.limit_in(zone))
+  fallback = try @fallback(budget.message_bytes)
+
+  // The search starts at a budget of one, so if that has its own picture, this is it.
+  if budget.messages == 1 { return fallback }
+  if @own_picture(budget) is some(own) and own.meets(budget) { own } else { fallback }
 }
 
-fn summarize_within_limits(
-  plan: Plan,
-  counts: [u32],
-  danger_threshold: u32,
-  budget: Budget,
-  limits: CheckedLimits,
-  totals: Totals,
-) -> Packed fails EncodeError {
-  // Anchors aren't placed for the least walking, so they're only used if a limit needs them.
-  free = summarize(plan, counts, danger_threshold, budget, limits, totals, is_anchored: false)
-  if is_allowed(plan, limits, free.summary) { return free }
+// Returns the picture that comes of aiming at this budget, with extra messages if need be, or none
+// if the messages are too short for it.
+fn Crowd.own_picture(self, budget: Budget) -> Packed? {
+  claim if budget.message_bytes >= ample_bytes { result is not none }
 
-  anchored = summarize(plan, counts, danger_threshold, budget, limits, totals, is_anchored: true)
-  if not is_allowed(plan, limits, anchored.summary) { panic("anchors keep every limit") }
-  if budget.messages == 1 or anchored.packing.cuts.size <= budget.messages { return anchored }
+  @keeping_limits(@pack_afresh(budget, is_anchored: false), () => @anchored_picture(budget))
+}
+
+// Returns the picture that was merged freely if it keeps the limits, and otherwise makes one around
+// anchors. Those aren't placed for the least walking, so they're only used if a limit needs them.
+// Returns none if the messages are too short for the one or the other.
+fn Crowd.keeping_limits(self, take free: Packed?, anchored: fn() -> Packed?) -> Packed? {
+  packed = try free
+  if @allows(packed.summary) { packed } else { @checked(try anchored()) }
+}
+
+// Returns a picture that was made around anchors, once it's seen to keep the limits.
+fn Crowd.checked(self, take anchored: Packed) -> Packed {
+  if not @allows(anchored.summary) { panic("anchors keep every limit") }
+  anchored
+}
+
+// Returns the budget's picture around anchors, unless that overflows and a budget of one needs
+// none.
+fn Crowd.anchored_picture(self, budget: Budget) -> Packed? {
+  anchored = try @pack_afresh(budget, is_anchored: true)
+  if budget.messages == 1 or anchored.meets(budget) { return anchored }
 
   // Fewer dots can have a shorter longest walk. So a budget of one may need no anchors, and a
   // larger budget mustn't then take more messages than it does.
-  single = Budget { ..budget, messages: 1 }
-  coarse = summarize(
-    plan,
-    counts,
-    danger_threshold,
-    single,
-    limits,
-    totals,
-    is_anchored: false,
-  ) catch :message_too_short {
-    return anchored
-  }
-
-  if is_allowed(plan, limits, coarse.summary) { coarse } else { anchored }
+  coarse = @pack_afresh(Budget { ..budget, messages: 1 }, is_anchored: false) else return anchored
+  if @allows(coarse.summary) { coarse } else { anchored }
 }
 
-fn is_allowed(plan: Plan, limits: CheckedLimits, summary: Summary) -> Bool {
-  proved require are_possible(plan, summary.bounds)
-  claim if result {
-    every seen: BoundedPicture {
-      if seen.picture.max_shift == summary.max_shift and shows_bounds(plan, seen, summary) {
-        keeps_limits(limits.asked, seen)
-      }
-    }
-  }
+// Does what `pack` does, with a gathering that's dropped afterward, since it takes much memory.
+fn Crowd.pack_afresh(self, budget: Budget, is_anchored: Bool) -> Packed? {
+  claim if budget.message_bytes >= ample_bytes { result is not none }
+  claim if result is some(packed) { packed.is_picture_of(self, budget.message_bytes) }
 
-  limits.allow(summary.max_shift, bounds.by_zone(plan, summary.bounds))
-}
-
-fn summarize(
-  plan: Plan,
-  counts: [u32],
-  danger_threshold: u32,
-  budget: Budget,
-  limits: CheckedLimits,
-  totals: Totals,
-  is_anchored: Bool,
-) -> Packed fails EncodeError {
-  claim if are_counts_of(plan, counts) and budget.message_bytes >= ample_bytes { succeeds }
-  claim if are_counts_of(plan, counts) { succeeds or fails EncodeError.message_too_short }
-  claim if succeeds {
-    is_summary_of(plan, counts, danger_threshold, result.summary, result.draft)
-      and are_possible(plan, result.summary.bounds)
-      and result.summary.fits_in(plan, result.packing, budget.message_bytes)
-  }
-
-  Crowd { dense, ordinary, ordinary_cells } = split(plan, counts, danger_threshold)
-  var gathering = gather(plan, ordinary, ordinary_cells, limits, totals, is_anchored)
-  pack(plan, dense, edit gathering, budget) else fail :message_too_short
-}
-
-fn gather(
-  plan: Plan,
-  ordinary: [u32],
-  take ordinary_cells: List<u32>,
-  limits: CheckedLimits,
-  totals: Totals,
-  is_anchored: Bool,
-) -> Gathering {
-  proved require are_spots(ordinary, ordinary_cells)
-  claim identical(result.plan, plan) and result.counts == ordinary
-
-  // The marked zones start with their final dots, which already keep their limits.
-  spots = totals.thinned(plan, ordinary_cells)
-  var fixed = copy totals.spots
-  if is_anchored {
-    fixed += anchors.choose(plan, ordinary, zone => if totals.is_marked(zone) {
-      none
-    } else {
-      limits.limit_in(zone)
-    })
-  }
-
-  Gathering.new(plan, ordinary, spots, fixed, limits.named_ranks)
-}
-
-fn split(plan: Plan, counts: [u32], danger_threshold: u32) -> Crowd fails EncodeError {
-  claim succeeds == are_counts_of(plan, counts)
-  claim if succeeds {
-    are_entries_of(plan, counts, dense_cells(counts, danger_threshold), result.dense)
-      and result.ordinary == ordinary_counts(counts, danger_threshold)
-      and are_spots(result.ordinary, result.ordinary_cells)
-  }
-
-  if counts.size != plan.zones.size { fail :wrong_cell_count(plan.zones.size, counts.size) }
-
-  var crowd = Crowd { dense: [], ordinary: copy counts, ordinary_cells: [] }
-  for cell, count in counts {
-    invariant are_entries_of(
-      plan,
-      counts,
-      range_list(0, cell).filter(done => counts[done] > danger_threshold),
-      crowd.dense,
-    )
-    invariant every spot in crowd.ordinary_cells { spot < cell }
-
-    if count == 0 { continue }
-
-    // Such people are in no zone, so they could only be dropped or moved out of the wall.
-    if plan.zones[cell] is none { fail :count_in_wall(cell % plan.width, cell / plan.width) }
-    if count > danger_threshold {
-      crowd.dense.push(Entry { rank: plan.ranks[cell], count })
-      crowd.ordinary[cell] = 0
-    } else {
-      crowd.ordinary_cells.push(u32(cell))
-    }
-  }
-
-  crowd
+  var gathering = @gather(is_anchored)
+  pack(@plan, @dense, edit gathering, budget)
 }

@@ -45,21 +45,12 @@ test "a crowd is sent just if some budget's own merging fits, and that budget ke
     plan = Plan.new(width, 1, List.filled_by(width, x => some(Zone(Int(x < border)))))
     counts = List.filled_by(width, _ => u32(rng.below(7)))
     (bytes, limits) = (9 + rng.below(3), CheckedLimits(plan, Limits { site: 1 + rng.below(3) }))
+    crowd = Crowd.new(plan, counts, 6, limits, Set())
 
     var has_picture = false
     for messages in 1..=2 * width {
       budget = Budget { message_bytes: bytes, messages }
-      own = summarize_within_limits(
-        plan,
-        counts,
-        6,
-        budget,
-        limits,
-        no_totals(),
-      ) catch :message_too_short {
-        continue
-      }
-
+      own = crowd.own_picture(budget) else continue
       has_picture = true
       if own.packing.cuts.size > messages { continue }
       expect encode(plan, counts, 6, budget, 0, limits).messages

@@ -19,86 +19,55 @@ type Trial {
   is_cramped: Bool = false,
 }
 
-fn summarize_or_fall_back(
-  plan: Plan,
-  counts: [u32],
-  danger_threshold: u32,
-  budget: Budget,
-  limits: CheckedLimits,
-  totals: Totals,
-) -> Packed fails EncodeError {
-  fallback = fallback_for(plan, counts, danger_threshold, budget.message_bytes, limits, totals)
-  if budget.messages == 1 and fallback is some(packed) { return packed }
-
-  own = summarize_within_limits(
-    plan, counts, danger_threshold, budget, limits, totals,
-  ) catch :message_too_short {
-    return fallback else panic("with no fallback, every budget has a picture of its own")
-  }
-
-  if own.packing.cuts.size <= budget.messages { own } else { fallback else own }
-}
-
-// Returns the picture for the first budget that gives one. It returns none if the messages can hold
-// any dot, or the cells unmerged, since every budget then has a picture of its own.
-fn fallback_for(
-  plan: Plan,
-  counts: [u32],
-  danger_threshold: u32,
-  message_bytes: Size,
-  limits: CheckedLimits,
-  totals: Totals,
-) -> Packed? fails EncodeError {
-  claim if are_counts_of(plan, counts) and message_bytes >= ample_bytes { succeeds }
-  claim if are_counts_of(plan, counts) { succeeds or fails EncodeError.message_too_short }
-  claim if succeeds and result is some(packed) {
-    is_summary_of(plan, counts, danger_threshold, packed.summary, packed.draft)
-      and are_possible(plan, packed.summary.bounds)
-      and packed.summary.fits_in(plan, packed.packing, message_bytes)
-      and is_allowed(plan, limits, packed.summary)
-  }
-
-  if message_bytes >= ample_bytes { return none }
-
-  Crowd { dense, ordinary, ordinary_cells } = split(plan, counts, danger_threshold)
-  people = counts.sum(count => Int(count))
-  if message.largest_size(plan, people) <= 8 * message_bytes { return none }
-
-  var free = Trial { gathering: gather(plan, ordinary, ordinary_cells, limits, totals, false) }
-  unmerged = summary_of(dense, free.gathering.draft)
+// Whether the messages are so short that some budget may have no picture of its own. They aren't if
+// they can hold any dot, or the cells unmerged.
+fn Crowd.needs_fallback(self, message_bytes: Size) -> Bool {
+  if message_bytes >= ample_bytes { return false }
+  if message.largest_size(@plan, @people()) <= 8 * message_bytes { return false }
 
   // This is the last budget that `merge_less` tries.
-  if unmerged.fit(plan, message_bytes, 1 << plan.floor_size.bit_width()) is :fits(_) { return none }
+  enough = Budget { message_bytes, messages: 1 << @plan.floor_size.bit_width() }
+  attempt(@plan, @dense, @gather(is_anchored: false).draft, enough) is :overflows(_)
+}
 
-  var anchored = Trial { gathering: gather(plan, ordinary, ordinary_cells, limits, totals, true) }
-  distinct = distinct_budgets(plan, message_bytes, unmerged.entry_count() + limits.named_ranks.size)
-  tried = min(distinct, max(search_cells / plan.zones.size, 1))
-  for messages in List.filled_by(tried, i => i + 1) + [max_cells] {
-    budget = Budget { message_bytes, messages }
-    loose = free.at(plan, dense, budget) else continue
-    if is_allowed(plan, limits, loose.summary) { return loose }
-
-    packed = anchored.at(plan, dense, budget) else continue
-    if not is_allowed(plan, limits, packed.summary) { panic("anchors keep every limit") }
-    return packed
+// Returns the picture of the first budget that has one. If the search finds none but had to leave
+// some budgets out, it's a picture in flat coding. Returns none if the messages are too short.
+fn Crowd.fallback(self, message_bytes: Size) -> Packed? {
+  claim if result is some(packed) {
+    packed.is_picture_of(self, message_bytes) and @allows(packed.summary)
   }
 
-  if tried == distinct { fail :message_too_short }
+  var anchored = Trial { gathering: @gather(is_anchored: true) }
+  distinct = @distinct_budgets(message_bytes)
+  tried = min(distinct, max(search_cells / @plan.zones.size, 1))
+  if @search(message_bytes, tried, edit anchored) is some(packed) { return packed }
+  if tried == distinct { return none }
 
   // A budget that wasn't tried could still have met a picture that's a few bits shorter. Flat
   // coding usually saves more than that.
-  flat =
-    fewest_flat(plan, dense, edit anchored.gathering, message_bytes) else fail :message_too_short
-  if not is_allowed(plan, limits, flat.summary) { panic("anchors keep every limit") }
-  flat
+  @checked(try fewest_flat(@plan, @dense, edit anchored.gathering, message_bytes))
+}
+
+// Tries each budget up to `last`, and then the largest, until one has a picture.
+fn Crowd.search(self, message_bytes: Size, last: Size, edit anchored: Trial) -> Packed? {
+  var free = Trial { gathering: @gather(is_anchored: false) }
+  for messages in List.filled_by(last, i => i + 1) + [max_cells] {
+    budget = Budget { message_bytes, messages }
+    found =
+      @keeping_limits(free.at(@plan, @dense, budget), () => anchored.at(@plan, @dense, budget))
+    if found is some(packed) { return packed }
+  }
+
+  none
 }
 
 // Returns a budget above which all come out alike, since they have more messages than there can be
 // entries, or a header that leaves no space for one.
-fn distinct_budgets(plan: Plan, message_bytes: Size, most_entries: Int) -> Int {
+fn Crowd.distinct_budgets(self, message_bytes: Size) -> Int {
+  most_entries = @dense.size + @first_spots.size + @limits.named_ranks.size
   var messages = 1
   while messages < most_entries {
-    if message.smallest_size(plan, last_index: messages) > 8 * message_bytes { break }
+    if message.smallest_size(@plan, last_index: messages) > 8 * message_bytes { break }
     messages = min(2 * messages, most_entries)
   }
 

@@ -18,12 +18,26 @@ spec fn Packed.is_valid(
   message_bytes: Int,
 ) -> Bool {
   @summary.fits_in(plan, @packing, message_bytes)
-    and @draft.is_fair(gathering.plan, gathering.counts)
+    and @is_fair(gathering.plan, dense, gathering.counts)
+}
+
+spec fn Packed.is_picture_of(self, crowd: Crowd, message_bytes: Int) -> Bool {
+  @summary.fits_in(crowd.plan, @packing, message_bytes)
+    and @is_fair(crowd.plan, crowd.dense, crowd.ordinary)
+    and are_possible(crowd.plan, @summary.bounds)
+}
+
+// Whether the summary is these dense cells, and a fair draft of these ordinary counts.
+spec fn Packed.is_fair(self, plan: Plan, dense: [Entry], ordinary: [u32]) -> Bool {
+  @draft.is_fair(plan, ordinary)
     and @summary.dense == dense
     and @summary.ordinary == @draft.entries
     and @summary.max_shift == @draft.max_shift
     and @summary.bounds == @draft.bounds
 }
+
+// Whether the picture takes no extra message.
+fn Packed.meets(self, budget: Budget) -> Bool { @packing.cuts.size <= budget.messages }
 
 // If a draft overflows, this has an estimate of how many ordinary dots would fit.
 type Attempt = fits(Packed) | overflows(Int)
