@@ -37,40 +37,55 @@ type Cover {
   is_reached: List<Bool>,
 }
 
-// Returns the anchors, in no particular order. Each of `piece_dots` stands for a whole piece, and
-// is its only anchor, or is moved to where it can be. Any other piece that has no limit gets none.
-pub fn choose(
+// Returns the anchors, in no particular order. A piece that has no limit gets none.
+pub fn choose(plan: Plan, counts: [u32], limit_in: fn(Zone) -> Int?) -> List<u32> {
+  var cover = Cover.new(plan, counts)
+  cover.serve_stranded(limit_in)
+  cover.anchors
+}
+
+// Makes anchors of dots that each stand for a whole piece. A dot that would break its limit moves
+// to where it doesn't, and if no such cell is found, its piece gets the anchors that `choose`
+// gives.
+pub fn from_lone_dots(
   plan: Plan,
   counts: [u32],
+  spots: [u32],
   limit_in: fn(Zone) -> Int?,
-  piece_dots: [u32] = [],
 ) -> List<u32> {
-  var cover = Cover {
+  var cover = Cover.new(plan, counts)
+  for spot in spots {
+    limit = limit_in(plan.zones[spot] else panic("nobody is in a wall")) else Int.max_value()
+    if cover.lone_anchor_near(spot, limit) is some(anchor) { cover.add(anchor, limit) }
+  }
+
+  cover.serve_stranded(limit_in)
+  cover.anchors
+}
+
+fn Cover.new(plan: Plan, counts: [u32]) -> Cover {
+  Cover {
     plan,
     counts,
     nearest: List.filled(counts.size, too_far),
     is_reached: List.filled(counts.size, false),
   }
+}
 
-  for dot in piece_dots {
-    limit = limit_in(plan.zones[dot] else panic("nobody is in a wall")) else Int.max_value()
-    if cover.lone_anchor_near(dot, limit) is some(anchor) { cover.add(anchor, limit) }
-  }
-
-  for first, zone in plan.zones {
-    if not cover.is_stranded(first) { continue }
-    limit = limit_in(zone else panic("nobody is in a wall")) else continue
+// Adds anchors until nobody who has a limit is stranded.
+fn Cover.serve_stranded(edit self, limit_in: fn(Zone) -> Int?) {
+  for first in 0..@counts.size {
+    if not @is_stranded(first) { continue }
+    limit = limit_in(@plan.zones[first] else panic("nobody is in a wall")) else continue
 
     // Working in from the piece's far end leaves few gaps, and none along a lane.
-    cover.search(first, counts.size)
-    for cell in reverse cover.reached.map(each => each.cell) {
-      if not cover.is_stranded(cell) { continue }
-      anchor = cover.best_anchor_for(cell, limit)
-      cover.add(anchor, limit)
+    @search(first, @counts.size)
+    for cell in reverse @reached.map(each => each.cell) {
+      if not @is_stranded(cell) { continue }
+      anchor = @best_anchor_for(cell, limit)
+      @add(anchor, limit)
     }
   }
-
-  cover.anchors
 }
 
 fn Cover.add(edit self, anchor: u32, limit: Int) {

@@ -37,7 +37,7 @@ pub fn Totals.new(
   }
 
   merged = one_for_each_piece(plan, counts, occupied)
-  Totals { marked, spots: anchors.choose(plan, counts, limit_in, piece_dots: merged) }
+  Totals { marked, spots: anchors.from_lone_dots(plan, counts, merged, limit_in) }
 }
 
 pub fn Totals.is_marked(self, zone: Zone) -> Bool { @marked.has(zone) }
