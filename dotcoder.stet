@@ -169,27 +169,7 @@ pub fn encode_with_marks(
 
   checked_limits = CheckedLimits(plan, limits)
   marked = marks.checked(plan, total_only)
-
-  // This is none if there are no marks, or they get the crowd refused.
-  with_marks: Encoded? = if marked.is_empty() {
-    none
-  } else {
-    some(
-      encoding.encode(plan, counts, danger_threshold, budget, serial, checked_limits, marked)
-    ) catch :message_too_short {
-      none
-    }
-  }
-
-  if with_marks is some(sent) and sent.extra_messages == 0 { return sent }
-  unmarked = encoding.encode(
-    plan, counts, danger_threshold, budget, serial, checked_limits,
-  ) catch :message_too_short {
-    return with_marks else fail EncodeError.message_too_short
-  }
-
-  if with_marks is some(sent) and sent.extra_messages <= unmarked.extra_messages { return sent }
-  unmarked
+  marks.encode_or_give_way(plan, counts, danger_threshold, budget, serial, checked_limits, marked)
 }
 
 // Whether a crowd is refused doesn't depend on how many messages the budget has.

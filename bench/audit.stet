@@ -104,8 +104,8 @@ pub fn check_marks(layout: Layout, marks: [Zone], limits: Limits, dots: [Dot]) f
   if limits.site is not none { return }
 
   unlimited = Set.of(marks).difference(Set.of(limits.zones.map(limit => limit.zone)))
-  totals = dots.filter(dot => not dot.is_dense and unlimited.has(dot.zone))
-  routes = nearest_spots(layout, totals.map(dot => dot.y * layout.width + dot.x))
+  lone = dots.filter(dot => not dot.is_dense and unlimited.has(dot.zone))
+  routes = nearest_spots(layout, lone.map(dot => dot.y * layout.width + dot.x))
 
   // If they can, then somewhere a step leads from one dot's cells to another's.
   fences = Set.of(layout.fences)

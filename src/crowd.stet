@@ -14,7 +14,7 @@ type Crowd {
   first_spots: List<u32>,
 
   limits: read CheckedLimits,
-  totals: Totals,
+  marked: MarkedDots,
 }
   claim are_spots(@ordinary, @first_spots)
 
@@ -23,7 +23,7 @@ fn Crowd.new(
   counts: [u32],
   danger_threshold: u32,
   limits: CheckedLimits,
-  marked: Set<Zone>,
+  marked_zones: Set<Zone>,
 ) -> Crowd fails EncodeError {
   claim succeeds == are_counts_of(plan, counts)
   claim if succeeds {
@@ -58,13 +58,8 @@ fn Crowd.new(
   }
 
   // The marked zones start with their final dots, which already keep their limits.
-  totals = if marked.is_empty() {
-    no_totals()
-  } else {
-    Totals.new(plan, ordinary, marked, zone => limits.limit_in(zone))
-  }
-
-  Crowd { plan, dense, ordinary, first_spots: totals.thinned(plan, occupied), limits, totals }
+  marked = MarkedDots.new(plan, ordinary, marked_zones, zone => limits.limit_in(zone))
+  Crowd { plan, dense, ordinary, first_spots: marked.thinned(plan, occupied), limits, marked }
 }
 
 fn Crowd.people(self) -> Int {
@@ -75,9 +70,9 @@ fn Crowd.people(self) -> Int {
 fn Crowd.gather(self, is_anchored: Bool) -> Gathering {
   claim identical(result.plan, @plan) and result.counts == @ordinary
 
-  var fixed = copy @totals.spots
+  var fixed = copy @marked.spots
   if is_anchored {
-    fixed += anchors.choose(@plan, @ordinary, zone => if @totals.is_marked(zone) {
+    fixed += anchors.choose(@plan, @ordinary, zone => if @marked.has_zone(zone) {
       none
     } else {
       @limits.limit_in(zone)

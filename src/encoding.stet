@@ -9,6 +9,7 @@ import ./anchors
 import ./bounds { bound_in }
 import ./gathering { Draft, Gathering }
 import ./limits { CheckedLimits, no_limits }
+import ./marks { MarkedDots }
 import ./message { Entry, are_possible }
 import ./packing { Packing, Summary, ample_bytes, any_order_will_do }
 import ./picture {
@@ -20,7 +21,6 @@ import ./rules {
   keeps_dense_cells, keeps_limits, keeps_people_near, keeps_zone_bounds, ordinary_counts, people_in,
 }
 import ./territories { are_spots }
-import ./totals { Totals, no_totals }
 
 pub type MessageCount = Int where it >= 1
 
