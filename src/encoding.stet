@@ -136,6 +136,8 @@ fn Crowd.keeping_limits(self, take free: Packed?, anchored: fn() -> Packed?) -> 
 
 // Returns a picture that was made around anchors, once it's seen to keep the limits.
 fn Crowd.checked(self, take anchored: Packed) -> Packed {
+  proved require are_possible(@plan, anchored.summary.bounds)
+
   if not @allows(anchored.summary) { panic("anchors keep every limit") }
   anchored
 }

@@ -50,6 +50,9 @@ fn Crowd.fallback(self, message_bytes: Size) -> Packed? {
 
 // Tries each budget up to `last`, and then the largest, until one has a picture.
 fn Crowd.search(self, message_bytes: Size, last: Size, edit anchored: Trial) -> Packed? {
+  proved require identical(anchored.gathering.plan, @plan)
+    and anchored.gathering.counts == @ordinary
+
   var free = Trial { gathering: @gather(is_anchored: false) }
   for messages in List.filled_by(last, i => i + 1) + [max_cells] {
     budget = Budget { message_bytes, messages }
