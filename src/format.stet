@@ -95,6 +95,18 @@ spec fn can_code(entries: [Entry], coding: Coding) -> Bool {
   every i, entry in entries { can_follow(entries.get(i - 1), entry, coding) }
 }
 
+pub spec fn Message.is_possible(self, plan: Plan) -> Bool {
+  @header.index <= @header.last_index
+    and are_possible(plan, @dense)
+    and are_possible(plan, @ordinary)
+    and are_possible(plan, @bounds)
+}
+
+// Whether the entry is on the plan's floor, and stands for somebody.
+pub spec fn is_possible(plan: Plan, entry: Entry) -> Bool {
+  entry.rank < plan.floor_size and entry.count > 0
+}
+
 pub spec fn are_possible(plan: Plan, entries: [Entry]) -> Bool {
   every entry in entries { is_possible(plan, entry) }
 }
