@@ -116,15 +116,6 @@ proof fn entries_start_alike(plan: Plan, entries: [Entry], coding: Coding, end: 
   claim entries_bits(plan, entries[..end], coding).is_prefix_of(entries_bits(plan, entries, coding))
 }
 
-// No dot takes more than this, even with its section's opening.
-pub const max_dot_size = 290
-
-pub proof fn next_dot_fits(plan: Plan, entries: [Entry], coding: Coding, start: Int) {
-  require 0 <= start <= entries.size
-  claim added_size(plan, entries[start..start], coding) == 0
-  claim start == entries.size or added_size(plan, entries[start..start + 1], coding) <= max_dot_size
-}
-
 // Whether all the bytes from `start` on are zero.
 pub spec fn are_zeros(bytes: [u8], start: Int) -> Bool {
   every at, byte in bytes { at < start or byte == 0 }

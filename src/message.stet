@@ -33,7 +33,9 @@
 part checksum, codings, format, reading, sizes, writing
 
 import crc
-import ./bits { Number, Reader, Unreadable, Width, Writer, field, holds_with_filler, zeros }
+import ./bits {
+  Number, Reader, Unreadable, Width, Writer, field, holds_with_filler, max_width, zeros,
+}
 import ./numbers { Order, code }
 import ./plan { Plan }
 

@@ -17,19 +17,22 @@ pub fn empty_size(last_index: Number, max_shift: Number, has_bounds: Bool = fals
 
 // Returns the fewest bits that a message with an entry can take.
 pub fn smallest_size(plan: Plan, last_index: Number) -> Int {
-  size_field = numbers.size_of(1, 0) - numbers.size_of(0, 0)
-  empty_size(last_index, 0) + size_field + opening_size(plan, 0) + numbers.size_of(0, 0)
+  empty_size(last_index, 0) + size_field_growth(0) + opening_size(plan, 0) + numbers.size_of(0, 0)
 }
 
 // Returns the most bits that a message with just one entry can take, for this many people.
 pub fn largest_size(plan: Plan, people: Number) -> Int {
   // A cell can have a dot and a bound, and a bound is sent as a count.
   count = max(people, Int(plan.floor_size))
-  size_field = numbers.size_of(1, 0) - numbers.size_of(0, 0)
   empty_size(2 * Int(plan.floor_size), plan.floor_size, has_bounds: true)
-    + size_field
+    + size_field_growth(0)
     + opening_size(plan, count)
     + numbers.size_of(count, 0)
+}
+
+// Returns the bits that one more entry adds to the field that says how many a section has.
+fn size_field_growth(entries: Size) -> Int {
+  numbers.size_of(entries + 1, 0) - numbers.size_of(entries, 0)
 }
 
 // Returns the bits that a section's coding and its first position take.
@@ -61,8 +64,8 @@ pub fn Section.fill(self, plan: Plan, start: Int, edit spare: Int) -> Int {
   opening = opening_size(plan, @coding.base)
   for i in start..@entries.size {
     taken = i - start
-    longer_size_field = numbers.size_of(taken + 1, 0) - numbers.size_of(taken, 0)
-    needed = longer_size_field + if taken == 0 { opening + @count_size(i) } else { @entry_size(i) }
+    needed = size_field_growth(taken)
+      + if taken == 0 { opening + @count_size(i) } else { @entry_size(i) }
     prove added_size(plan, @entries[start..i + 1], @coding)
       == added_size(plan, @entries[start..i], @coding) + needed
     if needed > spare { return i }
@@ -70,4 +73,17 @@ pub fn Section.fill(self, plan: Plan, start: Int, edit spare: Int) -> Int {
   }
 
   @entries.size
+}
+
+// No dot takes more bits than this, even with its section's opening.
+const max_dot_size = 1  // The section's size field grows by this.
+  + 2 * numbers.order_bits        // These are its two orders.
+  + (2 * max_width - base_order)  // This is the widest base.
+  + 32                            // A rank is a u32.
+  + 2 * max_width                 // This is the widest count, in the order that suits it least.
+
+pub proof fn next_dot_fits(plan: Plan, entries: [Entry], coding: Coding, start: Int) {
+  require 0 <= start <= entries.size
+  claim added_size(plan, entries[start..start], coding) == 0
+  claim start == entries.size or added_size(plan, entries[start..start + 1], coding) <= max_dot_size
 }
