@@ -5,6 +5,7 @@ pub module
 import ./src/encoding
 import ./src/limits { CheckedLimits }
 import ./src/marks
+import ./src/message { are_readable, is_padded, is_readable, padded_is_unreadable }
 import ./src/picture
 import ./src/plan
 import ./src/rules
@@ -207,19 +208,19 @@ pub fn decode(plan: Plan, messages: [List<u8>]) -> Picture fails DecodeError {
 
   // A padded message is refused as damaged, with its position unless an earlier one is damaged too.
   claim if succeeds {
-    every bytes in messages { not rules.is_padded(plan, bytes) }
+    every bytes in messages { not is_padded(plan, bytes) }
   }
 
   claim every at, bytes in messages {
-    if rules.is_padded(plan, bytes) and rules.are_readable(plan, messages[..at]) {
+    if is_padded(plan, bytes) and are_readable(plan, messages[..at]) {
       fails DecodeError.unreadable(at)
     }
   }
 
   prove every bytes in messages {
-    if rules.is_padded(plan, bytes) { not rules.is_readable(plan, bytes) }
+    if is_padded(plan, bytes) { not is_readable(plan, bytes) }
   } by {
-    rules.padded_is_unreadable(plan, bytes)
+    padded_is_unreadable(plan, bytes)
   }
 
   picture.decode(plan, messages)
@@ -247,8 +248,8 @@ pub fn decode_part(plan: Plan, message: [u8]) -> Part fails DecodeError {
   }
 
   // A padded message is refused as damaged.
-  claim if rules.is_padded(plan, message) { fails DecodeError.unreadable(0) }
+  claim if is_padded(plan, message) { fails DecodeError.unreadable(0) }
 
-  proof rules.padded_is_unreadable(plan, message)
+  proof padded_is_unreadable(plan, message)
   picture.decode_part(plan, message)
 }

@@ -115,17 +115,3 @@ proof fn entries_start_alike(plan: Plan, entries: [Entry], coding: Coding, end: 
   require 0 <= end <= entries.size
   claim entries_bits(plan, entries[..end], coding).is_prefix_of(entries_bits(plan, entries, coding))
 }
-
-// Whether all the bytes from `start` on are zero.
-pub spec fn are_zeros(bytes: [u8], start: Int) -> Bool {
-  every at, byte in bytes { at < start or byte == 0 }
-}
-
-pub proof fn padding_is_noticed(plan: Plan, bytes: [u8], size: Int) {
-  require 0 <= size < bytes.size <= 1 << 48, are_zeros(bytes, size)
-  claim if read(plan, bytes[..size]) succeeds { read(plan, bytes) fails _ }
-
-  if size < check_bytes { return }
-  body = bytes[..bytes.size - check_bytes]
-  prove if bytes[body.size..] == checksum(plan, body) { body + checksum(plan, body) == bytes }
-}

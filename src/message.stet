@@ -11,7 +11,8 @@
 //   a section   of ordinary dots
 //   a section   of zone bounds, unless this message has none
 //   0 to 7 bits filler: zeros, up to a whole byte
-//   24 bits     a CRC-24 of the above, whose register starts as the plan's fingerprint
+//   24 bits     a CRC-24 of the above, whose register starts as the plan's fingerprint, or
+//               very rarely all ones (see checksum.stet)
 //
 // A section lists dots in order of rank, and has only its first field if it's empty:
 //
@@ -23,9 +24,6 @@
 //               plan's last. Each of the others is a gap: how many floor cells were skipped
 //
 // A zone's bound is written as a dot on the zone's first cell, whose count is the bound plus one.
-//
-// A CRC still matches when zero bytes are added after it, and it may then be read as zone bounds.
-// So if a message would look like a shorter one with zeros added, its last 24 bits are all ones.
 //
 // This file has the types. Its parts write a message, read one, choose its codings, work out its
 // size and make its checksum, and format.stet says what its bits are, for claims.

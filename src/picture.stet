@@ -4,10 +4,9 @@ part showing
 
 import ./bits { Unreadable }
 import ./bounds { bound_in }
-import ./message { Entry, Header, Message }
+import ./message { Entry, Header, Message, are_readable, is_readable }
 import ./packing { Summary, carry, is_whole }
 import ./plan { Plan, Zone }
-import ./rules { are_readable }
 
 // A dense dot is one cell's own count. Any other stands for people who are up to the picture's
 // `max_shift` steps away.
@@ -64,7 +63,7 @@ pub fn decode_part(plan: Plan, bytes: [u8]) -> Part fails DecodeError {
     every dot in result.dots { is_on_floor(plan, dot) }
   }
 
-  claim succeeds == (message.read(plan, bytes) succeeds)
+  claim succeeds == is_readable(plan, bytes)
   claim if succeeds {
     message.read(plan, bytes) returns sent and shows_part(plan, result, sent)
   }
@@ -151,7 +150,7 @@ fn parts_of(plan: Plan, messages: [List<u8>]) -> List<Message> fails DecodeError
 }
 
 fn read_all(plan: Plan, messages: [List<u8>]) -> List<Message> fails DecodeError {
-  claim succeeds == every bytes in messages { message.read(plan, bytes) succeeds }
+  claim succeeds == are_readable(plan, messages)
   claim if succeeds {
     result.size == messages.size
       and every at, bytes in messages { message.read(plan, bytes) == result[at] }

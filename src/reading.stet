@@ -2,6 +2,13 @@
 
 part of message
 
+// Whether the message's checksum matches, and its fields fit the format and the plan.
+pub spec fn is_readable(plan: Plan, bytes: [u8]) -> Bool { read(plan, bytes) succeeds }
+
+pub spec fn are_readable(plan: Plan, messages: [List<u8>]) -> Bool {
+  every bytes in messages { is_readable(plan, bytes) }
+}
+
 // Fails if the message is damaged, or was made for another plan.
 pub fn read(plan: Plan, bytes: [u8]) -> Message fails Unreadable {
   claim never panics

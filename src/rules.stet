@@ -1,8 +1,8 @@
 // The rules of NOTES.md, in terms of what was counted and what a steward is shown. dotcoder.stet
-// claims them, and faithful.stet has the proof of rules 1 to 4.
+// claims them, and faithful.stet has the proof of rules 1 to 4. Rule 6's terms are in reading.stet
+// and checksum.stet.
 
 import ./limits { Limits }
-import ./message
 import ./picture { BoundedPicture, Dot, Picture, cell_of, total_of }
 import ./plan { Plan, Zone }
 
@@ -29,32 +29,6 @@ pub spec fn are_marks_of(plan: Plan, marks: [Zone]) -> Bool {
 // Whether two lists have the same messages, in any order and with any repeats.
 pub spec fn are_same_set(a: [List<u8>], b: [List<u8>]) -> Bool {
   (every bytes in a { b.has(bytes) }) and every bytes in b { a.has(bytes) }
-}
-
-pub spec fn is_readable(plan: Plan, bytes: [u8]) -> Bool { message.read(plan, bytes) succeeds }
-
-pub spec fn are_readable(plan: Plan, messages: [List<u8>]) -> Bool {
-  every bytes in messages { message.read(plan, bytes) succeeds }
-}
-
-// Rule 6. Whether the bytes are a readable message with one or more zero bytes added.
-pub spec fn is_padded(plan: Plan, bytes: [u8]) -> Bool {
-  any size in 0..bytes.size {
-    message.are_zeros(bytes, size) and message.read(plan, bytes[..size]) succeeds
-  }
-}
-
-pub proof fn padded_is_unreadable(plan: Plan, bytes: [u8]) {
-  require bytes.size <= 1 << 48
-  claim if is_padded(plan, bytes) { message.read(plan, bytes) fails _ }
-
-  prove every size in 0..bytes.size {
-    if message.are_zeros(bytes, size) and message.read(plan, bytes[..size]) succeeds {
-      message.read(plan, bytes) fails _
-    }
-  } by {
-    message.padding_is_noticed(plan, bytes, size)
-  }
 }
 
 pub spec fn is_faithful(plan: Plan, counts: [u32], threshold: u32, picture: Picture) -> Bool {

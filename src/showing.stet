@@ -18,7 +18,7 @@ pub spec fn is_one_picture(plan: Plan, messages: [List<u8>]) -> Bool {
 
 spec fn is_first_unreadable(plan: Plan, messages: [List<u8>], at: Int) -> Bool {
   messages.get(at) is some(bytes)
-    and message.read(plan, bytes) fails _
+    and not is_readable(plan, bytes)
     and are_readable(plan, messages[..at])
 }
 

@@ -75,12 +75,9 @@ pub fn Section.fill(self, plan: Plan, start: Int, edit spare: Int) -> Int {
   @entries.size
 }
 
-// No dot takes more bits than this, even with its section's opening.
-const max_dot_size = 1  // The section's size field grows by this.
-  + 2 * numbers.order_bits        // These are its two orders.
-  + (2 * max_width - base_order)  // This is the widest base.
-  + 32                            // A rank is a u32.
-  + 2 * max_width                 // This is the widest count, in the order that suits it least.
+// No dot takes more bits than this, even with its section's opening. That's 1 for the size field,
+// the two orders, the widest base, a rank of 32 bits, and the widest count in its worst order.
+const max_dot_size = 1 + 2 * numbers.order_bits + (2 * max_width - base_order) + 32 + 2 * max_width
 
 pub proof fn next_dot_fits(plan: Plan, entries: [Entry], coding: Coding, start: Int) {
   require 0 <= start <= entries.size
