@@ -1,7 +1,7 @@
 // Checks the rules in NOTES.md on floors that are too large, and crowds that are too many, for the
 // model in rules.tests to follow each person.
 
-import dotcoder { Budget, DecodeError, Fence, Limits, Side, Zone, ZoneLimit }
+import dotcoder { Budget, DecodeError, Encoded, Fence, Limits, Plan, Side, Zone, ZoneLimit }
 import random
 import ../bench/audit { Layout }
 import ../src/encoding
@@ -51,35 +51,6 @@ fn random_counts(layout: Layout, threshold: u32, edit rng: random.Rng) -> List<u
   })
 }
 
-test "the rules hold for large floors, many zones, and any threshold and counts" (
-  seed: Int,
-  serial: u8,
-) {
-  var rng = random.new(seed)
-  layout = random_layout(edit rng)
-  threshold = if rng.chance(0.5) { u32(rng.below(12)) } else { random_count(edit rng) }
-  counts = random_counts(layout, threshold, edit rng)
-  budget = Budget { message_bytes: 40 + rng.below(200), messages: 1 + rng.below(1 << rng.below(7)) }
-
-  plan = layout.plan()
-  encoded = dotcoder.encode(plan, counts, threshold, budget, serial)
-  expect encoded.messages.all(message => message.size <= budget.message_bytes)
-  expect encoded.extra_messages == max(encoded.messages.size - budget.messages, 0)
-  if encoded.extra_messages > 0 {
-    enough = Budget { ..budget, messages: encoded.messages.size + rng.below(2) }
-    expect dotcoder.encode(plan, counts, threshold, enough, serial).extra_messages == 0
-  }
-
-  var arrived = encoded.messages + encoded.messages.first_items(rng.below(3))
-  rng.shuffle(edit arrived)
-  picture = dotcoder.decode(plan, arrived)
-  expect (picture.serial, picture.max_shift) == (serial, encoded.max_shift)
-  expect audit.check(layout, counts, threshold, picture) succeeds
-
-  lost = encoded.messages[rng.below(encoded.messages.size)]
-  expect dotcoder.decode(plan, arrived.filter(message => message != lost)) fails :missing(_)
-}
-
 fn random_limits(layout: Layout, edit rng: random.Rng) -> Limits {
   site = if rng.chance(0.5) { none } else { some(rng.below(1 << rng.below(8))) }
   var zones = List<ZoneLimit>()
@@ -92,55 +63,87 @@ fn random_limits(layout: Layout, edit rng: random.Rng) -> Limits {
   Limits { site, zones }
 }
 
+fn random_marks(layout: Layout, edit rng: random.Rng) -> List<Zone> {
+  Set.of(layout.zones.filter_map(zone => zone)).keys().filter(_ => rng.chance(0.5))
+}
+
+// A crowd on a floor, and how it's to be sent.
+data Job {
+  layout: Layout,
+  plan: Plan,
+  threshold: u32,
+  counts: List<u32>,
+  budget: Budget,
+  serial: u8,
+}
+
+// Makes a job whose messages have 40 bytes or more, and whose budget is below 2^`budget_width`.
+fn random_job(serial: u8, more_bytes: Int, budget_width: Int, edit rng: random.Rng) -> Job {
+  layout = random_layout(edit rng)
+  threshold = if rng.chance(0.5) { u32(rng.below(12)) } else { random_count(edit rng) }
+  counts = random_counts(layout, threshold, edit rng)
+  budget = Budget {
+    message_bytes: 40 + rng.below(more_bytes),
+    messages: 1 + rng.below(1 << rng.below(budget_width)),
+  }
+
+  Job { layout, plan: layout.plan(), threshold, counts, budget, serial }
+}
+
+// Checks what every call promises, and returns what `encode` gives for the job's own budget.
+fn Job.expect_rules(
+  self,
+  limits: Limits,
+  edit rng: random.Rng,
+  encode: fn(Budget) -> Encoded,
+) -> Encoded {
+  encoded = encode(@budget)
+  expect encoded.messages.all(message => message.size <= @budget.message_bytes)
+  expect encoded.extra_messages == max(encoded.messages.size - @budget.messages, 0)
+  if encoded.extra_messages > 0 {
+    enough = Budget { ..@budget, messages: encoded.messages.size + rng.below(2) }
+    expect encode(enough).extra_messages == 0
+  }
+
+  var arrived = encoded.messages + encoded.messages.first_items(rng.below(3))
+  rng.shuffle(edit arrived)
+  seen = dotcoder.decode_with_bounds(@plan, arrived)
+  expect dotcoder.decode(@plan, arrived) == seen.picture
+  expect (seen.picture.serial, seen.picture.max_shift) == (@serial, encoded.max_shift)
+  expect audit.check(@layout, @counts, @threshold, seen.picture) succeeds
+  expect audit.check_limits(@layout, @counts, @threshold, limits, seen) succeeds
+
+  parts = encoded.messages.map(message => dotcoder.decode_part(@plan, message))
+  expect parts.flat_map(part => part.dots).sorted_by(dot => not dot.is_dense) == seen.picture.dots
+
+  lost = encoded.messages[rng.below(encoded.messages.size)]
+  others = arrived.filter(message => message != lost)
+  expect dotcoder.decode(@plan, others) fails :missing(_)
+  expect dotcoder.decode_with_bounds(@plan, others) fails :missing(_)
+  encoded
+}
+
+test "the rules hold for large floors, many zones, and any threshold and counts" (
+  seed: Int,
+  serial: u8,
+) {
+  var rng = random.new(seed)
+  job = random_job(serial, more_bytes: 200, budget_width: 7, rng: edit rng)
+  _ = job.expect_rules(Limits {}, edit rng, budget => {
+    dotcoder.encode(job.plan, job.counts, job.threshold, budget, serial)
+  })
+}
+
 test "the rules hold with any limits, and each named zone's bound is exact" (
   seed: Int,
   serial: u8,
 ) {
   var rng = random.new(seed)
-  layout = random_layout(edit rng)
-  threshold = if rng.chance(0.5) { u32(rng.below(12)) } else { random_count(edit rng) }
-  (counts, limits) = (random_counts(layout, threshold, edit rng), random_limits(layout, edit rng))
-  budget = Budget { message_bytes: 40 + rng.below(100), messages: 1 + rng.below(1 << rng.below(5)) }
-
-  plan = layout.plan()
-  encoded = dotcoder.encode_with_limits(plan, counts, threshold, budget, serial, limits)
-  expect encoded.messages.all(message => message.size <= budget.message_bytes)
-  expect encoded.extra_messages == max(encoded.messages.size - budget.messages, 0)
-
-  if encoded.extra_messages > 0 {
-    enough = Budget { ..budget, messages: encoded.messages.size + rng.below(2) }
-    expect dotcoder.encode_with_limits(
-      plan, counts, threshold, enough, serial, limits,
-    ).extra_messages == 0
-  }
-
-  var arrived = encoded.messages + encoded.messages.first_items(rng.below(3))
-  rng.shuffle(edit arrived)
-  seen = dotcoder.decode_with_bounds(plan, arrived)
-  expect (seen.picture.serial, seen.picture.max_shift) == (serial, encoded.max_shift)
-  expect audit.check(layout, counts, threshold, seen.picture) succeeds
-  expect audit.check_limits(layout, counts, threshold, limits, seen) succeeds
-
-  parts = encoded.messages.map(message => dotcoder.decode_part(plan, message))
-  expect parts.flat_map(part => part.dots).sorted_by(dot => not dot.is_dense) == seen.picture.dots
-
-  lost = encoded.messages[rng.below(encoded.messages.size)]
-  others = arrived.filter(message => message != lost)
-  expect dotcoder.decode_with_bounds(plan, others) fails :missing(_)
-}
-
-test "a site limit that's only just kept changes no byte" (seed: Int) {
-  var rng = random.new(seed)
-  layout = random_layout(edit rng)
-  (plan, counts) = (layout.plan(), random_counts(layout, 6, edit rng))
-  budget = Budget { message_bytes: 34 + rng.below(100), messages: 1 + rng.below(3) }
-  unlimited = dotcoder.encode(plan, counts, 6, budget, 0)
-  limits = Limits { site: unlimited.max_shift }
-  expect dotcoder.encode_with_limits(plan, counts, 6, budget, 0, limits) == unlimited
-}
-
-fn random_marks(layout: Layout, edit rng: random.Rng) -> List<Zone> {
-  Set.of(layout.zones.filter_map(zone => zone)).keys().filter(_ => rng.chance(0.5))
+  job = random_job(serial, more_bytes: 100, budget_width: 5, rng: edit rng)
+  limits = random_limits(job.layout, edit rng)
+  _ = job.expect_rules(limits, edit rng, budget => {
+    dotcoder.encode_with_limits(job.plan, job.counts, job.threshold, budget, serial, limits)
+  })
 }
 
 test "the rules hold with any marks, and marked zones get no spare airtime" (
@@ -148,31 +151,17 @@ test "the rules hold with any marks, and marked zones get no spare airtime" (
   serial: u8,
 ) {
   var rng = random.new(seed)
-  layout = random_layout(edit rng)
-  threshold = if rng.chance(0.5) { u32(rng.below(12)) } else { random_count(edit rng) }
-  (counts, marks) = (random_counts(layout, threshold, edit rng), random_marks(layout, edit rng))
+  job = random_job(serial, more_bytes: 100, budget_width: 5, rng: edit rng)
+  Job { layout, plan, threshold, counts, budget, .. } = job
+  marks = random_marks(layout, edit rng)
   limits = if rng.chance(0.5) { Limits {} } else { random_limits(layout, edit rng) }
-  budget = Budget { message_bytes: 40 + rng.below(100), messages: 1 + rng.below(1 << rng.below(5)) }
-
-  plan = layout.plan()
-  encoded = dotcoder.encode_with_marks(plan, counts, threshold, budget, serial, marks, limits)
-  expect encoded.messages.all(message => message.size <= budget.message_bytes)
-  expect encoded.extra_messages == max(encoded.messages.size - budget.messages, 0)
-
-  seen = dotcoder.decode_with_bounds(plan, encoded.messages)
-  expect audit.check(layout, counts, threshold, seen.picture) succeeds
-  expect audit.check_limits(layout, counts, threshold, limits, seen) succeeds
+  encoded = job.expect_rules(limits, edit rng, given => {
+    dotcoder.encode_with_marks(plan, counts, threshold, given, serial, marks, limits)
+  })
 
   // The marks stand, unless they'd take more extra messages than no marks do.
-  kept = encoding.encode(
-    plan,
-    counts,
-    threshold,
-    budget,
-    serial,
-    CheckedLimits(plan, limits),
-    Set.of(marks),
-  )
+  checked_limits = CheckedLimits(plan, limits)
+  kept = encoding.encode(plan, counts, threshold, budget, serial, checked_limits, Set.of(marks))
   unmarked = dotcoder.encode_with_limits(plan, counts, threshold, budget, serial, limits)
   expect encoded == if kept.extra_messages > unmarked.extra_messages { unmarked } else { kept }
 
@@ -185,15 +174,17 @@ test "the rules hold with any marks, and marked zones get no spare airtime" (
   dots = dotcoder.decode(plan, ample.messages).dots
   expect dots.filter(dot => marks.has(dot.zone)) == kept_dots.filter(dot => marks.has(dot.zone))
   expect dots.all(dot => marks.has(dot.zone) or dot.count == counts[dot.y * layout.width + dot.x])
+  if ample.messages.size <= budget.messages { expect encoded == ample }
+}
 
-  if ample.messages.size <= budget.messages {
-    expect encoded == ample
-  } else if encoded.extra_messages > 0 {
-    enough = Budget { ..budget, messages: encoded.messages.size + rng.below(2) }
-    expect dotcoder.encode_with_marks(
-      plan, counts, threshold, enough, serial, marks, limits,
-    ).extra_messages == 0
-  }
+test "a site limit that's only just kept changes no byte" (seed: Int) {
+  var rng = random.new(seed)
+  layout = random_layout(edit rng)
+  (plan, counts) = (layout.plan(), random_counts(layout, 6, edit rng))
+  budget = Budget { message_bytes: 34 + rng.below(100), messages: 1 + rng.below(3) }
+  unlimited = dotcoder.encode(plan, counts, 6, budget, 0)
+  limits = Limits { site: unlimited.max_shift }
+  expect dotcoder.encode_with_limits(plan, counts, 6, budget, 0, limits) == unlimited
 }
 
 test "no byte depends on the marks' order or repeats, or on an empty list of them" (seed: Int) {
