@@ -1,6 +1,8 @@
-// Whether a crowd is refused mustn't depend on the budget.
+// Rule 8: whether a crowd is refused mustn't depend on the budget.
 
-import dotcoder { Budget, Encoded, Limits, Picture, Plan }
+import dotcoder { Budget, EncodeError, Encoded, Limits, Picture, Plan, Zone }
+import random
+import ./cases { cramped_case }
 import ./helpers { in_hex }
 
 // Returns the messages for a row of cells under a site limit of 1, and what they show.
@@ -44,4 +46,26 @@ test "a large floor whose search finds no picture is sent in flat coding, at any
 
   picture = dotcoder.decode(plan, single.messages)
   expect (picture.dots.size, picture.total_in('a'), picture.max_shift) == (128, 35_776, 16)
+}
+
+test "whether a crowd is refused doesn't depend on the budget" (seed: Int) {
+  var rng = random.new(seed)
+  for _ in 0..10 {
+    case = cramped_case(edit rng)
+    limits = case.random_limits(edit rng)
+    marks: List<Zone> = if rng.chance(0.3) { [Zone(0)] } else { [] }
+    larger = [2, 3, 4, 5, 6, 7 + rng.below(20), Int.max_value()]
+    single = case.encoded(1, limits, marks) catch EncodeError(:message_too_short) {
+      for messages in larger {
+        expect case.encoded(messages, limits, marks) fails EncodeError.message_too_short
+      }
+
+      continue
+    }
+
+    for messages in larger {
+      encoded = case.encoded(messages, limits, marks)
+      if encoded.extra_messages > 0 { expect encoded.messages == single.messages }
+    }
+  }
 }

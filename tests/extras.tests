@@ -1,33 +1,12 @@
-// Checks the second half of rule 5: an extra message is only sent if merging isn't enough, and
-// rules 7 and 8. A needless message or refusal comes down to a few bits, so these floors are small
-// and their messages are short.
+// Checks the second half of rule 5: an extra message is only sent if merging isn't enough. Nor is a
+// crowd refused if it could be sent unmerged.
 
-import dotcoder { Budget, EncodeError, Encoded, Limits, Plan, Zone, ZoneLimit }
+import dotcoder { Budget, EncodeError, Limits, Plan, Zone, ZoneLimit }
 import random
 import ../src/message { Entry }
-import ../src/model { Floor, Tile, unreachable }
+import ../src/model { unreachable }
 import ../src/packing { Summary }
-
-const threshold = 6
-
-data Case { floor: Floor, counts: List<u32>, message_bytes: Size }
-
-fn random_case(edit rng: random.Rng) -> Case {
-  (width, height) = (3 + rng.below(12), 1 + rng.below(2))
-  tiles = List.filled_by(width * height, _ => Tile {
-    ground: if rng.chance(0.1) { :wall } else { :hall },
-    has_east_fence: rng.chance(0.05),
-    has_south_fence: false,
-  })
-
-  counts = tiles.map(tile => if tile.ground == :wall { u32(0) } else { u32(rng.below(10)) })
-  Case { floor: Floor { width, tiles }, counts, message_bytes: 13 + rng.below(3) }
-}
-
-fn Case.encoded(self, messages: Int) -> Encoded {
-  budget = Budget { message_bytes: @message_bytes, messages }
-  dotcoder.encode(@floor.plan(), @counts, threshold, budget, 0)
-}
+import ./cases { Case, random_case, threshold }
 
 fn Case.rank_of(self, cell: Int) -> u32 {
   u32(@floor.tiles[..cell].count(tile => tile.ground != :wall))
@@ -139,69 +118,16 @@ test "limits cause no refusal if the messages can hold the cells as they were co
   }
 }
 
-fn Case.random_limits(self, edit rng: random.Rng) -> Limits {
-  zones = @floor.plan().zone_at(0, 0).map(zone => ZoneLimit { zone, steps: rng.below(4) })
-  Limits {
-    site: if rng.chance(0.7) { some(rng.below(4)) } else { none },
-    zones: if zones is some(limit) and rng.chance(0.2) { [limit] } else { [] },
-  }
-}
-
-// Returns none if the crowd is refused as too short.
-fn Case.sent(self, messages: Int, limits: Limits, marks: [Zone] = []) -> Encoded? {
-  budget = Budget { message_bytes: @message_bytes, messages }
-  dotcoder.encode_with_marks(
-    @floor.plan(),
-    @counts,
-    threshold,
-    budget,
-    0,
-    marks,
-    limits,
-  ) catch EncodeError(:message_too_short) {
-    none
-  }
-}
-
-test "marks never add a refusal or an extra message" (seed: Int) {
+test "a case with no limits or marks gets just what `encode` gives" (seed: Int) {
   var rng = random.new(seed)
   for _ in 0..20 {
     case = Case { ..random_case(edit rng), message_bytes: 9 + rng.below(7) }
-    (messages, limits) = (1 + rng.below(3), case.random_limits(edit rng))
-    zone = case.floor.plan().zone_at(0, 0) else continue
-    unmarked = case.sent(messages, limits) else continue
-    expect case.sent(messages, limits, [zone]) is some(marked)
-      and marked.extra_messages <= unmarked.extra_messages
-  }
-}
-
-// Returns a row of two zones, whose messages can barely hold a dot.
-fn cramped_case(edit rng: random.Rng) -> Case {
-  width = 4 + rng.below(13)
-  yard_from = 1 + rng.below(width)
-  tiles = List.filled_by(width, x => Tile {
-    ground: if x < yard_from { :hall } else { :yard },
-    has_east_fence: false,
-    has_south_fence: false,
-  })
-
-  counts = tiles.map(_ => u32(rng.below(threshold + 1)))
-  Case { floor: Floor { width, tiles }, counts, message_bytes: 9 + rng.below(3) }
-}
-
-test "whether a crowd is refused doesn't depend on the budget" (seed: Int) {
-  var rng = random.new(seed)
-  for _ in 0..10 {
-    case = cramped_case(edit rng)
-    limits = case.random_limits(edit rng)
-    marks: List<Zone> = if rng.chance(0.3) { [Zone(0)] } else { [] }
-    single = case.sent(1, limits, marks)
-    for messages in [2, 3, 4, 5, 6, 7 + rng.below(20), Int.max_value()] {
-      encoded = case.sent(messages, limits, marks)
-      expect (encoded is none) == (single is none)
-      if encoded is some(sent) and sent.extra_messages > 0 {
-        expect single?.messages == sent.messages
-      }
+    budget = Budget { message_bytes: case.message_bytes, messages: 1 + rng.below(8) }
+    plain = dotcoder.encode(case.floor.plan(), case.counts, threshold, budget, 0) catch _ {
+      expect case.encoded(budget.messages) fails EncodeError.message_too_short
+      continue
     }
+
+    expect case.encoded(budget.messages) == plain
   }
 }

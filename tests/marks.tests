@@ -1,7 +1,11 @@
-// Worked cases of zones that are marked as total-only.
+// Zones that are marked as total-only: worked cases, and a random test of rule 7.
 
-import dotcoder { BoundedPicture, Budget, Encoded, Fence, Limits, MarkError, Plan, Zone }
+import dotcoder {
+  BoundedPicture, Budget, EncodeError, Encoded, Fence, Limits, MarkError, Plan, Zone,
+}
+import random
 import ../bench/pens
+import ./cases { Case, random_case }
 import ./helpers { in_hex, limit_on }
 import ./yard
 
@@ -231,6 +235,17 @@ test "a mark can save an extra message" {
   seen = dotcoder.decode_with_bounds(plan, encoded.messages)
   expect dots_of(seen) == [(7, 5, 0), (5, 0, 0), (4, 2, 0), (5, 4, 0)]
   expect seen.picture.dots.map(dot => dot.is_dense) == [true, false, false, false]
+}
+
+test "marks never add a refusal or an extra message" (seed: Int) {
+  var rng = random.new(seed)
+  for _ in 0..20 {
+    case = Case { ..random_case(edit rng), message_bytes: 9 + rng.below(7) }
+    (messages, limits) = (1 + rng.below(3), case.random_limits(edit rng))
+    zone = case.floor.plan().zone_at(0, 0) else continue
+    unmarked = case.encoded(messages, limits) catch EncodeError(:message_too_short) { continue }
+    expect case.encoded(messages, limits, [zone]).extra_messages <= unmarked.extra_messages
+  }
 }
 
 test "the README's example of marks" {
