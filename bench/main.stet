@@ -13,88 +13,93 @@ const scale = 14
 const width = 96 * scale
 const height = 64 * scale
 
+const usual_budget = Budget { message_bytes: 140 }
+
+data Floor { layout: Layout, counts: List<u32> }
+
 type Wrong = long_message | needless_extra | not_refused
 
 fn main() {
-  site = shrine.site(scale)
-  zones = List.filled_by(width * height, cell => site.plan.zone_at(cell % width, cell / width))
-  layout = Layout { width, zones, fences: site.fences }
-  short = Budget { message_bytes: 140 }
-  if Env.args() is [mode] and mode == "limits" {
-    return run_with_limits(layout, site.counts, short)
+  match Env.args() {
+    ["limits"] => run_with_limits()
+    ["marks"] => run_with_marks()
+    ["short"] => run_with_short_messages()
+    ["dense"] => run_with_dense_cells()
+    else => run_plain()
   }
+}
 
-  if Env.args() is [mode] and mode == "marks" { return run_with_marks(layout, site.counts, short) }
-  if Env.args() is [mode] and mode == "short" { return run_with_short_messages() }
-  if Env.args() is [mode] and mode == "dense" { return run_with_dense_cells() }
+fn run_plain() {
+  site = shrine_floor()
+  run("shrine", site, 9)
+  run("shrine, 32 bytes", site, 9, Budget { message_bytes: 32 })
+  run("shrine, 100 messages", site, 9, Budget { ..usual_budget, messages: 100 })
+  run("shrine, nearly lossless", site, 9, Budget { ..usual_budget, messages: 1400 })
+  run("shrine, many dense", site, shrine.danger_threshold)
 
-  run("shrine", layout, site.counts, 9, short)
-  run("shrine, 32 bytes", layout, site.counts, 9, Budget { message_bytes: 32 })
-  run("shrine, 100 messages", layout, site.counts, 9, Budget { ..short, messages: 100 })
-  run("shrine, nearly lossless", layout, site.counts, 9, Budget { ..short, messages: 1400 })
-  run("shrine, many dense", layout, site.counts, shrine.danger_threshold, short)
-
-  run_full("open", (_, _) => 0, 9)
-  run_full("open, all dense", (_, _) => 0, 0)
-  run_full("one winding lane", (x, y) => if is_lane(x, y) { 0 } else { none }, 9)
-  run_full("19,000 pieces", (x, y) => if x % 8 == 7 or y % 8 == 7 { none } else { 0 }, 9)
-  run_full("300 zones", (x, y) => u32(x / 64 + 100 * (y / 64)), 9)
-  run_full("a maze of fences", (_, _) => 0, 3, random_fences())
+  open = full_floor(open_layout())
+  run("open", open, 9)
+  run("open, all dense", open, 0)
+  run("one winding lane", full_floor(zoned((x, y) => if is_lane(x, y) { 0 } else { none })), 9)
+  walled = zoned((x, y) => if x % 8 == 7 or y % 8 == 7 { none } else { 0 })
+  run("19,000 pieces", full_floor(walled), 9)
+  run("300 zones", full_floor(zoned((x, y) => u32(x / 64 + 100 * (y / 64)))), 9)
+  run("a maze of fences", full_floor(open_layout(random_fences())), 3)
 
   // Merging hardly shortens this one, so it takes the most rounds.
-  penned = Layout { width, zones: List.filled(zones.size, some(Zone(0))), fences: pen_fences() }
-  run("600,000 pens", penned, List.filled(zones.size, u32(1)), 9, short)
+  penned = Floor { layout: open_layout(pen_fences()), counts: List.filled(width * height, u32(1)) }
+  run("600,000 pens", penned, 9)
 }
 
-fn run_with_limits(shrine_layout: Layout, counts: [u32], short: Budget) {
-  queue = Limits { zones: [ZoneLimit { zone: 'q', steps: 3 }] }
-  run("shrine, limit on queue", shrine_layout, counts, 9, short, queue)
-  run("shrine, site limit", shrine_layout, counts, 9, short, Limits { ..queue, site: 40 })
+fn run_with_limits() {
+  site = shrine_floor()
+  run("shrine, limit on queue", site, 9, limits: queue_limit())
+  run("shrine, site limit", site, 9, limits: Limits { ..queue_limit(), site: 40 })
 
-  run_full("open, limit 1", (_, _) => 0, 9, limits: Limits { site: 1 })
-  run_full("open, limit 100", (_, _) => 0, 9, limits: Limits { site: 100 })
+  open = full_floor(open_layout())
+  run("open, limit 1", open, 9, limits: Limits { site: 1 })
+  run("open, limit 100", open, 9, limits: Limits { site: 100 })
   named = List.filled_by(width * height / 16, i => ZoneLimit { zone: u32(i), steps: i % 3 })
-  run_full("75,000 named zones", (x, y) => u32(x / 4 + width / 4 * (y / 4)), 9, limits: Limits {
-    zones: named,
-  })
+  run("75,000 named zones", full_floor(small_zones()), 9, limits: Limits { zones: named })
 }
 
-fn run_with_marks(shrine_layout: Layout, counts: [u32], short: Budget) {
-  run("shrine, two marked", shrine_layout, counts, 9, short, marks: ['c', 'f'])
-  queue = Limits { zones: [ZoneLimit { zone: 'q', steps: 3 }] }
-  run("shrine, marks and limit", shrine_layout, counts, 9, short, queue, ['c', 'f'])
+fn run_with_marks() {
+  site = shrine_floor()
+  run("shrine, two marked", site, 9, marks: ['c', 'f'])
+  run("shrine, marks and limit", site, 9, limits: queue_limit(), marks: ['c', 'f'])
 
-  run_full("open, marked", (_, _) => 0, 9, marks: [0])
-  run_full("open, marked, limit 100", (_, _) => 0, 9, limits: Limits { site: 100 }, marks: [0])
+  open = full_floor(open_layout())
+  run("open, marked", open, 9, marks: [0])
+  run("open, marked, limit 100", open, 9, limits: Limits { site: 100 }, marks: [0])
   odd = List.filled_by(width * height / 32, i => u32(2 * i + 1))
-  run_full("37,000 marked zones", (x, y) => u32(x / 4 + width / 4 * (y / 4)), 9, marks: odd)
+  run("37,000 marked zones", full_floor(small_zones()), 9, marks: odd)
 
   // This limit is just under half the way round, so each cell only just fails as the one dot.
-  run_full(
-    "marked loop, limit",
-    (x, y) => if is_loop(x, y) { 0 } else { none },
-    9,
-    limits: Limits { site: 301_390 },
-    marks: [0],
-  )
+  ring = full_floor(zoned((x, y) => if is_loop(x, y) { 0 } else { none }))
+  run("marked loop, limit", ring, 9, limits: Limits { site: 301_390 }, marks: [0])
 }
 
 fn run_with_short_messages() {
   // A budget of 500 has a picture of its own here, but the search ends well before that.
-  (small, small_counts) = open_floor(450, 300)
+  small = full_floor(open_layout(columns: 450, rows: 300), seed: 3)
   for messages in [1, 500] {
     budget = Budget { message_bytes: 17, messages }
-    run("open, small, 17 bytes", small, small_counts, 6, budget, Limits { site: 163 })
+    run("open, small, 17 bytes", small, 6, budget, Limits { site: 163 })
   }
 
-  (layout, counts) = open_floor(width, height)
-  run("open, 18 bytes", layout, counts, 6, Budget { message_bytes: 18 }, Limits { site: 100 })
+  open = full_floor(open_layout(), seed: 3)
+  run("open, 18 bytes", open, 6, Budget { message_bytes: 18 }, Limits { site: 100 })
 
   start = Clock.monotonic()
-  budget = Budget { message_bytes: 16, messages: 500 }
-  _ = dotcoder.encode_with_limits(layout.plan(), counts, 6, budget, 0, Limits {
-    site: 12,
-  }) catch EncodeError(:message_too_short) {
+  (budget, limits) = (Budget { message_bytes: 16, messages: 500 }, Limits { site: 12 })
+  _ = dotcoder.encode_with_limits(
+    open.layout.plan(),
+    open.counts,
+    6,
+    budget,
+    0,
+    limits,
+  ) catch EncodeError(:message_too_short) {
     return Console.print(
       "{"open, 16 bytes".pad_end(24)} refused in {(Clock.monotonic() - start).ms()} ms"
     )
@@ -104,11 +109,8 @@ fn run_with_short_messages() {
 }
 
 fn run_with_dense_cells() {
-  var rng = random.new(1)
-  (open, _) = open_floor(width, height)
-  counts = open.zones.map(_ => u32(1 + rng.below(10)))
   budget = Budget { message_bytes: 34, messages: 2 }
-  run("open, half dense", open, counts, 5, budget)
+  run("open, half dense", full_floor(open_layout(), most: 10), 5, budget)
 
   // One winding lane, 4 cells wide.
   var fences = List<Fence>()
@@ -117,14 +119,37 @@ fn run_with_dense_cells() {
     for x in start..start + width - 4 { fences.push(Fence { x, y, side: :south }) }
   }
 
-  run("lane, half dense, limit", Layout { ..open, fences }, counts, 5, budget, Limits { site: 12 })
+  lane = full_floor(open_layout(fences), most: 10)
+  run("lane, half dense, limit", lane, 5, budget, Limits { site: 12 })
 }
 
-fn open_floor(columns: Size, rows: Size) -> (Layout, List<u32>) {
-  var rng = random.new(3)
-  zones = List.filled(columns * rows, some(Zone(0)))
-  (Layout { width: columns, zones, fences: [] }, zones.map(_ => u32(1 + rng.below(4))))
+fn shrine_floor() -> Floor {
+  site = shrine.site(scale)
+  layout = Layout { ..zoned((x, y) => site.plan.zone_at(x, y)), fences: site.fences }
+  Floor { layout, counts: site.counts }
 }
+
+fn queue_limit() -> Limits { Limits { zones: [ZoneLimit { zone: 'q', steps: 3 }] } }
+
+// Puts from 1 to `most` people on every cell that isn't a wall.
+fn full_floor(take layout: Layout, most: Int = 4, seed: Int = 1) -> Floor {
+  var rng = random.new(seed)
+  counts = layout.zones.map(zone => if zone is none { u32(0) } else { u32(1 + rng.below(most)) })
+  Floor { layout, counts }
+}
+
+// Returns one zone with no walls.
+fn open_layout(fences: [Fence] = [], columns: Size = width, rows: Size = height) -> Layout {
+  Layout { width: columns, zones: List.filled(columns * rows, some(Zone(0))), fences }
+}
+
+fn zoned(zone_at: fn(Int, Int) -> Zone?) -> Layout {
+  zones = List.filled_by(width * height, cell => zone_at(cell % width, cell / width))
+  Layout { width, zones, fences: [] }
+}
+
+// Returns zones of 4 by 4 cells.
+fn small_zones() -> Layout { zoned((x, y) => u32(x / 4 + width / 4 * (y / 4))) }
 
 fn is_lane(x: Int, y: Int) -> Bool {
   x % 2 == 0 or y == if x % 4 == 1 { height - 1 } else { 0 }
@@ -155,38 +180,15 @@ fn pen_fences() -> List<Fence> {
   pens.fences(width, height, (_, _) => rng.chance(0.5))
 }
 
-// Runs a floor that has somebody on every cell.
-fn run_full(
-  name: Str,
-  zone_at: fn(Int, Int) -> Zone?,
-  threshold: u32,
-  fences: [Fence] = [],
-  limits: Limits = Limits {},
-  marks: [Zone] = [],
-) {
-  var rng = random.new(1)
-  zones = List.filled_by(width * height, cell => zone_at(cell % width, cell / width))
-  counts = zones.map(zone => if zone is none { u32(0) } else { u32(1 + rng.below(4)) })
-  run(
-    name,
-    Layout { width, zones, fences },
-    counts,
-    threshold,
-    Budget { message_bytes: 140 },
-    limits,
-    marks,
-  )
-}
-
 fn run(
   name: Str,
-  layout: Layout,
-  counts: [u32],
+  floor: Floor,
   threshold: u32,
-  budget: Budget,
+  budget: Budget = usual_budget,
   limits: Limits = Limits {},
   marks: [Zone] = [],
 ) {
+  Floor { layout, counts } = floor
   plan = layout.plan()
   start = Clock.monotonic()
   encoded = dotcoder.encode_with_marks(plan, counts, threshold, budget, 0, marks, limits)
