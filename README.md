@@ -1,8 +1,8 @@
 # dotcoder
-Reduces anonymous counts of people on a floor to a few weighted dots, and packs them into very short radio messages. Every zone keeps its exact total, nobody is moved through a barrier, and dangerously dense cells are sent as they are.
+This package gives stewards a picture of a crowd, over radios whose messages are very short. It takes a count of people for each cell of a floor, gathers the counts into a few weighted dots, and packs those into messages. Every zone keeps its exact total, nobody is moved through a barrier, and dangerously dense cells are sent as they are.
 
-## Using it
-Add the package with `stet add PATH/TO/THIS/FOLDER crowd/dotcoder`.
+## Sending and showing a picture
+Add the package with `stet add PATH/TO/THIS/FOLDER crowd/dotcoder`. The sender calls `encode`, and the steward's radio calls `decode`.
 
 ```stet
 import crowd/dotcoder { Budget, Fence, Plan }
@@ -47,26 +47,25 @@ Messages: 1, of which extra: 0
 Zone a has 24. The largest shift is 1.
 ```
 
-| Call | What it does |
-|-|-|
-| `Plan.parse(drawing, fences)` | Reads a plan from text. A fence lies along a cell's east or south side. |
-| `Plan.new(width, height, zones, fences)` | Makes one from a zone number for each cell, or none for a wall. |
-| `encode(plan, counts, danger_threshold, budget, serial)` | Makes the messages. Give each new picture the next serial number, which wraps after 255. |
-| `encode_with_limits(…, serial, limits)` | Does the same, and shifts nobody farther than their limit. |
-| `encode_with_marks(…, serial, total_only, limits)` | Does the same, and sends each zone in `total_only` as one dot, unless that costs an extra message or the picture. The limits may be left out. |
-| `decode(plan, messages)` | Rebuilds a picture from all of its messages, in any order and with any repeats. |
-| `decode_with_bounds(plan, messages)` | Gives the same `picture`, and `max_shift_in(zone)` for any zone. |
-| `decode_part(plan, message)` | Reads one message alone. Use its `serial` to group messages, and its dots to show dense cells while others are late. |
+A cell whose count is above the danger threshold is *dense*, and keeps its own dot. The other cells are merged until the picture fits the budget. A person's *shift* is the walk from their cell to their dot, in steps between cells that share a side, and `max_shift` is the longest. A walk goes around walls and fences, and stays in its zone. So each occupied *piece* of a zone, which barriers or other zones cut off from the rest, has at least one dot.
 
-- **Distance** is in steps between cells that share a side. A walk goes around walls and fences, and stays in its zone. `max_shift` is the longest walk from anybody's cell to their dot.
-- **Extra messages** are made if the encoder's own most merged picture doesn't fit the budget, even if another layout would. That picture has the dense cells, which go first, a dot for each occupied piece of a zone, and the dots that keep the limits. The number of extra messages isn't always the fewest possible: the encoder doesn't search every layout or every budget, so now and then a larger budget gives fewer messages.
-- **Message size:** 34 bytes always hold a header and a dot, for up to a million floor cells and 16 million people, with any limits and marks. Less often works, but may fail with `:message_too_short` as the crowd grows. That never depends on the budget: a crowd that's sent at one budget is sent at all, with extra messages if need be.
-- **Damage and a wrong plan** are caught by a 24-bit checksum. That's no defense against forgery.
-- **Pass messages to `decode` at their exact length.** One with zero bytes added is refused as damaged. A message can really end in a zero byte, so don't trim zeros either.
-- **Update any receiver that could get padded messages,** since one from before this check may show a false zone bound. The format changed only for a message whose zone bounds made it the same bytes as a padded one, which now has another checksum. That's at most 1 in 16 million, and only on plans of up to 128 floor cells. If you name zones on such a plan, update all senders and receivers, or that message is refused as damaged when just one end is updated.
+The demo sends a made-up pilgrimage in 140 bytes, and draws what was counted beside what arrives.
+
+    stet build demo/main.stet -o tmp/demo && tmp/demo > tmp/demo.svg
+
+### When you send
+- Give each new picture the next serial number, which wraps after 255.
+- Send every message, even those over the budget. There are extra ones if the most merged picture doesn't fit. That picture has the dense cells, which go first, a dot for each occupied piece, and the dots that any limits need.
+- Allow 34 bytes a message if you can. That's enough for up to a million floor cells and 16 million people. Less often works, but may fail with `:message_too_short`.
+- List counts row by row, and put each fence along a cell's east or south side. To make a plan without a drawing, give `Plan.new` a zone number for each cell, or none for a wall.
+
+### When you receive
+- Give `decode` all of a picture's messages, in any order and with any repeats. It refuses them if one is missing, damaged or made for another plan. Its checksum is no defense against forgery.
+- Pass each message at its exact length. One that's *padded* with zero bytes is refused, and a real one can end in a zero, so don't trim zeros either.
+- Use `decode_part` to read one message alone. Its `serial` says which picture it belongs to, and its dots can show dense cells while other messages are late.
 
 ## Limiting the shift
-Give a limit in steps for the whole site, for named zones, or both. Where two apply, the smaller holds.
+`encode_with_limits` takes a limit in steps for the whole site, for named zones, or both. Where two apply, the smaller holds.
 
 ```stet
 import crowd/dotcoder { Budget, Limits, Plan, ZoneLimit }
@@ -93,13 +92,10 @@ The queue has 159.
 Bounds: queue 2, yard 8
 ```
 
-- **Limits outrank the budget.** Zones with no limit are merged as far as need be, and then extra messages are made. With a limit of 0, each occupied cell is its own dot.
-- **A zone's bound** is the longest walk that anybody there has, if the sender named the zone. Otherwise it's the picture's `max_shift`. To get a zone's bound without limiting it, name it with a very large limit.
-- **Bad limits** fail with a `LimitError`: `:negative_site_limit`, `:negative_zone_limit`, `:zone_named_twice` or `:zone_not_in_plan`.
-- **Update the radios before you name zones.** A version from before limits refuses a message that has zone bounds, as unreadable. It can read what's sent with only a site limit.
+Limits outrank the budget, so the zones with no limit are merged as far as need be, and then extra messages are made. `decode_with_bounds` gives each zone a *bound*. A named zone's is the longest walk that anybody there has, and any other zone's is `max_shift`. To get a zone's bound without limiting it, give it a very large limit. A negative limit, a zone that's named twice and a zone that isn't in the plan each fail with their own `LimitError`.
 
 ## Sending a zone as its total only
-Mark the zones where a steward only wants to know how many people there are. Their airtime goes to the other zones.
+`encode_with_marks` sends each marked zone as one dot, and gives the airtime to the other zones. It can take limits too.
 
 ```stet
 import crowd/dotcoder { Budget, Plan }
@@ -124,27 +120,27 @@ Dots in the car park: 1
 Dots in the gate: 40
 ```
 
-- **A mark never outranks safety.** A marked zone's dense cells are still sent as they are, and each occupied piece that walls, fences or other zones cut off has its own dot. If a limit applies there, even the site's, the dot is moved to keep it, or else the piece gets enough dots to keep it. So a marked zone may be many dots, as when it's fenced into bays. Read the total with `total_in`, and not from one dot.
-- **Marks never add an extra message or a refusal.** If they'd get the crowd refused as too short, or take more extra messages than no marks, they all give way, and the messages are those of the same call with no marks. In a tie they stand.
-- **A marked zone gets no bound of its own,** and its people's walks count toward `max_shift`, which is then often large. To give the steward a tighter bound for another zone, name that zone in the limits.
-- **Marks may repeat,** and be in any order. One that isn't in the plan fails with the `MarkError` `:marked_zone_not_in_plan(zone)`.
-- **Radios needn't be updated** for marks, since the format is the same.
+A marked zone may still be many dots, so read it with `total_in`. Its dense cells are sent as they are, each occupied piece has a dot, and any limit, even the site's, can move that dot or add more. A mark gives no bound of its own, and its people's walks count toward `max_shift`, which is then often large.
 
-## Limits of the encoder
-The dots needn't be the fewest that keep a limit, nor stand where they'd pack best.
+If the marks would get the crowd refused, or take more extra messages than no marks, they all give way, and you get the messages of the same call with no marks. Their order and repeats don't matter. A marked zone that isn't in the plan fails with a `MarkError`.
+
+## Updating radios
+- Update the receivers before you name zones in limits, since a version from before limits refuses zone bounds. It can read what's sent with only a site limit, or with marks.
+- Update any receiver that could get padded messages, since one from before that check may show a false zone bound.
+- If you name zones on a plan of up to 128 floor cells, update the senders too. That check changed the checksum of at most 1 in 16 million such messages, which are refused if only one end is updated.
+
+## How it works
+Each occupied cell starts as a dot. In rounds, the merges that add the least walking are made, the dots are centered, and each cell goes to the dot that's nearest on foot. If the picture that fits breaks a limit, it's made again around *anchors*, which are fixed dots that have everybody within their limit. Start reading at src/encoding.stet, and see src/message.stet for the format.
+
+### Limits of the encoder
+The counts and bounds are exact, but the merging is greedy, so the dots aren't always the fewest or the best placed.
+- An extra message may be sent where another layout would fit, and now and then a larger budget gives fewer messages.
 - A limit often gets a quarter to a half more dots than a regular grid needs.
 - A marked ring of only 84 cells can get two dots where one would do.
 - A plan of over 2,048 cells isn't always tried at every budget before it's refused as too short. So it could be refused, at all budgets, where one of them would just have fitted.
 
-## The demo
-It sends a made-up pilgrimage in one message of 140 bytes, and draws what was counted beside what arrives.
-
-    stet build demo/main.stet -o tmp/demo && tmp/demo > tmp/demo.svg
-
-## How it works, and how fast
-Each occupied cell starts as a dot. In rounds, the merges that add the least walking (people times steps) are made, the dots are centered, and each cell goes to the dot that's nearest on foot. That stops once the dots fit, and if a round leaves over a quarter of a message unused, it's tried again with fewer merges. It's a greedy choice on estimated lengths, so the dots aren't always the best possible, but the counts and `max_shift` are exact. If that picture breaks a limit, it's made again around anchors: cells that have everybody within their limit, and whose dots are never merged away or moved. Marked zones are fully merged first, and their dots are then kept as anchors are. If a message can barely hold a dot, other budgets are searched for a picture that fits (src/fallback.stet). The format is at the top of src/message.stet.
-
-These times are for encoding 1.2 million cells on one core. They're measurements of floors like those in bench/main.stet, and not upper limits. Unless a row says otherwise, few cells are dense, and messages have 32 to 140 bytes.
+### Times
+These are for encoding 1.2 million cells on one core. They were measured on floors like those in bench/main.stet, and aren't upper limits. Unless a row says otherwise, few cells are dense, and messages have 32 to 140 bytes.
 
 | Floor | Time |
 |-|-|
@@ -154,42 +150,40 @@ These times are for encoding 1.2 million cells on one core. They're measurements
 | Messages of 20 bytes or fewer, which can barely hold a dot | Usually 1 to 15 s, to be sent or refused |
 | Half of the cells dense, in messages of 34 bytes | About 20 s on an open floor, and 30 to 45 s in one winding lane with a site limit of 12 (slow/dense.sh) |
 
-So very many dense cells take longer than the first rows say. An open floor of 30 million cells takes about 20 s and 3 GB, or 40 s with marks and 95 s with limits. A short picture is decoded in under a millisecond.
+An open floor of 30 million cells takes about 20 s and 3 GB, or 40 s with marks and 95 s with limits. A short picture is decoded in under a millisecond.
 
 ## What's proved, and what's tested
-The main claims are in dotcoder.stet. src/rules.stet defines their terms, and src/walks.stet says what a walk is.
+The main claims are in dotcoder.stet, and most of their terms are in src/rules.stet. The proofs suppose that memory doesn't run out.
 
-**Proved, whenever `encode`, `encode_with_limits` or `encode_with_marks` returns messages.** If they all arrive unchanged, in any order and with any repeats, `decode` accepts them with the same plan, and gives the same serial number and `max_shift`. In that picture:
+### Proved about sending
+This covers all three encoding calls. If all the messages arrive unchanged, in any order and with any repeats, `decode` accepts them with the same plan, and gives the same serial number and `max_shift`. In that picture:
 - Each zone's `total_in` is exactly what was counted there.
 - The dense dots are the cells above the threshold, once each and with their own counts. Any other dot stands on an occupied cell that isn't dense.
-- Everybody else can walk to an ordinary dot in `max_shift` steps or fewer, so that each such dot gets exactly its count. A step never crosses a wall, a fence or a zone's border, as those were given to `Plan.new`.
-- With limits, those same walks are no longer than the bound that `decode_with_bounds` gives for each person's zone.
-- No bound is above a limit that applies to it. This one is checked on every call, before any message is made, and the encoder would panic sooner than break it.
+- Everybody else can walk to an ordinary dot within `max_shift` steps, so that each such dot gets exactly its count. With limits, those walks are within each zone's bound too. No step crosses a wall, a fence or a zone's border, as those were given to `Plan.new`.
 
-No message is longer than `message_bytes`, and `extra_messages` is exactly how many are over the budget. `encode` refuses a wrong number of counts, or people in a wall. `encode_with_limits` also refuses bad limits, and `encode_with_marks` bad limits and marked zones that aren't in the plan. With 80 bytes a message or more, they refuse nothing else. Marks that are in the plan never add a refusal or an extra message to what `encode_with_limits` gives. `Plan.new` only refuses a wrong size, or a fence outside the plan.
+No message is longer than `message_bytes`, and `extra_messages` is exactly how many are over the budget. A wrong number of counts, people in a wall, bad limits and bad marks are refused, and with 80 bytes a message or more, nothing else is. Marks that are in the plan never add a refusal or an extra message. `Plan.new` only refuses a wrong size, or a fence outside the plan.
 
-A crowd that's sent at one budget isn't refused at another of the same message size. Where the messages can hold the unmerged cells, that's checked on every call, and the encoder would panic sooner than refuse.
+### Checked on every call
+These two rules are proved only because the encoder checks them as it runs, and would panic sooner than break one.
+- No bound is above a limit that applies to it.
+- A crowd that's sent at one budget isn't refused at another of the same message size. This needs the check only where the messages can hold the unmerged cells, or any one dot.
 
-**Proved, for any bytes that arrive.** A message is *readable* if its checksum matches and its fields fit the format and the plan. That doesn't prove that it's what was sent.
-- `decode`, `decode_with_bounds`, `decode_part`, `total_in` and `max_shift_in` never panic, and the first three always end.
-- `decode_with_bounds` accepts just what `decode` does, and gives the same picture.
+### Proved about receiving
+These hold for any bytes that arrive. A message is *readable* if its checksum matches and its fields fit the format and the plan, which doesn't prove that it's what was sent.
+- The three decoding calls always end, and neither they, `total_in` nor `max_shift_in` can panic.
 - Each dot has a count above zero, and is on a floor cell of the zone that it names.
+- `decode` only accepts readable messages whose headers agree, with one content for each index up to the last. `decode_with_bounds` accepts the same ones, and gives the same picture.
 - `decode_part` accepts any readable message, and gives just the header and the dots that it holds.
-- A readable message with any number of zero bytes added is refused by all three. `decode_part` calls it damaged, and so does `decode`, with its position, unless an earlier message is damaged too.
-- `decode` only accepts messages that are all readable, whose headers agree, and that have one content for each index up to the last.
+- All three refuse a readable message that's been padded. `decode_part` calls it damaged, and so does `decode`, with its position, unless an earlier one is damaged too.
 
-The proofs suppose that memory doesn't run out.
+### Only tested
+- Encoding and making a plan end without a panic, so the two checks above never fail.
+- Other damage, a wrong plan and a mix of two pictures are noticed. That rests on a 24-bit checksum and a 16-bit hash, which can match by chance.
+- Extra messages are only sent when they're needed, the budget is put to use, merges are well chosen, and encoding takes few rounds. With limits, that need is checked mainly on worked cases.
+- Somebody really walks as far as `max_shift`, and as far as a named zone's bound. Any other zone's bound is `max_shift`.
+- Marks give way only when they have to, and otherwise do what's described above.
+- Below 80 bytes a message, a crowd isn't refused if it could be sent unmerged, whatever its limits and marks. Nor is it refused if some budget has a picture, on a plan of up to 2,048 cells. The search on larger plans is only tested on a few examples.
+- Drawings are read correctly, a picture's parts add up to its dots, each refusal gives the right error, and 34 bytes are enough.
+- The bits are laid out as documented, and examples from older versions still give the same bytes (tests/unchanged.tests).
 
-**Only tested.**
-- That an extra message is needed, if there are no limits. On small floors it's checked against the fully merged pictures and against other budgets (tests/extras.tests). With limits, only the sizes in tests/limits.tests are checked, and that a budget of as many messages as were made is never exceeded.
-- That anchors always keep the limits, so that the check above never panics. That a named zone's bound is no larger than its longest walk, and that any other zone's is `max_shift`.
-- That the messages are the same bytes as before there were limits, if there are none or only a site limit that's kept anyway (tests/unchanged.tests, tests/limits.tests).
-- That marks give way only to save a refusal or an extra message, and that the bytes are then those of no marks. That otherwise a marked zone has one ordinary dot for each occupied piece unless a limit splits it, where those dots stand, and that the other zones get the airtime. That the marks' order and repeats change no byte, and nor does an empty list of them (tests/marks.tests, tests/varied.tests, src/totals.tests).
-- That the budget is put to use, and that encoding takes few rounds (tests/detail.tests, src/encoding.tests). The claims allow any amount of merging.
-- That below 80 bytes a message, a crowd isn't refused if it could be sent unmerged, or, on a plan of up to 2,048 cells, if some budget's own merging gives a picture (src/encoding.tests). Larger plans may not try every budget, and only one example is tested there (test/large_short.sh).
-- That other damage, a wrong plan, or a mix of pictures with the same headers is noticed. That rests on the 24-bit checksum and a 16-bit hash of the picture, which can match by chance.
-- That somebody really walks as far as `max_shift`, and that merges and centering are well chosen. Slow, plain calculations check each.
-- How `Plan.parse` reads a drawing, that a picture's parts add up to its dots, which error a refusal gives, the 34 bytes above, and that the bits are laid out as documented.
-- That encoding and making a plan end, and don't panic. Their indexes and sums are checked at run time.
-
-The proved rules are tested too, by code that shares nothing with the encoder: person by person on floors of up to 9 by 9 (tests/rules.tests), on floors of up to 3,600 cells with any threshold and counts (tests/varied.tests), and on floors of 1.2 million cells (test/large.sh). Limits and marks are tested at the last two sizes (tests/varied.tests, test/large_limits.sh, test/large_marks.sh).
+The proved rules are tested too, by code that shares nothing with the encoder, on floors of up to 9 by 9 (tests/rules.tests), 3,600 cells (tests/varied.tests) and 1.2 million cells (the scripts in test/).
