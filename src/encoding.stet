@@ -122,14 +122,18 @@ fn Crowd.picture_for(self, budget: Budget) -> Packed? {
 // if the messages are too short for it.
 fn Crowd.own_picture(self, budget: Budget) -> Packed? {
   claim if budget.message_bytes >= ample_bytes { result is not none }
+  claim if result is some(packed) {
+    packed.is_picture_of(self, budget.message_bytes) and @allows(packed.summary)
+  }
 
   @keeping_limits(@pack_afresh(budget, is_anchored: false), () => @anchored_picture(budget))
 }
 
 // Returns the picture that was merged freely if it keeps the limits, and otherwise makes one around
 // anchors. Those aren't placed for the least walking, so they're only used if a limit needs them.
-// Returns none if the messages are too short for the one or the other.
-fn Crowd.keeping_limits(self, take free: Packed?, anchored: fn() -> Packed?) -> Packed? {
+// Returns none if the messages are too short for the one or the other. It's inline because its
+// proof is then many times faster.
+inline fn Crowd.keeping_limits(self, take free: Packed?, anchored: fn() -> Packed?) -> Packed? {
   packed = try free
   if @allows(packed.summary) { packed } else { @checked(try anchored()) }
 }
@@ -145,6 +149,8 @@ fn Crowd.checked(self, take anchored: Packed) -> Packed {
 // Returns the budget's picture around anchors, unless that overflows and a budget of one needs
 // none.
 fn Crowd.anchored_picture(self, budget: Budget) -> Packed? {
+  claim if result is some(packed) { packed.is_picture_of(self, budget.message_bytes) }
+
   anchored = try @pack_afresh(budget, is_anchored: true)
   if budget.messages == 1 or anchored.meets(budget) { return anchored }
 

@@ -19,6 +19,10 @@ type Trial {
   is_cramped: Bool = false,
 }
 
+spec fn Trial.is_of(self, crowd: Crowd) -> Bool {
+  identical(@gathering.plan, crowd.plan) and @gathering.counts == crowd.ordinary
+}
+
 // Whether the messages are so short that some budget may have no picture of its own. They aren't if
 // they can hold any dot, or the cells unmerged.
 fn Crowd.needs_fallback(self, message_bytes: Size) -> Bool {
@@ -50,14 +54,16 @@ fn Crowd.fallback(self, message_bytes: Size) -> Packed? {
 
 // Tries each budget up to `last`, and then the largest, until one has a picture.
 fn Crowd.search(self, message_bytes: Size, last: Size, edit anchored: Trial) -> Packed? {
-  proved require identical(anchored.gathering.plan, @plan)
-    and anchored.gathering.counts == @ordinary
+  proved require anchored.is_of(self)
+  claim anchored.is_of(self)
+  claim if result is some(packed) {
+    packed.is_picture_of(self, message_bytes) and @allows(packed.summary)
+  }
 
   var free = Trial { gathering: @gather(is_anchored: false) }
   for messages in List.filled_by(last, i => i + 1) + [max_cells] {
     budget = Budget { message_bytes, messages }
-    found =
-      @keeping_limits(free.at(@plan, @dense, budget), () => anchored.at(@plan, @dense, budget))
+    found = @keeping_limits(free.at(self, budget), () => anchored.at(self, budget))
     if found is some(packed) { return packed }
   }
 
@@ -101,13 +107,16 @@ fn fewest_flat(
 }
 
 // Returns none if the messages are too short.
-fn Trial.at(edit self, plan: Plan, dense: [Entry], budget: Budget) -> Packed? {
-  claim if result is some(packed) {
-    packed.is_valid(plan, dense, @gathering, budget.message_bytes)
+fn Trial.at(edit self, crowd: Crowd, budget: Budget) -> Packed? {
+  proved require @is_of(crowd)
+  claim @is_of(crowd)
+  claim if result is some(packed) { packed.is_picture_of(crowd, budget.message_bytes) }
+
+  if @is_cramped and merge_to_fit(crowd.plan, crowd.dense, edit @gathering, budget) is none {
+    return none
   }
 
-  if @is_cramped and merge_to_fit(plan, dense, edit @gathering, budget) is none { return none }
-  packed = pack(plan, dense, edit @gathering, budget)
+  packed = pack(crowd.plan, crowd.dense, edit @gathering, budget)
   if packed is none { @is_cramped = true }
   packed
 }

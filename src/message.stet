@@ -11,8 +11,8 @@
 //   a section   of ordinary dots
 //   a section   of zone bounds, unless this message has none
 //   0 to 7 bits filler: zeros, up to a whole byte
-//   24 bits     a CRC-24 of the above, whose register starts as the plan's fingerprint, or
-//               very rarely all ones (see checksum.stet)
+//   24 bits     a CRC-24 of the above, whose register starts as the plan's fingerprint. Very
+//               rarely, all ones are sent in its place (see checksum.stet)
 //
 // A section lists dots in order of rank, and has only its first field if it's empty:
 //
