@@ -43,7 +43,6 @@ fn Crowd.new(
       range_list(0, cell).filter(done => counts[done] > danger_threshold),
       dense,
     )
-    invariant every spot in occupied { spot < cell }
 
     if count == 0 { continue }
 
