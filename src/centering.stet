@@ -51,14 +51,14 @@ spec fn are_at_home(counts: [u32], owners: [u32], cells: [u32]) -> Bool {
 
 // Returns the steps that each territory's people take in all.
 fn walking(counts: [u32], dots: Size, territories: Territories) -> List<F64> {
-  var totals = List.filled(dots, 0.0)
+  var walked = List.filled(dots, 0.0)
   for cell, count in counts {
     if count > 0 {
-      totals[territories.owners[cell]] += F64(count) * F64(territories.steps[cell])
+      walked[territories.owners[cell]] += F64(count) * F64(territories.steps[cell])
     }
   }
 
-  totals
+  walked
 }
 
 fn middle_cells(plan: Plan, counts: [u32], spots: [u32], territories: Territories) -> List<u32> {
